@@ -1,0 +1,25 @@
+# Notes
+
+## Open questions about the spec
+- **What is "later" when two people haven't seen each other's gestures?** Nodes share no clock. A
+  gesture is later than every gesture that its author had received. Other pairs are ordered by
+  Lamport time, and a tie goes to whoever is further along the list of people. So the gesture that
+  wins may have been made first by the wall clock.
+- **What does undoing the creation of a shape do, once someone else has worked on it?** Removing the
+  shape would erase their work, so it stays until their work is undone too. Its other properties
+  keep the values that it was created with, and the board marks them as coming from an undone
+  gesture. This is the only way in which an undone gesture shows.
+- **Does a delete beat an edit made without knowing of it?** The later of the two wins. A later edit
+  brings the whole shape back.
+- **Is redo a new change, or the old one again?** The old one, in its old place in the order. So
+  redo doesn't cover what others did meanwhile, and a redone delete spares a shape that they have
+  worked on since.
+
+## Rules that must always hold
+1. My undo or redo never erases or hides someone else's later change.
+2. Undo and redo only ever apply to my own gestures, and undo takes the latest first.
+3. A gesture that touches several shapes arrives, is undone and is redone as a whole.
+4. Undo followed by redo, with nothing in between, gives me exactly the same board.
+5. Every property shows the latest gesture that set it and isn't undone, and names that gesture.
+6. Once messages get through, everyone has the same board, whatever was lost, repeated or reordered.
+7. A crash loses nothing from my board or from my undo and redo history.
