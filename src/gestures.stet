@@ -1,0 +1,29 @@
+// What people do to a whiteboard. A gesture is a bundle of changes to the properties of shapes.
+
+// A person's position in the list of people, which every node knows. Each person has one node.
+pub type Person = Size
+
+// `time` is a Lamport time, and `number` counts the author's gestures from 1. Ids compare by time
+// first, so the greater of two is the later gesture.
+pub data GestureId { time: Int, author: Person, number: Int }
+
+pub GestureId is Ordered
+
+pub data Point { x: Int, y: Int }
+
+// Deleting a shape sets a property like any other, so that it can be undone like any other.
+pub type Property = position | color | group | deletion
+
+pub type Value = position(Point) | color(Text) | group(Text?) | deleted
+
+pub fn Value.property(self) -> Property {
+  match self {
+    :position(_) => :position
+    :color(_) => :color
+    :group(_) => :group
+    :deleted => :deletion
+  }
+}
+
+// `is_initial` marks a value that the shape was created with.
+pub data Change { shape: Text, value: Value, is_initial: Bool = false }

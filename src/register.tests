@@ -1,0 +1,28 @@
+fn paint(time: Int, author: Size, color: Str) -> Write {
+  Write { by: GestureId { time, author, number: 1 }, value: :color(color) }
+}
+
+fn register_of(writes: [Write]) -> Register {
+  var register = Register()
+  for write in writes { register.add(write) }
+  register
+}
+
+test "the latest write wins in any order of arrival, and a tie goes to the later person" {
+  (red, green, blue) = (paint(1, 2, "red"), paint(2, 0, "green"), paint(2, 1, "blue"))
+  arrivals = each([red, green, blue], [blue, green, red], [green, blue, red], [blue, red, green])
+  expect register_of(arrivals).standing(Set()) == blue
+}
+
+test "withdrawing a write uncovers the one beneath" {
+  (red, blue) = (paint(1, 0, "red"), paint(2, 1, "blue"))
+  register = register_of([red, blue])
+  expect register.standing(Set.of([blue.by])) == red
+  expect register.standing(Set.of([red.by])) == blue
+  expect register.standing(Set.of([red.by, blue.by])) is none
+}
+
+test "the initial value is found beneath later ones" {
+  red = Write { ..paint(1, 0, "red"), is_initial: true }
+  expect register_of([paint(2, 1, "blue"), red]).initial() == red
+}
