@@ -1,0 +1,108 @@
+// Works out what is visible from the gestures that a node knows, some of which are withdrawn.
+// The answer doesn't depend on the order in which the gestures arrived.
+import ./gestures { Change, GestureId, Property }
+import ./register { Register, Write }
+
+pub type Canvas {
+  registers: Map<(Text, Property), Register> = Map(),
+  pub readonly withdrawn: Set<GestureId> = Set(),
+}
+
+pub fn Canvas.new() -> Canvas { Canvas {} }
+
+// Whether any gesture, withdrawn or not, has made this write.
+pub spec fn Canvas.holds(self, shape: Text, property: Property, write: Write) -> Bool {
+  @registers.get((shape, property)) is some(register) and register.writes.has(write)
+}
+
+pub fn write_of(id: GestureId, change: Change) -> Write {
+  Write { by: id, value: change.value, is_initial: change.is_initial }
+}
+
+pub fn Canvas.add(edit self, id: GestureId, changes: [Change]) {
+  // All of a gesture's changes are added, and no other write is added or lost.
+  claim every shape: Text, property: Property, write: Write {
+    @holds(shape, property, write)
+      == ((old self).holds(shape, property, write) or any change in changes {
+        change.shape == shape
+          and change.value.property() == property
+          and write == write_of(id, change)
+      })
+  }
+
+  claim identical(@withdrawn, old @withdrawn)
+
+  for change in changes {
+    edit register = @registers.get_or_insert((change.shape, change.value.property()), Register())
+    register.add(write_of(id, change))
+  }
+}
+
+pub fn Canvas.withdraw(edit self, id: GestureId) {
+  claim keeps_later_work(old self, self, id)
+
+  // No part of the gesture is left standing, on any shape.
+  claim every shape: Text, property: Property {
+    if @standing(shape, property) is some(write) { write.by != id }
+  }
+
+  @withdrawn.add(id)
+}
+
+pub fn Canvas.restore(edit self, id: GestureId) {
+  claim keeps_later_work(old self, self, id)
+
+  _ = @withdrawn.swap_remove(id)
+}
+
+// Whatever a standing gesture later than `id` showed before, it still shows.
+pub spec fn keeps_later_work(before: Canvas, after: Canvas, id: GestureId) -> Bool {
+  every shape: Text, property: Property {
+    if before.visible(shape, property) is some(write)
+        and write.by > id
+        and not before.withdrawn.has(write.by) {
+      after.visible(shape, property) == write
+    }
+  }
+}
+
+// Returns the latest write to the property that isn't withdrawn, even if the shape is deleted.
+pub fn Canvas.standing(self, shape: Text, property: Property) -> Write? {
+  claim if result is some(winner) {
+    @holds(shape, property, winner) and not @withdrawn.has(winner.by)
+  }
+
+  claim every write: Write {
+    if @holds(shape, property, write) and not @withdrawn.has(write.by) {
+      result is some(winner) and write.by <= winner.by
+    }
+  }
+
+  (try @registers.get((shape, property))).standing(@withdrawn)
+}
+
+// A shape is on the board if the latest standing gesture that touched it didn't delete it. So
+// neither undoing its creation nor redoing its deletion takes it from under someone's later work.
+pub fn Canvas.is_on_board(self, shape: Text) -> Bool {
+  deletion = @standing(shape, :deletion)
+  outlasts(@standing(shape, :position), deletion)
+    or outlasts(@standing(shape, :color), deletion)
+    or outlasts(@standing(shape, :group), deletion)
+}
+
+fn outlasts(change: Write?, deletion: Write?) -> Bool {
+  write = change else return false
+  if deletion is some(deleted) { write.by > deleted.by } else { true }
+}
+
+// Returns the write that the board shows for a property. A shape that has outlived its creation
+// falls back on the values that it was created with.
+pub fn Canvas.visible(self, shape: Text, property: Property) -> Write? {
+  if property == :deletion or not @is_on_board(shape) { return none }
+  @standing(shape, property) else (try @registers.get((shape, property))).initial()
+}
+
+// Returns the name of every shape that has ever been created, in order.
+pub fn Canvas.names(self) -> List<Text> {
+  @registers.keys().filter(key => key.1 == :position).map(key => key.0).sorted()
+}

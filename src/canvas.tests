@@ -1,0 +1,75 @@
+import ./gestures { Point }
+
+fn id(time: Int, author: Size) -> GestureId { GestureId { time, author, number: time } }
+
+const ann = 0
+const bo = 1
+
+fn paint(shape: Str, color: Str) -> Change { Change { shape, value: :color(color) } }
+
+fn delete(shape: Str) -> Change { Change { shape, value: :deleted } }
+
+// Ann has created a red box and a red dot, at time 1.
+fn two_shapes() -> Canvas {
+  var canvas = Canvas()
+  canvas.add(
+    id(1, ann),
+    ["dot", "box"].flat_map(shape => [
+      Change { shape, value: :position(Point { x: 0, y: 0 }), is_initial: true },
+      Change { shape, value: :color("red"), is_initial: true },
+    ]),
+  )
+  canvas
+}
+
+fn Canvas.color(self, shape: Str) -> Text? {
+  :color(color) = (try @visible(shape, :color)).value else return none
+  color
+}
+
+test "withdrawing a gesture spares a later change, and reverses the rest" {
+  var canvas = two_shapes()
+  canvas.add(id(2, ann), [paint("box", "green"), paint("dot", "green")])
+  canvas.add(id(3, bo), [paint("box", "blue")])
+  canvas.withdraw(id(2, ann))
+  expect canvas.color("box") == "blue" and canvas.color("dot") == "red"
+
+  // Bo painted over green, but green has been withdrawn since.
+  canvas.withdraw(id(3, bo))
+  expect canvas.color("box") == "red"
+}
+
+test "a restored gesture goes back beneath later ones" {
+  var canvas = two_shapes()
+  canvas.add(id(2, ann), [paint("box", "green"), paint("dot", "green")])
+  canvas.withdraw(id(2, ann))
+  canvas.add(id(3, bo), [paint("box", "blue")])
+  canvas.restore(id(2, ann))
+  expect canvas.color("box") == "blue" and canvas.color("dot") == "green"
+}
+
+test "a shape outlives its creation for as long as someone's work on it stands" {
+  var canvas = two_shapes()
+  canvas.add(id(2, bo), [paint("box", "blue")])
+  canvas.withdraw(id(1, ann))
+  expect canvas.color("box") == "blue" and not canvas.is_on_board("dot")
+  expect canvas.visible("box", :position)?.by == id(1, ann)
+
+  canvas.withdraw(id(2, bo))
+  expect not canvas.is_on_board("box")
+}
+
+test "a deletion hides earlier work until it's withdrawn, and gives way to later work" {
+  var canvas = two_shapes()
+  canvas.add(id(2, ann), [delete("box"), delete("dot")])
+  expect canvas.color("box") is none and canvas.color("dot") is none
+
+  canvas.withdraw(id(2, ann))
+  expect canvas.color("box") == "red" and canvas.color("dot") == "red"
+
+  canvas.add(id(3, bo), [paint("box", "blue")])
+  canvas.restore(id(2, ann))
+  expect canvas.color("box") == "blue" and canvas.color("dot") is none
+}
+
+test "shapes are named in order" { expect two_shapes().names() == ["box", "dot"] }
