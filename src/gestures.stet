@@ -27,3 +27,8 @@ pub fn Value.property(self) -> Property {
 
 // `is_initial` marks a value that the shape was created with.
 pub data Change { shape: Text, value: Value, is_initial: Bool = false }
+
+pub type Step = made(List<Change>) | undone | redone
+
+// An action has no author apart from its gesture's, so it can't undo another person's gesture.
+pub data Action { gesture: GestureId, step: Step }

@@ -1,0 +1,133 @@
+// One person's copy of the whiteboard, with their private undo and redo history.
+import ./canvas { Canvas, keeps_later_work }
+import ./gestures { Action, Change, GestureId, Person, Property }
+
+pub type Replica {
+  pub readonly owner: Person,
+  pub readonly canvas: Canvas = Canvas(),
+  pub readonly undo_stack: List<GestureId> = [],
+  pub readonly redo_stack: List<GestureId> = [],
+  pub readonly clock: Int = 0,  // The time of the latest gesture that this replica knows.
+  gestures_made: Int = 0,
+}
+  // Only the owner's gestures can be undone or redone, and each step does change what stands.
+  claim every id in @undo_stack { id.author == @owner and not @canvas.withdrawn.has(id) }
+  claim every id in @redo_stack { id.author == @owner and @canvas.withdrawn.has(id) }
+  claim has_no_repeats(@undo_stack) and has_no_repeats(@redo_stack)
+  // So a new gesture can't be mistaken for an old one.
+  claim every id in @undo_stack { id.time <= @clock }
+  claim every id in @canvas.withdrawn { id.author != @owner or id.time <= @clock }
+
+spec fn has_no_repeats(ids: [GestureId]) -> Bool {
+  every j in 0..ids.size {
+    every i in 0..j { ids[i] != ids[j] }
+  }
+}
+
+pub fn Replica.new(owner: Person) -> Replica { Replica { owner } }
+
+// Makes a gesture, and returns the action to tell the others.
+pub fn Replica.make(edit self, take changes: List<Change>) -> Action {
+  claim result.gesture.author == @owner and result.gesture.time > old @clock
+  claim @undo_stack == old @undo_stack + [result.gesture] and @redo_stack.is_empty()
+
+  gesture = GestureId { time: @clock + 1, author: @owner, number: @gestures_made + 1 }
+  action = Action { gesture, step: :made(changes) }
+  @apply(action)
+  action
+}
+
+// Withdraws the owner's latest standing gesture. Returns none if there isn't one.
+pub fn Replica.undo(edit self) -> Action? {
+  claim result?.gesture == (old @undo_stack).last()
+  claim if result is some(action) { action.step == :undone and action.gesture.author == @owner }
+  claim if result is some(action) { keeps_later_work(old @canvas, @canvas, action.gesture) }
+  claim every id: GestureId {
+    @canvas.withdrawn.has(id) == ((old @canvas).withdrawn.has(id) or result?.gesture == id)
+  }
+
+  action = Action { gesture: try @undo_stack.last(), step: :undone }
+  @apply(action)
+  action
+}
+
+// Restores the gesture that the owner undid last. Returns none if there isn't one.
+pub fn Replica.redo(edit self) -> Action? {
+  claim result?.gesture == (old @redo_stack).last()
+  claim if result is some(action) { action.step == :redone and action.gesture.author == @owner }
+  claim if result is some(action) { keeps_later_work(old @canvas, @canvas, action.gesture) }
+  claim every id: GestureId {
+    @canvas.withdrawn.has(id) == ((old @canvas).withdrawn.has(id) and result?.gesture != id)
+  }
+
+  action = Action { gesture: try @redo_stack.last(), step: :redone }
+  @apply(action)
+  action
+}
+
+// Every change goes through here: the owner's, other people's, and those replayed after a crash.
+pub fn Replica.apply(edit self, action: Action) {
+  require action.gesture.author != @owner or @could_do_next(action)
+
+  // The same goes for an undo or a redo that comes from another node.
+  claim action.step is :made(_) or keeps_later_work(old @canvas, @canvas, action.gesture)
+
+  // The history is private: what other people do never changes it.
+  claim if action.gesture.author != @owner {
+    @undo_stack == old @undo_stack and @redo_stack == old @redo_stack
+  }
+
+  claim @clock >= old @clock and @clock >= action.gesture.time
+
+  id = action.gesture
+  match action.step {
+    :made(changes) => @canvas.add(id, changes)
+    :undone => @canvas.withdraw(id)
+    :redone => @canvas.restore(id)
+  }
+
+  @clock = max(@clock, id.time)
+  if id.author != @owner { return }
+
+  match action.step {
+    :made(_) => {
+      @gestures_made = id.number
+      @undo_stack.push(id)
+      @redo_stack.clear()
+    }
+    :undone => {
+      _ = @undo_stack.pop()
+      @redo_stack.push(id)
+    }
+    :redone => {
+      _ = @redo_stack.pop()
+      @undo_stack.push(id)
+    }
+  }
+}
+
+fn Replica.could_do_next(self, action: Action) -> Bool {
+  match action.step {
+    :made(_) => action.gesture.time > @clock
+    :undone => @undo_stack.last() == action.gesture
+    :redone => @redo_stack.last() == action.gesture
+  }
+}
+
+// Undo followed by redo restores every shape, every property and the gesture responsible for it,
+// and the history as well. This is stated as a function so that it can make both calls.
+pub fn redo_reverses_undo(before: Replica) -> ProofOnly<Bool> {
+  claim result
+
+  var after = copy before
+  if after.undo() is not none { _ = after.redo() }
+  proof_only(
+    after.undo_stack == before.undo_stack
+      and after.redo_stack == before.redo_stack
+      and every shape: Text,
+    property: Property {
+      after.canvas.is_on_board(shape) == before.canvas.is_on_board(shape)
+        and after.canvas.visible(shape, property) == before.canvas.visible(shape, property)
+    },
+  )
+}

@@ -1,0 +1,46 @@
+fn Replica.paint(edit self, color: Str) -> Action {
+  @make([Change { shape: "box", value: :color(color) }])
+}
+
+fn Replica.color(self) -> Text? {
+  :color(color) = (try @canvas.visible("box", :color)).value else return none
+  color
+}
+
+test "undo goes back through my gestures, and redo comes forward again" {
+  var ann = Replica(0)
+  for color in ["red", "green", "blue"] { _ = ann.paint(color) }
+  expect ann.undo()?.gesture.number == 3 and ann.color() == "green"
+  expect ann.undo()?.gesture.number == 2 and ann.color() == "red"
+  expect ann.redo()?.gesture.number == 2 and ann.color() == "green"
+  expect ann.redo()?.gesture.number == 3 and ann.color() == "blue"
+  expect ann.redo() is none
+}
+
+test "undo skips other people's gestures" {
+  var ann = Replica(0), bo = Replica(1)
+  bo.apply(ann.paint("red"))
+  expect bo.undo() is none
+
+  ann.apply(bo.paint("blue"))
+  expect ann.undo()?.gesture.author == 0 and ann.color() == "blue"
+  expect ann.undo() is none
+}
+
+test "my new gesture ends my chance to redo, but someone else's doesn't" {
+  var ann = Replica(0), bo = Replica(1)
+  _ = ann.paint("red")
+  _ = ann.undo()
+  ann.apply(bo.paint("blue"))
+  expect ann.redo_stack.size == 1
+
+  expect ann.paint("green").gesture.number == 2
+  expect ann.redo() is none
+}
+
+test "a gesture covers all that its author has seen" {
+  var ann = Replica(0), bo = Replica(1)
+  for color in ["red", "green"] { ann.apply(bo.paint(color)) }
+  bo.apply(ann.paint("blue"))
+  expect ann.color() == "blue" and bo.color() == "blue"
+}
