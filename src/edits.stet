@@ -1,0 +1,64 @@
+// Turns what a person asks for into a gesture's changes, going by the board that they see. The
+// changes name each shape and its new value, so they mean the same on every node.
+import ./canvas { Canvas }
+import ./gestures { Change, Point, Value }
+
+pub type Target = shape(Text) | group(Text)
+
+pub type Operation = move_by(Point) | color(Text) | group(Text) | ungroup | delete
+
+pub type Edit = add(shape: Text, at: Point, color: Text) | change(List<Target>, Operation)
+
+pub type Refusal = name_in_use(Text) | no_such_shape(Text) | no_such_group(Text) | too_far(Text)
+
+// An edit that can't be made to all of its targets is refused as a whole.
+pub fn changes_for(request: Edit, canvas: Canvas) -> List<Change> {
+  match request {
+    :add(shape, at, color) => {
+      if canvas.is_on_board(shape) { fail Refusal.name_in_use(shape) }
+      values: List<Value> = [:position(at), :color(color), :group(none)]
+      values.map(value => Change { shape, value, is_initial: true })
+    }
+    :change(targets, operation) => selection(targets, canvas)
+      .map(shape => { Change { shape, value: new_value(shape, operation, canvas) } })
+  }
+}
+
+// A shape is selected once, however many of the targets cover it.
+fn selection(targets: [Target], canvas: Canvas) -> Set<Text> {
+  var shapes = Set<Text>()
+  for target in targets {
+    match target {
+      :shape(name) => {
+        if not canvas.is_on_board(name) { fail Refusal.no_such_shape(name) }
+        shapes.add(name)
+      }
+      :group(name) => {
+        members =
+          canvas.names().filter(shape => canvas.visible(shape, :group)?.value == :group(name))
+        if members.is_empty() { fail Refusal.no_such_group(name) }
+        shapes.extend(members)
+      }
+    }
+  }
+
+  shapes
+}
+
+fn new_value(shape: Text, operation: Operation, canvas: Canvas) -> Value {
+  match operation {
+    :move_by(offset) => {
+      some(:position(from)) = canvas.visible(shape, :position)?.value
+        else panic("a shape's creation arrives before any other change to it")
+      :position(moved(from, offset) else fail Refusal.too_far(shape))
+    }
+    :color(color) => :color(color)
+    :group(name) => :group(name)
+    :ungroup => :group(none)
+    :delete => :deleted
+  }
+}
+
+fn moved(from: Point, offset: Point) -> Point? {
+  Point { x: try from.x.checked_add(offset.x), y: try from.y.checked_add(offset.y) }
+}
