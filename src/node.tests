@@ -1,0 +1,81 @@
+fn Node.paint(edit self, color: Str) {
+  _ = @make(["box", "dot"].map(shape => Change { shape, value: :color(color) }))
+}
+
+// Returns the color of both shapes, which are always painted together.
+fn Node.color(self) -> Text? {
+  box = @replica.canvas.visible("box", :color)
+  expect box == @replica.canvas.visible("dot", :color)
+  :color(color) = (try box).value else return none
+  color
+}
+
+fn Node.receive_all(edit self, envelopes: [Envelope]) {
+  for envelope in envelopes {
+    if envelope.to == @replica.owner { @receive(envelope.from, envelope.message) }
+  }
+}
+
+fn Node.catch_up_with(edit self, edit peer: Node) {
+  @gossip()
+  peer.receive_all(@take_outbox())
+  @receive_all(peer.take_outbox())
+}
+
+test "an undo that overtakes its gesture waits for it, and repeats are ignored" {
+  var ann = Node.start(0, 2), bo = Node.start(1, 2)
+  ann.paint("red")
+  ann.paint("blue")
+  _ = ann.undo()
+  sent = ann.take_outbox()
+  bo.receive_all(sent[1..].reversed())
+  expect bo.color() is none
+
+  bo.receive_all(sent + sent)
+  expect bo.color() == "red" and bo.progress() == [3, 0]
+}
+
+test "a gesture waits for the other people's gestures that its author had seen" {
+  var ann = Node.start(0, 3), bo = Node.start(1, 3), cy = Node.start(2, 3)
+  ann.paint("red")
+  from_ann = ann.take_outbox()
+  bo.receive_all(from_ann)
+  bo.paint("blue")
+  cy.receive_all(bo.take_outbox())
+  expect cy.color() is none
+
+  cy.receive_all(from_ann)
+  expect cy.color() == "blue"
+}
+
+test "gossip fetches a lost gesture from someone other than its author" {
+  var ann = Node.start(0, 3), bo = Node.start(1, 3), cy = Node.start(2, 3)
+  ann.paint("red")
+  bo.receive_all(ann.take_outbox())
+  cy.catch_up_with(edit bo)
+  expect cy.color() == "red"
+}
+
+test "a long backlog arrives a batch at a time" {
+  var ann = Node.start(0, 2), bo = Node.start(1, 2)
+  for shade in 0..=batch_size { ann.paint("gray{shade}") }
+  _ = ann.take_outbox()
+  bo.catch_up_with(edit ann)
+  expect bo.progress() == [batch_size, 0]
+
+  bo.catch_up_with(edit ann)
+  expect bo.color() == "gray{batch_size}"
+}
+
+test "the journal brings back the board and both histories" {
+  var ann = Node.start(0, 2), bo = Node.start(1, 2)
+  bo.paint("white")
+  ann.receive_all(bo.take_outbox())
+  for color in ["red", "green", "blue"] { ann.paint(color) }
+  _ = ann.undo()
+  _ = ann.undo()
+
+  var restarted = Node.start(0, 2, ann.journal)
+  expect restarted.replica == ann.replica and restarted.take_outbox().is_empty()
+  expect restarted.redo() is not none and restarted.color() == "green"
+}
