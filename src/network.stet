@@ -1,0 +1,74 @@
+// A simulated network that loses, repeats, delays and so reorders messages. Time passes in ticks,
+// and the same seed always gives the same run.
+import random
+import ./gestures { Person }
+import ./node { Envelope }
+
+// A network that lost everything could never settle. A split does that job.
+pub type Loss = Int where 0 <= it <= 99
+pub type Percent = Int where 0 <= it <= 100
+pub type Delay = Int where 1 <= it <= 0xffff_ffff
+
+// Each message takes from 1 to `delay` ticks.
+pub data Conditions { loss: Loss = 0, repeat: Percent = 0, delay: Delay = 1 }
+
+pub data Traffic { sent: Int = 0, lost: Int = 0, repeated: Int = 0 }
+
+pub type Network {
+  pub conditions: Conditions = Conditions {},
+  pub readonly now: Int = 0,
+  pub readonly traffic: Traffic = Traffic {},
+  rng: random.Rng = random.new(0),
+  // Two people can reach each other if they're on the same side.
+  sides: List<Int>,
+  splits: Int = 0,
+  // Messages on their way, by the tick at which they arrive.
+  in_flight: Map<Int, List<Envelope>> = Map(),
+}
+
+pub fn Network.new(people: Size) -> Network { Network { sides: List.filled(people, 0) } }
+
+pub fn Network.reseed(edit self, seed: Int) { @rng = random.new(seed) }
+
+// Cuts these people off from everyone else, but not from each other.
+pub fn Network.split(edit self, people: [Person]) {
+  @splits += 1
+  for person in people { @sides[person] = @splits }
+}
+
+pub fn Network.heal(edit self) {
+  for edit side in @sides { side = 0 }
+}
+
+pub fn Network.connects(self, a: Person, b: Person) -> Bool { @sides[a] == @sides[b] }
+
+pub fn Network.is_idle(self) -> Bool { @in_flight.is_empty() }
+
+pub fn Network.send(edit self, envelope: Envelope) {
+  @traffic.sent += 1
+  if not @connects(envelope.from, envelope.to) or @rng.below(100) < @conditions.loss {
+    @traffic.lost += 1
+    return
+  }
+
+  @launch(envelope)
+  if @rng.below(100) < @conditions.repeat {
+    @traffic.repeated += 1
+    @launch(envelope)
+  }
+}
+
+fn Network.launch(edit self, envelope: Envelope) {
+  arrival = @now + 1 + @rng.below(@conditions.delay)
+  @in_flight.get_or_insert(arrival, []).push(envelope)
+}
+
+// Lets one tick pass, and returns the messages that arrive. A split also cuts those on their way.
+pub fn Network.tick(edit self) -> List<Envelope> {
+  @now += 1
+  var arrivals = @in_flight.swap_remove(@now) else return []
+  due = arrivals.size
+  arrivals.retain(envelope => @connects(envelope.from, envelope.to))
+  @traffic.lost += due - arrivals.size
+  arrivals
+}
