@@ -1,0 +1,63 @@
+// Runs one node for each person on the simulated network, and crashes and restarts them.
+import ./gestures { Person }
+import ./network { Network }
+import ./node { Journal, Node }
+
+pub type Machine = up(Node) | down(Journal)
+
+pub type Cluster { pub readonly machines: List<Machine>, pub network: Network }
+
+pub fn Cluster.new(people: Size) -> Cluster {
+  Cluster {
+    machines: List.filled_by(people, person => :up(Node.start(person, people))),
+    network: Network(people),
+  }
+}
+
+// Returns none while the person's node is down.
+pub fn Cluster.node(self, person: Person) -> edit Node? {
+  if edit @machines[person] is :up(node) { node } else { none }
+}
+
+// Everything but the journal is lost, including messages that the node hadn't sent yet.
+pub fn Cluster.crash(edit self, person: Person) {
+  if @machines[person] is :up(node) { @machines[person] = :down(node.journal) }
+}
+
+pub fn Cluster.restart(edit self, person: Person) {
+  if @machines[person] is :down(journal) {
+    @machines[person] = :up(Node.start(person, @machines.size, journal))
+  }
+}
+
+pub fn Cluster.tick(edit self) {
+  // Nodes gossip once in the longest round trip, so that they don't ask for what's on its way.
+  is_time_to_gossip = @network.now % (2 * @network.conditions.delay) == 0
+  for edit machine in @machines {
+    :up(node) = edit machine else continue
+    if is_time_to_gossip { node.gossip() }
+    for envelope in node.take_outbox() { @network.send(envelope) }
+  }
+
+  for envelope in @network.tick() {
+    if edit @node(envelope.to) is some(node) { node.receive(envelope.from, envelope.message) }
+  }
+}
+
+// Lets time pass until more of it would change no board.
+pub fn Cluster.settle(edit self) {
+  while not (@network.is_idle() and @is_in_step()) { @tick() }
+}
+
+// Whether running nodes that can reach each other have all applied the same actions.
+fn Cluster.is_in_step(self) -> Bool {
+  for a in 0..@machines.size {
+    first = @node(a) else continue
+    for b in 0..a {
+      second = @node(b) else continue
+      if @network.connects(a, b) and first.progress() != second.progress() { return false }
+    }
+  }
+
+  true
+}

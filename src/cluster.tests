@@ -1,0 +1,64 @@
+import ./gestures { Change }
+import ./network { Conditions }
+
+fn Cluster.paint(edit self, person: Person, color: Str) {
+  edit node = @node(person) else panic("the node is down")
+  _ = node.make([Change { shape: "box", value: :color(color) }])
+}
+
+fn Cluster.colors(self) -> List<Text> {
+  List.filled_by(@machines.size, person => {
+    node = @node(person) else return "down"
+    if node.replica.canvas.visible("box", :color)?.value is some(:color(color)) {
+      color
+    } else {
+      "-"
+    }
+  })
+}
+
+test "a gesture reaches everyone over a very bad network" (seed: Int) {
+  var cluster = Cluster(3)
+  cluster.network.reseed(seed)
+  cluster.network.conditions = Conditions { loss: 80, repeat: 50, delay: 7 }
+  cluster.paint(0, "red")
+  cluster.settle()
+  expect cluster.colors() == ["red", "red", "red"]
+}
+
+test "a gesture that was saved but not sent goes out after the restart" {
+  var cluster = Cluster(2)
+  cluster.paint(0, "red")
+  cluster.crash(0)
+  cluster.settle()
+  expect cluster.colors() == ["down", "-"]
+
+  cluster.restart(0)
+  cluster.settle()
+  expect cluster.colors() == ["red", "red"]
+}
+
+test "a node catches up on what it missed while it was down" {
+  var cluster = Cluster(2)
+  cluster.crash(1)
+  cluster.paint(0, "red")
+  cluster.tick()
+  cluster.restart(1)
+  expect cluster.colors() == ["red", "-"]
+
+  cluster.settle()
+  expect cluster.colors() == ["red", "red"]
+}
+
+test "each side of a split settles by itself, and they agree once it heals" {
+  var cluster = Cluster(3)
+  cluster.network.split([2])
+  cluster.paint(0, "red")
+  cluster.paint(2, "blue")
+  cluster.settle()
+  expect cluster.colors() == ["red", "red", "blue"]
+
+  cluster.network.heal()
+  cluster.settle()
+  expect cluster.colors() == ["blue", "blue", "blue"]
+}
