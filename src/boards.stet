@@ -1,0 +1,71 @@
+// Prints each person's board, with the gesture that is responsible for every property.
+import unicode
+import ./canvas { Canvas }
+import ./cluster { Cluster }
+import ./gestures { GestureId, Property, Value }
+import ./replica { Replica }
+
+// `people` has each person's name, here and below.
+pub fn gesture_name(id: GestureId, people: [Text]) -> Text { "{people[id.author]}#{id.number}" }
+
+pub fn show_all(cluster: Cluster, people: [Text]) -> Text {
+  var output = "", boards = Set<Text>(), running = 0
+  for person, name in people {
+    if cluster.node(person) is some(node) {
+      board = show(node.replica.canvas, people)
+      output.add("\n{name}'s board ({history(node.replica, people)})\n{board}")
+      boards.add(board)
+      running += 1
+    } else {
+      output.add("\n{name} is down\n")
+    }
+  }
+
+  if running > 1 {
+    output.add(if boards.size == 1 { "\nThe boards agree.\n" } else { "\nThe boards differ.\n" })
+  }
+
+  output
+}
+
+fn history(replica: Replica, people: [Text]) -> Text {
+  undo = replica.undo_stack.last().map(id => gesture_name(id, people)) else "nothing"
+  redo = replica.redo_stack.last().map(id => gesture_name(id, people)) else "nothing"
+  "can undo {undo}, can redo {redo}"
+}
+
+const columns: List<Property> = [:position, :color, :group]
+
+pub fn show(canvas: Canvas, people: [Text]) -> Text {
+  var rows = List<List<Text>>(), deletions = List<Text>()
+  for shape in canvas.names() {
+    if canvas.is_on_board(shape) {
+      rows.push([shape] + columns.map(property => cell(canvas, shape, property, people)))
+    } else if canvas.standing(shape, :deletion) is some(deletion) {
+      deletions.push("  {shape} was deleted by {gesture_name(deletion.by, people)}\n")
+    }
+  }
+
+  (if rows.is_empty() { "  no shapes\n" } else { indented_table(rows) }) + deletions.join("")
+}
+
+fn indented_table(rows: [List<Text>]) -> Text {
+  heading: List<Text> = ["shape"] + columns.map(property => "{property.name}")
+  unicode.format_table([heading] + rows, []).lines().map(line => "  {line}\n").join("")
+}
+
+fn cell(canvas: Canvas, shape: Text, property: Property, people: [Text]) -> Text {
+  write = canvas.visible(shape, property) else panic("a shape is created with all its properties")
+  note = if canvas.withdrawn.has(write.by) { ", undone" } else { "" }
+  "{value_text(write.value)} ({gesture_name(write.by, people)}{note})"
+}
+
+fn value_text(value: Value) -> Text {
+  match value {
+    :position(point) => "{point.x},{point.y}"
+    :color(color) => color
+    :group(some(name)) => "@{name}"
+    :group(none) => "-"
+    :deleted => "deleted"
+  }
+}
