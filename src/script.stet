@@ -1,0 +1,139 @@
+// Reads the scripts that drive the simulation. README.md describes their language.
+import ./edits { Edit, Operation, Target }
+import ./gestures { Person, Point }
+import ./network { Conditions, Delay, Loss, Percent }
+
+pub data Script { people: List<Text>, lines: List<Line> }
+
+// `text` is the line without its comment or extra spaces.
+pub data Line { text: Text, command: Command }
+
+pub type Command =
+  | act(Person, Request)
+  | crash(Person)
+  | restart(Person)
+  | split(List<Person>)
+  | heal
+  | network(Conditions)
+  | seed(Int)
+  | wait(Size)
+  | settle
+  | show
+
+pub type Request = gesture(Edit) | undo | redo
+
+pub table Problem | message: Str {
+  no_people       | "a script begins with its people, as in `people ann bo`"
+  repeated_person | "two people have the same name"
+  unknown_person  | "that name isn't among the people"
+  unprintable     | "the line has a control character"
+  bad_command     | "expected `NAME: GESTURE`, `crash NAME`, `restart NAME`, `split NAME...`, `heal`, `network ...`, `seed N`, `wait TICKS`, `settle` or `show`"
+  bad_gesture     | "expected `add SHAPE at X Y COLOR`, `move TARGET... by X Y`, `color TARGET... COLOR`, `group TARGET... as @GROUP`, `ungroup TARGET...`, `delete TARGET...`, `undo` or `redo`"
+  bad_name        | "a group's name is @ and a word, and a shape's name can't begin with @"
+  bad_number      | "expected a whole number that fits in 64 bits"
+  bad_wait        | "expected a number of ticks from 0 to 2^56"
+  bad_network     | "expected any of `loss 0..99`, `repeat 0..100` and `delay 1..4294967295`"
+}
+
+pub data Mistake { line_number: Int, problem: Problem }
+
+pub fn parse(source: Str) -> Script {
+  var people = List<Text>(), lines = List<Line>()
+  for index, line in source.lines() {
+    words = line.cut_text("//").0.words().list()
+    if words.is_empty() { continue }
+
+    {
+      if words.any(word => word.chars.any(c => c.is_unsafe_to_print())) { fail Problem.unprintable }
+      if people.is_empty() {
+        people = parse_people(words)
+      } else {
+        lines.push(Line { text: words.join(" "), command: parse_command(words, people) })
+      }
+    } catch problem {
+      fail Mistake { line_number: index + 1, problem }
+    }
+  }
+
+  if people.is_empty() { fail Mistake { line_number: 1, problem: :no_people } }
+  Script { people, lines }
+}
+
+fn parse_people(words: [Str]) -> List<Text> {
+  ["people", _, ..] = words else fail Problem.no_people
+  people: List<Text> = words[1..].map(name => "{name}")
+  if Set.of(people).size < people.size { fail Problem.repeated_person }
+  people
+}
+
+pub fn parse_command(words: [Str], people: [Text]) -> Command {
+  if words.first()?.strip_suffix(":") is some(name) {
+    return :act(person(name, people), parse_request(words[1..]))
+  }
+
+  match words {
+    ["crash", name] => :crash(person(name, people))
+    ["restart", name] => :restart(person(name, people))
+    ["split", _, ..] => :split(words[1..].map(name => person(name, people)))
+    ["heal"] => :heal
+    ["network", ..] => :network(parse_conditions(words[1..]))
+    ["seed", seed] => :seed(number(seed))
+    ["wait", ticks] => :wait(Size.of(number(ticks)) else fail Problem.bad_wait)
+    ["settle"] => :settle
+    ["show"] => :show
+    else => fail Problem.bad_command
+  }
+}
+
+fn parse_request(words: [Str]) -> Request {
+  match words {
+    ["undo"] => :undo
+    ["redo"] => :redo
+    ["add", name, "at", x, y, color] => {
+      :shape(shape) = target(name) else fail Problem.bad_name
+      :gesture(:add(shape, point(x, y), color))
+    }
+    ["move", _, .., "by", x, y] => change(words[1..words.size - 3], :move_by(point(x, y)))
+    ["color", _, .., color] => change(words[1..words.size - 1], :color(color))
+    ["group", _, .., "as", name] => {
+      :group(group) = target(name) else fail Problem.bad_name
+      change(words[1..words.size - 2], :group(group))
+    }
+    ["ungroup", _, ..] => change(words[1..], :ungroup)
+    ["delete", _, ..] => change(words[1..], :delete)
+    else => fail Problem.bad_gesture
+  }
+}
+
+// A condition that isn't named goes back to that of a perfect network.
+fn parse_conditions(words: [Str]) -> Conditions {
+  var conditions = Conditions {}
+  for pair in words.chunks(2) {
+    match pair {
+      ["loss", n] => conditions.loss = Loss.of(number(n)) else fail Problem.bad_network
+      ["repeat", n] => conditions.repeat = Percent.of(number(n)) else fail Problem.bad_network
+      ["delay", n] => conditions.delay = Delay.of(number(n)) else fail Problem.bad_network
+      else => fail Problem.bad_network
+    }
+  }
+
+  conditions
+}
+
+fn change(targets: [Str], take operation: Operation) -> Request {
+  :gesture(:change(targets.map(word => target(word)), operation))
+}
+
+fn target(word: Str) -> Target {
+  group = word.strip_prefix("@") else return :shape(word)
+  if group.is_empty() { fail Problem.bad_name }
+  :group(group)
+}
+
+fn person(name: Str, people: [Text]) -> Person {
+  people.find_where(each => each == name) else fail Problem.unknown_person
+}
+
+fn point(x: Str, y: Str) -> Point { Point { x: number(x), y: number(y) } }
+
+fn number(word: Str) -> Int { word.to_int() else fail Problem.bad_number }

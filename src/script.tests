@@ -1,0 +1,62 @@
+fn command(line: Str) -> Command { parse("people ann bo\n{line}").lines[0].command }
+
+fn by_bo(take request: Edit) -> Command { :act(1, :gesture(request)) }
+
+test command {
+  "bo: add box at 1 -2 #f00" => by_bo(:add("box", Point { x: 1, y: -2 }, "#f00"))
+  "bo: move by @as by 3 4"   => by_bo(:change([:shape("by"), :group("as")], :move_by(Point { x: 3, y: 4 })))
+  "bo: color box dot blue"   => by_bo(:change([:shape("box"), :shape("dot")], :color("blue")))
+  "bo: group box as @pair"   => by_bo(:change([:shape("box")], :group("pair")))
+  "bo: ungroup @pair"        => by_bo(:change([:group("pair")], :ungroup))
+  "bo: delete box"           => by_bo(:change([:shape("box")], :delete))
+  "ann: undo"                => :act(0, :undo)
+  "ann: redo"                => :act(0, :redo)
+  "crash bo"                 => :crash(1)
+  "restart bo"               => :restart(1)
+  "split bo ann"             => :split([1, 0])
+  "heal"                     => :heal
+  "network"                  => :network(Conditions { loss: 0, repeat: 0, delay: 1 })
+  "network delay 3 loss 99"  => :network(Conditions { loss: 99, repeat: 0, delay: 3 })
+  "network repeat 100"       => :network(Conditions { loss: 0, repeat: 100, delay: 1 })
+  "seed -7"                  => :seed(-7)
+  "wait 0"                   => :wait(0)
+  "settle"                   => :settle
+  "show"                     => :show
+}
+
+fn problem_with(line: Str) -> Problem? {
+  _ = command(line) catch mistake { return mistake.problem }
+  none
+}
+
+test problem_with {
+  "people cy"                              => :bad_command
+  "split"                                  => :bad_command
+  "cy: undo"                               => :unknown_person
+  "crash cy"                               => :unknown_person
+  "ann:"                                   => :bad_gesture
+  "ann: move by 1 1"                       => :bad_gesture
+  "ann: color blue"                        => :bad_gesture
+  "ann: delete"                            => :bad_gesture
+  "ann: add @box at 0 0 red"               => :bad_name
+  "ann: group box as pair"                 => :bad_name
+  "ann: delete @"                          => :bad_name
+  "ann: move box by 9223372036854775808 0" => :bad_number
+  "ann: color box \u{1b}[31m"              => :unprintable
+  "wait -1"                                => :bad_wait
+  "network loss 100"                       => :bad_network
+  "network delay 0"                        => :bad_network
+  "network repeat"                         => :bad_network
+}
+
+test "comments, blank lines and extra spaces are ignored" {
+  expect parse("// Two people.\n\npeople ann bo\r\n \tann:   undo  // nothing yet\n") == Script {
+    people: ["ann", "bo"],
+    lines: [Line { text: "ann: undo", command: :act(0, :undo) }],
+  }
+}
+
+test "a script begins with different people, and a mistake has its line number" {
+  expect parse(each("", "people", "show")) fails Mistake { line_number: 1, problem: :no_people }
+  expect parse("\npeople ann ann") fails Mistake { line_number: 2, problem: :repeated_person }
+}
