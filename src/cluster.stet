@@ -21,7 +21,7 @@ pub fn Cluster.node(self, person: Person) -> edit Node? {
 
 // Everything but the journal is lost, including messages that the node hadn't sent yet.
 pub fn Cluster.crash(edit self, person: Person) {
-  if @machines[person] is :up(node) { @machines[person] = :down(node.journal) }
+  if @machines[person] is :up(node) { @machines[person] = :down(copy node.journal) }
 }
 
 pub fn Cluster.restart(edit self, person: Person) {
