@@ -2,14 +2,23 @@
 import cli
 import io
 import system
+import ./invent
 import ./script
 import ./session
 
 // Simulates a shared whiteboard on which each person has their own undo and redo.
 type Options =
   | run(script: cli.File?)  // run a script, or standard input, and print each board
+  | invent(Invention)       // print a random script
+
+data Invention {
+  seed: Int = 1,                 // the same seed gives the same script
+  people: invent.Headcount = 3,  // how many people share the whiteboard
+  steps: Size = 40,              // how many gestures, undos, faults and waits
+}
 
 Options is cli.Cli
+Invention is cli.Cli
 
 fn main() -> u8 {
   options = cli.read<Options>("whiteboard") catch e { return cli.report(e) }
@@ -22,6 +31,7 @@ fn main() -> u8 {
       text = source.utf8() else return io.report(1, "whiteboard: the script isn't UTF-8")
       session.run(script.parse(text) catch mistake { return report_mistake(mistake) })
     }
+    :invent(wanted) => invent.script_text(wanted.seed, wanted.people, wanted.steps)
   }
 
   io.with_stdout(add => add(output)) catch e {

@@ -71,3 +71,12 @@ test "a script that can't be read" with scenarios {
       == CommandResult { exit_code: 2, stderr: "whiteboard: \"x\": no such file or folder\n" }
   })
 }
+
+test "an invented script can be run" with scenarios {
+  with_tool(() => {
+    invented = run_command("invent --seed 5 --people 4 --steps 30").stdout
+    expect invented.starts_with("people ann bo cy di\nseed 5\n")
+    expect output_of([invented]).contains("The boards agree.")
+    expect run_command("invent --people 0").exit_code == 2
+  })
+}

@@ -42,6 +42,8 @@ pub fn Network.heal(edit self) {
 
 pub fn Network.connects(self, a: Person, b: Person) -> Bool { @sides[a] == @sides[b] }
 
+pub fn Network.is_split(self) -> Bool { @sides.any(side => side != @sides[0]) }
+
 pub fn Network.is_idle(self) -> Bool { @in_flight.is_empty() }
 
 pub fn Network.send(edit self, envelope: Envelope) {
