@@ -1,0 +1,140 @@
+// A slow, plain whiteboard to test the real one against, written from SPEC.md and NOTES.md. It
+// shares only the types of requests with the program. It has no network: it's told how many of each
+// person's actions have arrived, and paints their gestures on an empty board from first to last.
+import ./edits { Edit, Target }
+import ./script { Request }
+
+// Each value is kept as the text that a board shows.
+data Gesture { time: Int, author: Int, name: Text, verb: Text, sets: List<(Text, Text, Text)> }
+
+data Cell { value: Text, by: Text }
+
+data Board { present: Set<Text>, deleted_by: Map<Text, Text>, cells: Map<(Text, Text), Cell> }
+
+// What one person had done after some number of actions. Each Int is a position in `gestures`.
+data History { made: List<Int> = [], standing: List<Int> = [], redoable: List<Int> = [] }
+
+pub type Model { people: List<Text>, gestures: List<Gesture> = [], pasts: List<List<History>> }
+
+pub fn Model.new(people: [Text]) -> Model { Model { people, pasts: people.map(_ => [History {}]) } }
+
+pub fn Model.action_counts(self) -> List<Size> { @pasts.map(past => Size(past.size - 1)) }
+
+// Returns the name of the gesture that was made, undone or redone, or none for a refusal.
+pub fn Model.act(edit self, person: Int, request: Request, arrived: [Size]) -> Text? {
+  var history = copy @pasts[person][@pasts[person].size - 1], subject = @gestures.size
+  match request {
+    :undo => {
+      subject = try history.standing.pop()
+      history.redoable.push(subject)
+    }
+    :redo => {
+      subject = try history.redoable.pop()
+      history.standing.push(subject)
+    }
+    :gesture(wanted) => {
+      (verb, sets) = try interpret(wanted, @board(arrived))
+      time = 1 + (@known(arrived).last().map(at => @gestures[at].time) else 0)
+      name = "{@people[person]}#{history.made.size + 1}"
+      @gestures.push(Gesture { time, author: person, name, verb, sets })
+      history = History { made: history.made + [subject], standing: history.standing + [subject] }
+    }
+  }
+
+  @pasts[person].push(history)
+  @gestures[subject].name
+}
+
+// Returns the board's lines, with one space between columns and no heading.
+pub fn Model.lines(self, arrived: [Size]) -> List<Text> {
+  board = @board(arrived)
+  var lines = board.present.keys().sorted().map(shape => {
+    cells = ["position", "color", "group"].map(property => board.cells[(shape, "{property}")])
+    "{shape} {cells.map(cell => "{cell.value} ({cell.by})").join(" ")}"
+  })
+
+  if lines.is_empty() { lines.push("no shapes") }
+  for shape in board.deleted_by.keys().sorted() {
+    if not board.present.has(shape) {
+      lines.push("{shape} was deleted by {board.deleted_by[shape]}")
+    }
+  }
+
+  lines
+}
+
+fn Model.known(self, arrived: [Size]) -> List<Int> {
+  var known = List<Int>()
+  for person, count in arrived { known.extend(@pasts[person][count].made) }
+  known.sorted_by(at => (@gestures[at].time, @gestures[at].author))
+}
+
+fn Model.board(self, arrived: [Size]) -> Board {
+  var board = Board { present: Set(), deleted_by: Map(), cells: Map() }
+  known = @known(arrived)
+
+  // Beneath everything else lie the values that shapes were created with.
+  for gesture in known.map(at => @gestures[at]).filter(gesture => gesture.verb == "add") {
+    for (shape, property, value) in gesture.sets {
+      board.cells[(shape, property)] = Cell { value, by: "{gesture.name}, undone" }
+    }
+  }
+
+  for at in known {
+    gesture = @gestures[at]
+    if not @pasts[gesture.author][arrived[gesture.author]].standing.has(at) { continue }
+    for (shape, property, value) in gesture.sets {
+      if gesture.verb == "delete" {
+        _ = board.present.swap_remove(shape)
+        board.deleted_by[shape] = gesture.name
+      } else {
+        board.present.add(shape)
+        board.cells[(shape, property)] = Cell { value, by: gesture.name }
+      }
+    }
+  }
+
+  board
+}
+
+// Returns a verb and each (shape, property, value) that it sets, or none if it makes no sense.
+fn interpret(wanted: Edit, board: Board) -> (Text, List<(Text, Text, Text)>)? {
+  match wanted {
+    :add(shape, at, color) => {
+      if board.present.has(shape) { return none }
+      (
+        "add",
+        [(shape, "position", "{at.x},{at.y}"), (shape, "color", color), (shape, "group", "-")],
+      )
+    }
+    :change(targets, operation) => {
+      present = board.present.keys()
+      if not targets.all(target => present.any(shape => covers(target, shape, board))) {
+        return none
+      }
+
+      shapes = present.filter(shape => targets.any(target => covers(target, shape, board)))
+      (
+        if operation is :delete { "delete" } else { "change" },
+        shapes.map(shape => match operation {
+          :move_by(offset) => {
+            from = board.cells[(shape, "position")].value.split(',')
+              .map(n => n.to_int() else panic("a number"))
+            (shape, "position", "{from[0] + offset.x},{from[1] + offset.y}")
+          }
+          :color(color) => (shape, "color", color)
+          :group(name) => (shape, "group", "@{name}")
+          :ungroup => (shape, "group", "-")
+          :delete => (shape, "", "")
+        }),
+      )
+    }
+  }
+}
+
+fn covers(target: Target, shape: Text, board: Board) -> Bool {
+  match target {
+    :shape(name) => name == shape
+    :group(name) => board.cells[(shape, "group")].value == "@{name}"
+  }
+}
