@@ -55,13 +55,28 @@ pub fn Canvas.restore(edit self, id: GestureId) {
   _ = @withdrawn.swap_remove(id)
 }
 
-// Whatever a standing gesture later than `id` showed before, it still shows.
+// Whatever a standing gesture later than `id` showed before, it still shows, and whatever it
+// deleted stays deleted.
 pub spec fn keeps_later_work(before: Canvas, after: Canvas, id: GestureId) -> Bool {
+  keeps_later_values(before, after, id) and keeps_later_deletions(before, after, id)
+}
+
+spec fn keeps_later_values(before: Canvas, after: Canvas, id: GestureId) -> Bool {
   every shape: Text, property: Property {
     if before.visible(shape, property) is some(write)
         and write.by > id
         and not before.withdrawn.has(write.by) {
       after.visible(shape, property) == write
+    }
+  }
+}
+
+spec fn keeps_later_deletions(before: Canvas, after: Canvas, id: GestureId) -> Bool {
+  every shape: Text {
+    if before.standing(shape, :deletion) is some(deletion)
+        and deletion.by > id
+        and not before.is_on_board(shape) {
+      not after.is_on_board(shape)
     }
   }
 }
@@ -84,6 +99,13 @@ pub fn Canvas.standing(self, shape: Text, property: Property) -> Write? {
 // A shape is on the board if the latest standing gesture that touched it didn't delete it. So
 // neither undoing its creation nor redoing its deletion takes it from under someone's later work.
 pub fn Canvas.is_on_board(self, shape: Text) -> Bool {
+  // Only a deletion that's at least as late can hide someone's standing work.
+  claim every property: Property {
+    if property != :deletion and @standing(shape, property) is some(write) {
+      result or (@standing(shape, :deletion) is some(deleted) and deleted.by >= write.by)
+    }
+  }
+
   deletion = @standing(shape, :deletion)
   outlasts(@standing(shape, :position), deletion)
     or outlasts(@standing(shape, :color), deletion)
@@ -98,6 +120,17 @@ fn outlasts(change: Write?, deletion: Write?) -> Bool {
 // Returns the write that the board shows for a property. A shape that has outlived its creation
 // falls back on the values that it was created with.
 pub fn Canvas.visible(self, shape: Text, property: Property) -> Write? {
+  // The gesture that's named did set this value, and only a creation shows once it's withdrawn.
+  claim if result is some(write) {
+    @holds(shape, property, write) and (write.is_initial or not @withdrawn.has(write.by))
+  }
+
+  claim if property != :deletion
+      and @is_on_board(shape)
+      and @standing(shape, property) is some(write) {
+    result == write
+  }
+
   if property == :deletion or not @is_on_board(shape) { return none }
   @standing(shape, property) else (try @registers.get((shape, property))).initial()
 }

@@ -1,5 +1,5 @@
 // One person's copy of the whiteboard, with their private undo and redo history.
-import ./canvas { Canvas, keeps_later_work }
+import ./canvas { Canvas, keeps_later_work, write_of }
 import ./gestures { Action, Change, GestureId, Person, Property }
 
 pub type Replica {
@@ -71,6 +71,19 @@ pub fn Replica.apply(edit self, action: Action) {
 
   // The same goes for an undo or a redo that comes from another node.
   claim action.step is :made(_) or keeps_later_work(old @canvas, @canvas, action.gesture)
+
+  // A gesture arrives whole, and no part of it is left standing once it's undone.
+  claim if action.step is :made(changes) {
+    every change in changes {
+      @canvas.holds(change.shape, change.value.property(), write_of(action.gesture, change))
+    }
+  }
+
+  claim if action.step is :undone {
+    every shape: Text, property: Property {
+      @canvas.standing(shape, property)?.by != action.gesture
+    }
+  }
 
   // The history is private: what other people do never changes it.
   claim if action.gesture.author != @owner {
