@@ -23,3 +23,16 @@
 5. Every property shows the latest gesture that set it and isn't undone, and names that gesture.
 6. Once messages get through, everyone has the same board, whatever was lost, repeated or reordered.
 7. A crash loses nothing from my board or from my undo and redo history.
+
+## Other rules
+- My new gesture ends my chance to redo. Other people's gestures don't.
+- Undoing a gesture that others have completely covered still takes one step, and changes nothing
+  visible until they undo theirs.
+- A position is one property. A move records where each shape ends up, so two moves made at the same
+  time don't add up, and undoing mine doesn't shift a shape that you moved afterward.
+- A shape is in at most one group, and groups don't nest. A gesture on a group covers the members on
+  its author's board at that moment. Grouping into a name that's in use joins that group.
+- A shape's name is its identity. Two people who add the same name at once get one shape. A deleted
+  name can be added again, which sets all of its properties anew and keeps its history beneath.
+- A gesture is refused as a whole if any target is missing, or a position wouldn't fit in 64 bits.
+- The people are fixed for a run and follow the rules. A journal is never lost or damaged.
