@@ -134,13 +134,13 @@ pub fn redo_reverses_undo(before: Replica) -> ProofOnly<Bool> {
 
   var after = copy before
   if after.undo() is not none { _ = after.redo() }
-  proof_only(
-    after.undo_stack == before.undo_stack
-      and after.redo_stack == before.redo_stack
-      and every shape: Text,
-    property: Property {
-      after.canvas.is_on_board(shape) == before.canvas.is_on_board(shape)
-        and after.canvas.visible(shape, property) == before.canvas.visible(shape, property)
-    },
-  )
+  has_same_history = after.undo_stack == before.undo_stack and after.redo_stack == before.redo_stack
+  proof_only(has_same_history and looks_the_same(after.canvas, before.canvas))
+}
+
+spec fn looks_the_same(a: Canvas, b: Canvas) -> Bool {
+  every shape: Text, property: Property {
+    a.is_on_board(shape) == b.is_on_board(shape)
+      and a.visible(shape, property) == b.visible(shape, property)
+  }
 }
