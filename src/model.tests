@@ -20,7 +20,7 @@ pub fn Model.new(people: [Text]) -> Model { Model { people, pasts: people.map(_ 
 
 pub fn Model.action_counts(self) -> List<Size> { @pasts.map(past => Size(past.size - 1)) }
 
-// Returns the name of the gesture that was made, undone or redone, or none for a refusal.
+// Returns what the command reports, or none for a refusal.
 pub fn Model.act(edit self, person: Int, request: Request, arrived: [Size]) -> Text? {
   var history = copy @pasts[person][@pasts[person].size - 1], subject = @gestures.size
   match request {
@@ -42,18 +42,50 @@ pub fn Model.act(edit self, person: Int, request: Request, arrived: [Size]) -> T
   }
 
   @pasts[person].push(history)
-  @gestures[subject].name
+  name = @gestures[subject].name
+  match request {
+    :undo => " -> undid {name}"
+    :redo => " -> redid {name}"
+    :gesture(_) => " -> {name}"
+  }
 }
 
-// Returns the board's lines, with one space between columns and no heading.
-pub fn Model.lines(self, arrived: [Size]) -> List<Text> {
+// Returns the lines that `show` prints, with one space between columns and no blank lines. A node
+// that's down has none in place of what has arrived.
+pub fn Model.show(self, nodes: [List<Size>?]) -> List<Text> {
+  var lines = List<Text>(), boards = List<List<Text>>()
+  for person, name in @people {
+    if nodes[person] is some(arrived) {
+      history = @pasts[person][@pasts[person].size - 1]
+      (undo, redo) = (@next_of(history.standing), @next_of(history.redoable))
+      board = @lines(arrived)
+      lines += ["{name}'s board (can undo {undo}, can redo {redo})"] + board
+      boards.push(board)
+    } else {
+      lines.push("{name} is down")
+    }
+  }
+
+  if boards.size >= 2 {
+    all_agree = boards.all(board => board == boards[0])
+    lines.push(if all_agree { "The boards agree." } else { "The boards differ." })
+  }
+
+  lines
+}
+
+fn Model.next_of(self, stack: [Int]) -> Text {
+  if stack.last() is some(at) { @gestures[at].name } else { "nothing" }
+}
+
+fn Model.lines(self, arrived: [Size]) -> List<Text> {
   board = @board(arrived)
   var lines = board.present.keys().sorted().map(shape => {
     cells = ["position", "color", "group"].map(property => board.cells[(shape, "{property}")])
     "{shape} {cells.map(cell => "{cell.value} ({cell.by})").join(" ")}"
   })
 
-  if lines.is_empty() { lines.push("no shapes") }
+  lines.insert(0, if lines.is_empty() { "no shapes" } else { "shape position color group" })
   for shape in board.deleted_by.keys().sorted() {
     if not board.present.has(shape) {
       lines.push("{shape} was deleted by {board.deleted_by[shape]}")

@@ -2,19 +2,16 @@ import ./invent
 import ./model { Model }
 import ./node { Node }
 
-fn printed_lines(node: Node, people: [Text]) -> List<Text> {
-  lines =
-    boards.show(node.replica.canvas, people).lines().map(line => line.words().list().join(" "))
-  lines.filter(line => line != "shape position color group")
+fn printed_lines(cluster: Cluster, people: [Text]) -> List<Text> {
+  lines = boards.show_all(cluster, people).lines().map(line => line.words().list().join(" "))
+  lines.filter(line => not line.is_empty())
 }
 
 // The model applies each gesture whole, so agreeing with it at every moment also shows that no
 // board ever holds part of one.
 fn expect_same_boards(cluster: Cluster, model: Model, people: [Text]) {
-  for person in 0..people.size {
-    node = cluster.node(person) else continue
-    expect printed_lines(node, people) == model.lines(node.progress())
-  }
+  arrived = List.filled_by(people.size, person => cluster.node(person)?.progress())
+  expect printed_lines(cluster, people) == model.show(arrived)
 }
 
 fn expect_same_answer(
@@ -30,16 +27,18 @@ fn expect_same_answer(
     none
   }
 
-  match execute(edit cluster, :act(person, request)) {
-    :acted(action) => expect boards.gesture_name(action.gesture, people) == expected
-    else => expect expected is none
+  outcome = execute(edit cluster, :act(person, request))
+  if outcome is :refused(_) {
+    expect expected is none
+  } else {
+    expect outcome_text(outcome, people) == expected
   }
 }
 
 fn expect_redo_reverses_undo(take node: Node, people: [Text]) {
-  before = printed_lines(node, people)
+  before = boards.show(node.replica.canvas, people)
   if node.undo() is not none { expect node.redo() is not none }
-  expect printed_lines(node, people) == before
+  expect boards.show(node.replica.canvas, people) == before
 }
 
 fn expect_restart_loses_nothing(node: Node, people: [Text]) {
