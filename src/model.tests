@@ -14,9 +14,24 @@ data Board { present: Set<Text>, deleted_by: Map<Text, Text>, cells: Map<(Text, 
 // What one person had done after some number of actions. Each Int is a position in `gestures`.
 data History { made: List<Int> = [], standing: List<Int> = [], redoable: List<Int> = [] }
 
-pub type Model { people: List<Text>, gestures: List<Gesture> = [], pasts: List<List<History>> }
+pub type Model {
+  people: List<Text>,
+  gestures: List<Gesture> = [],
+  pasts: List<List<History>>,
+  // What had arrived when a person had taken this many actions and took the last of them.
+  causes: Map<(Int, Int), List<Size>> = Map(),
+}
 
 pub fn Model.new(people: [Text]) -> Model { Model { people, pasts: people.map(_ => [History {}]) } }
+
+// Whether every action that has arrived came with all that its author had seen.
+pub fn Model.has_all_causes(self, arrived: [Size]) -> Bool {
+  every author, count in arrived { count == 0 or covers_all(arrived, @causes[(author, count)]) }
+}
+
+pub fn covers_all(arrived: [Size], needed: [Size]) -> Bool {
+  every person, count in needed { arrived[person] >= count }
+}
 
 pub fn Model.action_counts(self) -> List<Size> { @pasts.map(past => Size(past.size - 1)) }
 
@@ -41,6 +56,7 @@ pub fn Model.act(edit self, person: Int, request: Request, arrived: [Size]) -> T
     }
   }
 
+  @causes[(person, @pasts[person].size)] = copy arrived
   @pasts[person].push(history)
   name = @gestures[subject].name
   match request {
@@ -146,20 +162,23 @@ fn interpret(wanted: Edit, board: Board) -> (Text, List<(Text, Text, Text)>)? {
       }
 
       shapes = present.filter(shape => targets.any(target => covers(target, shape, board)))
-      (
-        if operation is :delete { "delete" } else { "change" },
-        shapes.map(shape => match operation {
+      var sets = List<(Text, Text, Text)>()
+      for shape in shapes {
+        sets.push(match operation {
           :move_by(offset) => {
             from = board.cells[(shape, "position")].value.split(',')
-              .map(n => n.to_int() else panic("a number"))
-            (shape, "position", "{from[0] + offset.x},{from[1] + offset.y}")
+              .map(n => i128(n.to_int() else panic("a number")))
+            (x, y) = (try Int.of(from[0] + offset.x), try Int.of(from[1] + offset.y))
+            (shape, "position", "{x},{y}")
           }
           :color(color) => (shape, "color", color)
           :group(name) => (shape, "group", "@{name}")
           :ungroup => (shape, "group", "-")
           :delete => (shape, "", "")
-        }),
-      )
+        })
+      }
+
+      (if operation is :delete { "delete" } else { "change" }, sets)
     }
   }
 }

@@ -1,38 +1,80 @@
+import random { Rng }
 import ./invent
-import ./model { Model }
-import ./node { Node }
+import ./model { Model, covers_all }
+import ./node { Node, Progress }
 
-fn printed_lines(cluster: Cluster, people: [Text]) -> List<Text> {
-  lines = boards.show_all(cluster, people).lines().map(line => line.words().list().join(" "))
-  lines.filter(line => not line.is_empty())
+// Takes each command on both a cluster and the model. `arrived` is what each node had when it was
+// last seen running.
+type Trial { people: List<Text>, cluster: Cluster, model: Model, arrived: List<Progress> }
+
+fn Trial.new(people: [Text]) -> Trial {
+  arrived = people.map(_ => List.filled(people.size, Size(0)))
+  Trial { people, cluster: Cluster(people.size), model: Model(people), arrived }
+}
+
+fn Trial.follow(edit self, command: Command) {
+  match command {
+    :act(person, request) => {
+      @expect_same_answer(person, request)
+      if @cluster.node(person) is some(node) { expect_redo_reverses_undo(node, @people) }
+    }
+    :wait(ticks) => for _ in 0..ticks {
+      _ = execute(edit @cluster, :wait(1))
+      @expect_same_boards()
+    }
+    :crash(person) => {
+      if @cluster.node(person) is some(node) { expect_restart_loses_nothing(node, @people) }
+      _ = execute(edit @cluster, command)
+    }
+    :settle => {
+      _ = execute(edit @cluster, command)
+      @expect_neighbors_in_step()
+    }
+    else => _ = execute(edit @cluster, command)
+  }
+
+  @expect_same_boards()
 }
 
 // The model applies each gesture whole, so agreeing with it at every moment also shows that no
 // board ever holds part of one.
-fn expect_same_boards(cluster: Cluster, model: Model, people: [Text]) {
-  arrived = List.filled_by(people.size, person => cluster.node(person)?.progress())
-  expect printed_lines(cluster, people) == model.show(arrived)
-}
+fn Trial.expect_same_boards(edit self) {
+  nodes = List.filled_by(@people.size, person => @cluster.node(person)?.progress())
 
-fn expect_same_answer(
-  edit cluster: Cluster,
-  edit model: Model,
-  person: Person,
-  request: Request,
-  people: [Text],
-) {
-  expected = if cluster.node(person) is some(node) {
-    model.act(person, request, node.progress())
-  } else {
-    none
+  // The model takes a node's word for what has arrived, so that has to be believable.
+  for person, progress in nodes {
+    arrived = progress else continue
+    expect covers_all(arrived, @arrived[person]) and @model.has_all_causes(arrived)
+    expect arrived[person] == @model.action_counts()[person]
+    @arrived[person] = arrived
   }
 
-  outcome = execute(edit cluster, :act(person, request))
+  printed = boards.show_all(@cluster, @people).lines().map(line => line.words().list().join(" "))
+  expect printed.filter(line => not line.is_empty()) == @model.show(nodes)
+}
+
+fn Trial.expect_same_answer(edit self, person: Person, request: Request) {
+  is_up = @cluster.node(person) is not none
+  expected = if is_up { @model.act(person, request, @arrived[person]) } else { none }
+  outcome = execute(edit @cluster, :act(person, request))
   if outcome is :refused(_) {
     expect expected is none
   } else {
-    expect outcome_text(outcome, people) == expected
+    expect outcome_text(outcome, @people) == expected
   }
+}
+
+fn Trial.expect_neighbors_in_step(self) {
+  for a in 0..@people.size {
+    for b in 0..a {
+      (some(first), some(second)) = (@cluster.node(a), @cluster.node(b)) else continue
+      if @cluster.network.connects(a, b) { expect first.progress() == second.progress() }
+    }
+  }
+}
+
+fn Trial.expect_everyone_has_everything(self) {
+  for arrived in @arrived { expect arrived == @model.action_counts() }
 }
 
 fn expect_redo_reverses_undo(take node: Node, people: [Text]) {
@@ -50,31 +92,11 @@ fn expect_restart_loses_nothing(node: Node, people: [Text]) {
 fn check_against_model(seed: Int, headcount: invent.Headcount, steps: Size, network: Str) {
   text = invent.script_text(seed, headcount, steps)
   Script { people, lines } = script.parse(text.replace("loss 25 repeat 10 delay 4", network))
-  var cluster = Cluster(people.size), model = Model(people)
-  for line in lines {
-    match line.command {
-      :act(person, request) => {
-        expect_same_answer(edit cluster, edit model, person, request, people)
-        if cluster.node(person) is some(node) { expect_redo_reverses_undo(node, people) }
-      }
-      :wait(ticks) => for _ in 0..ticks {
-        cluster.tick()
-        expect_same_boards(cluster, model, people)
-      }
-      :crash(person) => {
-        if cluster.node(person) is some(node) { expect_restart_loses_nothing(node, people) }
-        _ = execute(edit cluster, line.command)
-      }
-      else => _ = execute(edit cluster, line.command)
-    }
+  var trial = Trial(people)
+  for line in lines { trial.follow(line.command) }
 
-    expect_same_boards(cluster, model, people)
-  }
-
-  // The script ends with every fault over, so everyone has every action that was ever accepted.
-  for person in 0..people.size {
-    expect cluster.node(person)?.progress() == model.action_counts()
-  }
+  // The script ends with every fault over.
+  trial.expect_everyone_has_everything()
 }
 
 table Weather | conditions: Str {
@@ -94,4 +116,54 @@ test "every board matches the model at every moment" (seed: Int, crowd: Crowd, w
 test "a long session matches the model" {
   set_time_limit(120s)
   check_against_model(1, 3, 800, Weather.lossy.conditions)
+}
+
+// An invented script leaves out whatever the program refuses, starts with shapes that everyone has,
+// and settles only when nothing is wrong. A session of these requests does none of that.
+const rough_requests: List<Text> = [
+  "add box at 0 0 red",
+  "add box at 9223372036854775807 1 teal",
+  "add dot at -1 2 blue",
+  "move box by 1 0",
+  "move dot box by -1 -9223372036854775807",
+  "move @pair dot by 0 3",
+  "color box green",
+  "color @pair pink",
+  "group box dot as @pair",
+  "group box as @solo",
+  "ungroup @pair",
+  "delete box",
+  "delete @pair",
+  "undo",
+  "undo",
+  "undo",
+  "undo",
+  "redo",
+  "redo",
+]
+
+fn rough_line(edit rng: Rng, people: [Text]) -> Text {
+  (name, other) = (people[rng.below(people.size)], people[rng.below(people.size)])
+  match rng.below(32) {
+    0 => "crash {name}"
+    1..=2 => "restart {name}"
+    3 => "split {name} {other}"
+    4 => "heal"
+    5..=6 => "wait {1 + rng.below(3)}"
+    7 => "settle"
+    else => "{name}: {rough_requests[rng.below(rough_requests.size)]}"
+  }
+}
+
+test "commands that nobody has vetted match the model too" (seed: Int, weather: Weather) {
+  set_time_limit(120s)
+  var trial = Trial(["ann", "bo", "cy"]), rng = random.stream(seed, 1)
+  var lines: List<Text> = ["seed {seed}", "network {weather.conditions}"]
+  for _ in 0..100 { lines.push(rough_line(edit rng, trial.people)) }
+  lines += ["restart ann", "restart bo", "restart cy", "heal", "settle"]
+  for line in lines {
+    trial.follow(script.parse_command(line.words().list(), trial.people))
+  }
+
+  trial.expect_everyone_has_everything()
 }
