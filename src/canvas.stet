@@ -15,6 +15,11 @@ pub spec fn Canvas.holds(self, shape: Text, property: Property, write: Write) ->
   @registers.get((shape, property)) is some(register) and register.writes.has(write)
 }
 
+// Whether a gesture that isn't withdrawn has made this write.
+pub spec fn Canvas.stands(self, shape: Text, property: Property, write: Write) -> Bool {
+  @holds(shape, property, write) and not @withdrawn.has(write.by)
+}
+
 pub fn write_of(id: GestureId, change: Change) -> Write {
   Write { by: id, value: change.value, is_initial: change.is_initial }
 }
@@ -83,14 +88,9 @@ spec fn keeps_later_deletions(before: Canvas, after: Canvas, id: GestureId) -> B
 
 // Returns the latest write to the property that isn't withdrawn, even if the shape is deleted.
 pub fn Canvas.standing(self, shape: Text, property: Property) -> Write? {
-  claim if result is some(winner) {
-    @holds(shape, property, winner) and not @withdrawn.has(winner.by)
-  }
-
+  claim if result is some(winner) { @stands(shape, property, winner) }
   claim every write: Write {
-    if @holds(shape, property, write) and not @withdrawn.has(write.by) {
-      result is some(winner) and write.by <= winner.by
-    }
+    if @stands(shape, property, write) { result is some(winner) and write.by <= winner.by }
   }
 
   (try @registers.get((shape, property))).standing(@withdrawn)
@@ -106,10 +106,27 @@ pub fn Canvas.is_on_board(self, shape: Text) -> Bool {
     }
   }
 
+  // It's off the board if its latest standing gesture deleted it, or if none on it stands.
+  claim every deletion: Write {
+    if @stands(shape, :deletion, deletion) and @has_no_work_after(shape, deletion.by) { not result }
+  }
+
+  claim if result {
+    any property: Property, write: Write {
+      property != :deletion and @stands(shape, property, write)
+    }
+  }
+
   deletion = @standing(shape, :deletion)
   outlasts(@standing(shape, :position), deletion)
     or outlasts(@standing(shape, :color), deletion)
     or outlasts(@standing(shape, :group), deletion)
+}
+
+spec fn Canvas.has_no_work_after(self, shape: Text, id: GestureId) -> Bool {
+  every property: Property, write: Write {
+    if property != :deletion and @stands(shape, property, write) { write.by <= id }
+  }
 }
 
 fn outlasts(change: Write?, deletion: Write?) -> Bool {
@@ -131,11 +148,26 @@ pub fn Canvas.visible(self, shape: Text, property: Property) -> Write? {
     result == write
   }
 
+  // With no change to it standing, the property comes from the shape's latest creation.
+  claim if property != :deletion and @is_on_board(shape) and @standing(shape, property) is none {
+    every write: Write {
+      if @holds(shape, property, write) and write.is_initial {
+        result is some(latest) and latest.is_initial and write.by <= latest.by
+      }
+    }
+  }
+
+  claim if property == :deletion or not @is_on_board(shape) { result is none }
+
   if property == :deletion or not @is_on_board(shape) { return none }
   @standing(shape, property) else (try @registers.get((shape, property))).initial()
 }
 
 // Returns the name of every shape that has ever been created, in order.
 pub fn Canvas.names(self) -> List<Text> {
+  claim every shape: Text, write: Write {
+    if @holds(shape, :position, write) { result.has(shape) }
+  }
+
   @registers.keys().filter(key => key.1 == :position).map(key => key.0).sorted()
 }

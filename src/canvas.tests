@@ -73,3 +73,14 @@ test "a deletion hides earlier work until it's withdrawn, and gives way to later
 }
 
 test "shapes are named in order" { expect two_shapes().names() == ["box", "dot"] }
+
+test "a shape that has outlived two creations shows the later one" {
+  var canvas = two_shapes()
+  canvas.add(id(2, bo), [Change { shape: "box", value: :color("teal"), is_initial: true }])
+  canvas.add(id(3, bo), [Change { shape: "box", value: :group("pair") }])
+  canvas.withdraw(id(2, bo))
+  expect canvas.color("box") == "red"
+
+  canvas.withdraw(id(1, ann))
+  expect canvas.color("box") == "teal"
+}

@@ -32,4 +32,11 @@ pub fn Register.standing(self, withdrawn: Set<GestureId>) -> Write? {
 }
 
 // Returns the value that the shape was last created with, even if that gesture is withdrawn.
-pub fn Register.initial(self) -> Write? { @writes.last_where(write => write.is_initial) }
+pub fn Register.initial(self) -> Write? {
+  claim if result is some(latest) { @writes.has(latest) and latest.is_initial }
+  claim every write in @writes {
+    not write.is_initial or (result is some(latest) and write.by <= latest.by)
+  }
+
+  @writes.last_where(write => write.is_initial)
+}
