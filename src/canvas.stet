@@ -24,15 +24,24 @@ pub fn write_of(id: GestureId, change: Change) -> Write {
   Write { by: id, value: change.value, is_initial: change.is_initial }
 }
 
+// Whether a gesture that makes these changes makes this write.
+pub spec fn makes(
+  id: GestureId,
+  changes: [Change],
+  shape: Text,
+  property: Property,
+  write: Write,
+) -> Bool {
+  any change in changes {
+    change.shape == shape and change.value.property() == property and write == write_of(id, change)
+  }
+}
+
 pub fn Canvas.add(edit self, id: GestureId, changes: [Change]) {
   // All of a gesture's changes are added, and no other write is added or lost.
   claim every shape: Text, property: Property, write: Write {
     @holds(shape, property, write)
-      == ((old self).holds(shape, property, write) or any change in changes {
-        change.shape == shape
-          and change.value.property() == property
-          and write == write_of(id, change)
-      })
+      == ((old self).holds(shape, property, write) or makes(id, changes, shape, property, write))
   }
 
   claim identical(@withdrawn, old @withdrawn)

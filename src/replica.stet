@@ -1,6 +1,7 @@
 // One person's copy of the whiteboard, with their private undo and redo history.
-import ./canvas { Canvas, keeps_later_work, write_of }
+import ./canvas { Canvas, keeps_later_work, makes, write_of }
 import ./gestures { Action, Change, GestureId, Person, Property }
+import ./register { Write }
 
 pub type Replica {
   pub readonly owner: Person,
@@ -24,12 +25,34 @@ spec fn has_no_repeats(ids: [GestureId]) -> Bool {
   }
 }
 
+// Whether the action is a gesture that makes this write.
+pub spec fn writes(action: Action, shape: Text, property: Property, write: Write) -> Bool {
+  action.step is :made(changes) and makes(action.gesture, changes, shape, property, write)
+}
+
+// The action adds, withdraws or restores its own gesture, and leaves every other as it was.
+pub spec fn does_just(action: Action, before: Canvas, after: Canvas) -> Bool {
+  (every shape: Text, property: Property, write: Write {
+    after.holds(shape, property, write)
+      == (before.holds(shape, property, write) or writes(action, shape, property, write))
+  })
+    and every id: GestureId {
+      after.withdrawn.has(id)
+        == if id != action.gesture or action.step is :made(_) {
+          before.withdrawn.has(id)
+        } else {
+          action.step is :undone
+        }
+    }
+}
+
 pub fn Replica.new(owner: Person) -> Replica { Replica { owner } }
 
 // Makes a gesture, and returns the action to tell the others.
 pub fn Replica.make(edit self, take changes: List<Change>) -> Action {
   claim result.gesture.author == @owner and result.gesture.time > old @clock
   claim @undo_stack == old @undo_stack + [result.gesture] and @redo_stack.is_empty()
+  claim result.step == :made(old changes) and does_just(result, old @canvas, @canvas)
 
   gesture = GestureId { time: @clock + 1, author: @owner, number: @gestures_made + 1 }
   action = Action { gesture, step: :made(changes) }
@@ -46,6 +69,12 @@ pub fn Replica.undo(edit self) -> Action? {
     @canvas.withdrawn.has(id) == ((old @canvas).withdrawn.has(id) or result?.gesture == id)
   }
 
+  claim if result is some(action) {
+    does_just(action, old @canvas, @canvas)
+  } else {
+    identical(self, old self)
+  }
+
   action = Action { gesture: try @undo_stack.last(), step: :undone }
   @apply(action)
   action
@@ -60,6 +89,12 @@ pub fn Replica.redo(edit self) -> Action? {
     @canvas.withdrawn.has(id) == ((old @canvas).withdrawn.has(id) and result?.gesture != id)
   }
 
+  claim if result is some(action) {
+    does_just(action, old @canvas, @canvas)
+  } else {
+    identical(self, old self)
+  }
+
   action = Action { gesture: try @redo_stack.last(), step: :redone }
   @apply(action)
   action
@@ -72,7 +107,9 @@ pub fn Replica.apply(edit self, action: Action) {
   // The same goes for an undo or a redo that comes from another node.
   claim action.step is :made(_) or keeps_later_work(old @canvas, @canvas, action.gesture)
 
-  // A gesture arrives whole, and no part of it is left standing once it's undone.
+  claim does_just(action, old @canvas, @canvas)
+
+  // A gesture arrives whole. No part of it stands once it's undone, and all of it once it's redone.
   claim if action.step is :made(changes) {
     every change in changes {
       @canvas.holds(change.shape, change.value.property(), write_of(action.gesture, change))
@@ -82,6 +119,14 @@ pub fn Replica.apply(edit self, action: Action) {
   claim if action.step is :undone {
     every shape: Text, property: Property {
       @canvas.standing(shape, property)?.by != action.gesture
+    }
+  }
+
+  claim if action.step is :redone {
+    every shape: Text, property: Property, write: Write {
+      if (old @canvas).holds(shape, property, write) and write.by == action.gesture {
+        @canvas.stands(shape, property, write)
+      }
     }
   }
 
