@@ -14,15 +14,30 @@ pub type Replica {
   // Only the owner's gestures can be undone or redone, and each step does change what stands.
   claim every id in @undo_stack { id.author == @owner and not @canvas.withdrawn.has(id) }
   claim every id in @redo_stack { id.author == @owner and @canvas.withdrawn.has(id) }
-  claim has_no_repeats(@undo_stack) and has_no_repeats(@redo_stack)
+  // The history is in the order of the gestures, and has all of the owner's that stand.
+  claim is_in_order(@undo_stack, @redo_stack)
+  claim every shape: Text, property: Property, write: Write {
+    if @canvas.stands(shape, property, write) and write.by.author == @owner {
+      @undo_stack.has(write.by)
+    }
+  }
   // So a new gesture can't be mistaken for an old one.
   claim every id in @undo_stack { id.time <= @clock }
+  claim every shape: Text, property: Property, write: Write {
+    if @canvas.holds(shape, property, write) { write.by.time <= @clock }
+  }
   claim every id in @canvas.withdrawn { id.author != @owner or id.time <= @clock }
 
-spec fn has_no_repeats(ids: [GestureId]) -> Bool {
-  every j in 0..ids.size {
-    every i in 0..j { ids[i] != ids[j] }
-  }
+spec fn is_in_order(undoable: [GestureId], redoable: [GestureId]) -> Bool {
+  (every j in 0..undoable.size {
+    every i in 0..j { undoable[i].time < undoable[j].time }
+  })
+    and (every j in 0..redoable.size {
+      every i in 0..j { redoable[i].time > redoable[j].time }
+    })
+    and every done in undoable {
+      every undone in redoable { done.time < undone.time }
+    }
 }
 
 // Whether the action is a gesture that makes this write.
@@ -54,6 +69,12 @@ pub fn Replica.make(edit self, take changes: List<Change>) -> Action {
   claim @undo_stack == old @undo_stack + [result.gesture] and @redo_stack.is_empty()
   claim result.step == :made(old changes) and does_just(result, old @canvas, @canvas)
 
+  // The gesture stands, and is later than all that its author has received.
+  claim not @canvas.withdrawn.has(result.gesture)
+  claim every shape: Text, property: Property, write: Write {
+    if (old @canvas).holds(shape, property, write) { write.by < result.gesture }
+  }
+
   gesture = GestureId { time: @clock + 1, author: @owner, number: @gestures_made + 1 }
   action = Action { gesture, step: :made(changes) }
   @apply(action)
@@ -73,6 +94,13 @@ pub fn Replica.undo(edit self) -> Action? {
     does_just(action, old @canvas, @canvas)
   } else {
     identical(self, old self)
+  }
+
+  // While any of the owner's work stands, undo takes the latest of it.
+  claim every shape: Text, property: Property, write: Write {
+    if (old @canvas).stands(shape, property, write) and write.by.author == @owner {
+      result is some(action) and write.by <= action.gesture
+    }
   }
 
   action = Action { gesture: try @undo_stack.last(), step: :undone }
