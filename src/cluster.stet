@@ -1,7 +1,8 @@
 // Runs one node for each person on the simulated network, and crashes and restarts them.
 import ./gestures { Person }
+import ./journal { Journal }
 import ./network { Network }
-import ./node { Journal, Node }
+import ./node { Node }
 
 pub type Machine = up(Node) | down(Journal)
 
@@ -26,7 +27,7 @@ pub fn Cluster.crash(edit self, person: Person) {
 
 pub fn Cluster.restart(edit self, person: Person) {
   if @machines[person] is :down(journal) {
-    @machines[person] = :up(Node.start(person, @machines.size, journal))
+    @machines[person] = :up(Node.recover(person, copy journal))
   }
 }
 

@@ -75,7 +75,7 @@ test "the journal brings back the board and both histories" {
   _ = ann.undo()
   _ = ann.undo()
 
-  var restarted = Node.start(0, 2, ann.journal)
+  var restarted = Node.recover(0, ann.journal)
   expect restarted.replica == ann.replica and restarted.take_outbox().is_empty()
   expect restarted.redo() is not none and restarted.color() == "green"
 }

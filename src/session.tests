@@ -1,7 +1,8 @@
 import random { Rng }
 import ./invent
+import ./journal { Progress }
 import ./model { Model, covers_all }
-import ./node { Node, Progress }
+import ./node { Node }
 
 // Takes each command on both a cluster and the model. `arrived` is what each node had when it was
 // last seen running.
@@ -23,7 +24,7 @@ fn Trial.follow(edit self, command: Command) {
       @expect_same_boards()
     }
     :crash(person) => {
-      if @cluster.node(person) is some(node) { expect_restart_loses_nothing(node, @people) }
+      if @cluster.node(person) is some(node) { expect_restart_loses_nothing(node) }
       _ = execute(edit @cluster, command)
     }
     :settle => {
@@ -83,8 +84,8 @@ fn expect_redo_reverses_undo(take node: Node, people: [Text]) {
   expect boards.show(node.replica.canvas, people) == before
 }
 
-fn expect_restart_loses_nothing(node: Node, people: [Text]) {
-  restarted = Node.start(node.replica.owner, people.size, node.journal)
+fn expect_restart_loses_nothing(node: Node) {
+  restarted = Node.recover(node.replica.owner, node.journal)
   expect restarted.replica == node.replica and restarted.progress() == node.progress()
 }
 
