@@ -21,46 +21,55 @@ pub type Node {
 }
   claim @replica.owner < @journal.people()
   claim every key, event in @early { key.0 == event.author() }
+  // The board and the history are just what the journal gives, so a crash can't lose any of them.
+  claim identical(replayed(@replica.owner, @journal.events), some(@replica))
+
+spec fn replayed(owner: Person, events: [Frozen<Event>]) -> Replica? {
+  last = events.last() else return Replica(owner)
+  (try replayed(owner, events[..events.size - 1])).after(last.action)
+}
 
 pub fn Node.start(owner: Person, people: Size) -> Node { Node.recover(owner, Journal(people)) }
 
 // Starts a node again after a crash.
 pub fn Node.recover(owner: Person, take journal: Journal) -> Node {
   require owner < journal.people()
+  claim result.replica.owner == owner and result.journal == old journal
 
   var replica = Replica(owner)
-  for event in journal.events { replica.apply(event.action) }
+  for at, event in journal.events {
+    invariant replica.owner == owner
+    invariant identical(replayed(owner, journal.events[..at]), some(replica))
+
+    replica.apply(event.action)
+  }
+
   Node { replica, journal }
 }
 
 pub fn Node.progress(self) -> Progress { @journal.progress() }
 
+// Each of the owner's actions is in the journal before anyone can hear of it. Otherwise a node that
+// crashed could give the same index to two different actions.
 pub fn Node.make(edit self, take changes: List<Change>) -> Action {
   action = @replica.make(changes)
-  @publish(action)
+  event = @journal.add_own(action)
+  @broadcast(:event(event))
   action
 }
 
 pub fn Node.undo(edit self) -> Action? {
   action = try @replica.undo()
-  @publish(action)
+  event = @journal.add_own(action)
+  @broadcast(:event(event))
   action
 }
 
 pub fn Node.redo(edit self) -> Action? {
   action = try @replica.redo()
-  @publish(action)
-  action
-}
-
-// The event is in the journal before anyone can hear of it. Otherwise a node that crashed could
-// give the same index to two different actions.
-fn Node.publish(edit self, action: Action) {
-  proved require action.gesture.author == @replica.owner
-
-  event = Frozen.of(Event { action, after: @progress() })
-  @journal.add(event)
+  event = @journal.add_own(action)
   @broadcast(:event(event))
+  action
 }
 
 pub fn Node.gossip(edit self) { @broadcast(:summary(@progress())) }
@@ -106,5 +115,12 @@ fn Node.broadcast(edit self, message: Message) {
     if peer != @replica.owner {
       @outbox.push(Envelope { from: @replica.owner, to: peer, message })
     }
+  }
+}
+
+// A crash loses nothing: the board, the gestures beneath it and both stacks come back as they were.
+pub proof fn recovery_loses_nothing(node: Node) {
+  claim if Node.recover(node.replica.owner, node.journal) returns recovered {
+    identical(recovered.replica, node.replica)
   }
 }

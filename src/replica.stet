@@ -192,6 +192,13 @@ pub fn Replica.apply(edit self, action: Action) {
   }
 }
 
+// `apply` in a form that claims can call. To them, it's none if that call would panic.
+pub fn Replica.after(self, action: Action) -> Replica? {
+  var next = copy self
+  next.apply(action)
+  next
+}
+
 fn Replica.could_do_next(self, action: Action) -> Bool {
   match action.step {
     :made(_) => action.gesture.time > @clock
