@@ -180,3 +180,40 @@ pub fn Canvas.names(self) -> List<Text> {
 
   @registers.keys().filter(key => key.1 == :position).map(key => key.0).sorted()
 }
+
+// They have the same shapes, with the same values from the same gestures, and the same deletions.
+pub spec fn looks_the_same(a: Canvas, b: Canvas) -> Bool {
+  every shape: Text, property: Property {
+    a.is_on_board(shape) == b.is_on_board(shape)
+      and a.visible(shape, property) == b.visible(shape, property)
+      and a.standing(shape, :deletion) == b.standing(shape, :deletion)
+  }
+}
+
+pub spec fn has_same_gestures(a: Canvas, b: Canvas) -> Bool {
+  (every shape: Text, property: Property, write: Write {
+    a.holds(shape, property, write) == b.holds(shape, property, write)
+  }) and every id: GestureId { a.withdrawn.has(id) == b.withdrawn.has(id) }
+}
+
+// No gesture has given a property two values, so "the latest" is never a tie.
+pub spec fn Canvas.has_no_ties(self) -> Bool {
+  every shape: Text, property: Property, first: Write, second: Write {
+    if @holds(shape, property, first)
+        and @holds(shape, property, second)
+        and first.by == second.by {
+      first == second
+    }
+  }
+}
+
+pub proof fn same_gestures_look_the_same(a: Canvas, b: Canvas) {
+  require has_same_gestures(a, b) and a.has_no_ties()
+  claim looks_the_same(a, b)
+
+  prove every shape: Text, property: Property {
+    a.standing(shape, property) == b.standing(shape, property)
+  }
+
+  prove every shape: Text { a.is_on_board(shape) == b.is_on_board(shape) }
+}

@@ -57,6 +57,11 @@ pub fn Journal.new(people: Size) -> Journal {
 
 pub fn Journal.people(self) -> Size { @by_author.size }
 
+pub spec fn Journal.has_same_events(self, other: Journal) -> Bool {
+  (every event in @events { other.events.has(event) })
+    and every event in other.events { @events.has(event) }
+}
+
 pub fn Journal.progress(self) -> Progress {
   claim result.size == @people()
   claim every person, count in result { count == @by_author[person].size }

@@ -3,6 +3,7 @@
 // has, and they send what it lacks, whoever the author was.
 import ./gestures { Action, Change, Person }
 import ./journal { Event, Journal, Progress }
+import ./replay { comes_from }
 import ./replica { Replica }
 
 pub type Message = event(Frozen<Event>) | summary(Progress)
@@ -22,12 +23,7 @@ pub type Node {
   claim @replica.owner < @journal.people()
   claim every key, event in @early { key.0 == event.author() }
   // The board and the history are just what the journal gives, so a crash can't lose any of them.
-  claim identical(replayed(@replica.owner, @journal.events), some(@replica))
-
-spec fn replayed(owner: Person, events: [Frozen<Event>]) -> Replica? {
-  last = events.last() else return Replica(owner)
-  (try replayed(owner, events[..events.size - 1])).after(last.action)
-}
+  claim comes_from(@replica, @journal.events)
 
 pub fn Node.start(owner: Person, people: Size) -> Node { Node.recover(owner, Journal(people)) }
 
@@ -39,7 +35,7 @@ pub fn Node.recover(owner: Person, take journal: Journal) -> Node {
   var replica = Replica(owner)
   for at, event in journal.events {
     invariant replica.owner == owner
-    invariant identical(replayed(owner, journal.events[..at]), some(replica))
+    invariant comes_from(replica, journal.events[..at])
 
     replica.apply(event.action)
   }

@@ -1,5 +1,5 @@
 // One person's copy of the whiteboard, with their private undo and redo history.
-import ./canvas { Canvas, keeps_later_work, makes, write_of }
+import ./canvas { Canvas, keeps_later_work, looks_the_same, makes, write_of }
 import ./gestures { Action, Change, GestureId, Person, Property }
 import ./register { Write }
 
@@ -216,11 +216,4 @@ pub fn redo_reverses_undo(before: Replica) -> ProofOnly<Bool> {
   if after.undo() is not none { _ = after.redo() }
   has_same_history = after.undo_stack == before.undo_stack and after.redo_stack == before.redo_stack
   proof_only(has_same_history and looks_the_same(after.canvas, before.canvas))
-}
-
-spec fn looks_the_same(a: Canvas, b: Canvas) -> Bool {
-  every shape: Text, property: Property {
-    a.is_on_board(shape) == b.is_on_board(shape)
-      and a.visible(shape, property) == b.visible(shape, property)
-  }
 }
