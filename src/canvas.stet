@@ -1,6 +1,6 @@
 // Works out what is visible from the gestures that a node knows, some of which are withdrawn.
 // The answer doesn't depend on the order in which the gestures arrived.
-import ./gestures { Change, GestureId, Property }
+import ./gestures { Change, GestureId, Property, creates, sets_each_property_once }
 import ./register { Register, Write }
 
 pub type Canvas {
@@ -179,6 +179,12 @@ pub fn Canvas.names(self) -> List<Text> {
   }
 
   @registers.keys().filter(key => key.1 == :position).map(key => key.0).sorted()
+}
+
+// Whether someone who sees this board may make a gesture of these changes.
+pub spec fn Canvas.allows(self, changes: [Change]) -> Bool {
+  sets_each_property_once(changes)
+    and every change in changes { @is_on_board(change.shape) or creates(changes, change.shape) }
 }
 
 // They have the same shapes, with the same values from the same gestures, and the same deletions.

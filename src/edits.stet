@@ -13,6 +13,16 @@ pub type Refusal = name_in_use(Text) | no_such_shape(Text) | no_such_group(Text)
 
 // An edit that can't be made to all of its targets is refused as a whole.
 pub fn changes_for(request: Edit, canvas: Canvas) -> List<Change> {
+  claim if succeeds { canvas.allows(result) }
+
+  // One gesture changes every shape that a target covers, and no other.
+  claim if succeeds and request is :change(targets, _) {
+    every shape: Text {
+      (any change in result { change.shape == shape })
+        == any target in targets { covers(target, shape, canvas) }
+    }
+  }
+
   match request {
     :add(shape, at, color) => {
       if canvas.is_on_board(shape) { fail Refusal.name_in_use(shape) }
@@ -24,8 +34,23 @@ pub fn changes_for(request: Edit, canvas: Canvas) -> List<Change> {
   }
 }
 
+// `names` lists the shapes that have ever had a position, which every created shape has.
+spec fn covers(target: Target, shape: Text, canvas: Canvas) -> Bool {
+  canvas.is_on_board(shape) and match target {
+    :shape(name) => name == shape
+    :group(name) =>
+      canvas.names().has(shape) and canvas.visible(shape, :group)?.value == :group(name)
+  }
+}
+
 // A shape is selected once, however many of the targets cover it.
 fn selection(targets: [Target], canvas: Canvas) -> Set<Text> {
+  claim if succeeds {
+    every shape: Text {
+      result.has(shape) == any target in targets { covers(target, shape, canvas) }
+    }
+  }
+
   var shapes = Set<Text>()
   for target in targets {
     match target {

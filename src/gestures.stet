@@ -32,3 +32,22 @@ pub type Step = made(List<Change>) | undone | redone
 
 // An action has no author apart from its gesture's, so it can't undo another person's gesture.
 pub data Action { gesture: GestureId, step: Step }
+
+pub spec fn sets_each_property_once(changes: [Change]) -> Bool {
+  every first in changes {
+    every second in changes {
+      if first.shape == second.shape and first.value.property() == second.value.property() {
+        first == second
+      }
+    }
+  }
+}
+
+// Whether the changes give the shape an initial position, color and group.
+pub spec fn creates(changes: [Change], shape: Text) -> Bool {
+  every property: Property {
+    property == :deletion or any change in changes {
+      change.shape == shape and change.value.property() == property and change.is_initial
+    }
+  }
+}
