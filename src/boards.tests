@@ -4,8 +4,8 @@ import ./gestures { Point }
 const people: List<Text> = ["ann", "bo"]
 
 fn Cluster.perform(edit self, person: Size, request: Edit) {
-  edit node = @node(person) else panic("the node is down")
-  _ = node.make(changes_for(request, node.replica.canvas))
+  node = @node(person) else panic("the node is down")
+  _ = @act(person, :made(changes_for(request, node.replica.canvas)))
   @settle()
 }
 
@@ -37,7 +37,7 @@ test "values that outlive their gesture are marked, and boards that differ are r
 
   cluster.perform(0, :add("box", Point { x: 0, y: 0 }, "red"))
   cluster.perform(1, :change([:shape("box")], :color("blue")))
-  if edit cluster.node(0) is some(ann) { _ = ann.undo() }
+  _ = cluster.act(0, :undone)
   expect show_all(cluster, people) == """
 
     ann's board (can undo nothing, can redo ann#1)

@@ -1,12 +1,12 @@
 // Runs one node for each person on the simulated network, and crashes and restarts them.
-import ./gestures { Person }
+import ./gestures { Action, Person, Step }
 import ./journal { Journal }
-import ./network { Network }
+import ./network { Conditions, Network }
 import ./node { Node }
 
 pub type Machine = up(Node) | down(Journal)
 
-pub type Cluster { pub readonly machines: List<Machine>, pub network: Network }
+pub type Cluster { pub readonly machines: List<Machine>, pub readonly network: Network }
 
 pub fn Cluster.new(people: Size) -> Cluster {
   Cluster {
@@ -16,8 +16,29 @@ pub fn Cluster.new(people: Size) -> Cluster {
 }
 
 // Returns none while the person's node is down.
-pub fn Cluster.node(self, person: Person) -> edit Node? {
-  if edit @machines[person] is :up(node) { node } else { none }
+pub fn Cluster.node(self, person: Person) -> read Node? {
+  if @machines[person] is :up(node) { node } else { none }
+}
+
+// Makes, undoes or redoes a gesture. Returns none if the person's node is down, or has nothing to
+// undo or redo.
+pub fn Cluster.act(edit self, person: Person, take step: Step) -> Action? {
+  :up(node) = edit @machines[person] else return none
+  match take step {
+    :made(changes) => node.make(changes)
+    :undone => node.undo()
+    :redone => node.redo()
+  }
+}
+
+pub fn Cluster.split(edit self, people: [Person]) { @network.split(people) }
+
+pub fn Cluster.heal(edit self) { @network.heal() }
+
+pub fn Cluster.reseed(edit self, seed: Int) { @network.reseed(seed) }
+
+pub fn Cluster.set_conditions(edit self, conditions: Conditions) {
+  @network.conditions = conditions
 }
 
 // Everything but the journal is lost, including messages that the node hadn't sent yet.
@@ -41,7 +62,7 @@ pub fn Cluster.tick(edit self) {
   }
 
   for envelope in @network.tick() {
-    if edit @node(envelope.to) is some(node) { node.receive(envelope.from, envelope.message) }
+    if edit @machines[envelope.to] is :up(node) { node.receive(envelope.from, envelope.message) }
   }
 }
 

@@ -2,8 +2,7 @@ import ./gestures { Change }
 import ./network { Conditions }
 
 fn Cluster.paint(edit self, person: Person, color: Str) {
-  edit node = @node(person) else panic("the node is down")
-  _ = node.make([Change { shape: "box", value: :color(color) }])
+  expect @act(person, :made([Change { shape: "box", value: :color(color) }])) is not none
 }
 
 fn Cluster.colors(self) -> List<Text> {
@@ -19,8 +18,8 @@ fn Cluster.colors(self) -> List<Text> {
 
 test "a gesture reaches everyone over a very bad network" (seed: Int) {
   var cluster = Cluster(3)
-  cluster.network.reseed(seed)
-  cluster.network.conditions = Conditions { loss: 80, repeat: 50, delay: 7 }
+  cluster.reseed(seed)
+  cluster.set_conditions(Conditions { loss: 80, repeat: 50, delay: 7 })
   cluster.paint(0, "red")
   cluster.settle()
   expect cluster.colors() == ["red", "red", "red"]
@@ -52,13 +51,13 @@ test "a node catches up on what it missed while it was down" {
 
 test "each side of a split settles by itself, and they agree once it heals" {
   var cluster = Cluster(3)
-  cluster.network.split([2])
+  cluster.split([2])
   cluster.paint(0, "red")
   cluster.paint(2, "blue")
   cluster.settle()
   expect cluster.colors() == ["red", "red", "blue"]
 
-  cluster.network.heal()
+  cluster.heal()
   cluster.settle()
   expect cluster.colors() == ["blue", "blue", "blue"]
 }

@@ -44,10 +44,10 @@ pub fn execute(edit cluster: Cluster, command: Command) -> Outcome {
       if cluster.node(person) is not none { return :refused(:is_up) }
       cluster.restart(person)
     }
-    :split(people) => cluster.network.split(people)
-    :heal => cluster.network.heal()
-    :network(conditions) => cluster.network.conditions = conditions
-    :seed(seed) => cluster.network.reseed(seed)
+    :split(people) => cluster.split(people)
+    :heal => cluster.heal()
+    :network(conditions) => cluster.set_conditions(conditions)
+    :seed(seed) => cluster.reseed(seed)
     :wait(ticks) => for _ in 0..ticks { cluster.tick() }
     :settle => cluster.settle()
     :show => {}
@@ -57,17 +57,17 @@ pub fn execute(edit cluster: Cluster, command: Command) -> Outcome {
 }
 
 fn act(edit cluster: Cluster, person: Person, request: Request) -> Outcome {
-  edit node = cluster.node(person) else return :refused(:is_down)
+  node = cluster.node(person) else return :refused(:is_down)
   match request {
     :gesture(wanted) => {
       changes = edits.changes_for(wanted, node.replica.canvas) catch refusal {
         return :refused(:edit_refused(refusal))
       }
 
-      :acted(node.make(changes))
+      :acted(cluster.act(person, :made(changes)) else panic("the node is running"))
     }
-    :undo => :acted(node.undo() else return :refused(:nothing_to_undo))
-    :redo => :acted(node.redo() else return :refused(:nothing_to_redo))
+    :undo => :acted(cluster.act(person, :undone) else return :refused(:nothing_to_undo))
+    :redo => :acted(cluster.act(person, :redone) else return :refused(:nothing_to_redo))
   }
 }
 
