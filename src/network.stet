@@ -2,7 +2,7 @@
 // and the same seed always gives the same run.
 import random
 import ./gestures { Person }
-import ./node { Envelope }
+import ./node { Envelope, Message }
 
 // A network that lost everything could never settle. A split does that job.
 pub type Loss = Int where 0 <= it <= 99
@@ -28,6 +28,12 @@ pub type Network {
 
 pub fn Network.new(people: Size) -> Network { Network { sides: List.filled(people, 0) } }
 
+pub spec fn Network.carries(self, message: Message) -> Bool {
+  any _, envelopes in @in_flight {
+    any envelope in envelopes { envelope.message == message }
+  }
+}
+
 pub fn Network.reseed(edit self, seed: Int) { @rng = random.new(seed) }
 
 // Cuts these people off from everyone else, but not from each other.
@@ -47,6 +53,10 @@ pub fn Network.is_split(self) -> Bool { @sides.any(side => side != @sides[0]) }
 pub fn Network.is_idle(self) -> Bool { @in_flight.is_empty() }
 
 pub fn Network.send(edit self, envelope: Envelope) {
+  claim every message: Message {
+    if @carries(message) { (old self).carries(message) or message == envelope.message }
+  }
+
   @traffic.sent += 1
   if not @connects(envelope.from, envelope.to) or @rng.below(100) < @conditions.loss {
     @traffic.lost += 1
@@ -67,6 +77,12 @@ fn Network.launch(edit self, envelope: Envelope) {
 
 // Lets one tick pass, and returns the messages that arrive. A split also cuts those on their way.
 pub fn Network.tick(edit self) -> List<Envelope> {
+  // The network never makes a message up or alters one.
+  claim every envelope in result { (old self).carries(envelope.message) }
+  claim every message: Message {
+    if @carries(message) { (old self).carries(message) }
+  }
+
   @now += 1
   var arrivals = @in_flight.swap_remove(@now) else return []
   due = arrivals.size

@@ -8,6 +8,10 @@ import ./replica { Replica }
 
 pub type Message = event(Frozen<Event>) | summary(Progress)
 
+pub spec fn Message.is_from(self, history: [Frozen<Event>]) -> Bool {
+  if self is :event(event) { history.has(event) } else { true }
+}
+
 pub data Envelope { from: Person, to: Person, message: Message }
 
 // The most events by one author that are sent in answer to a summary. The next summary gets more.
@@ -25,12 +29,41 @@ pub type Node {
   // The board and the history are just what the journal gives, so a crash can't lose any of them.
   claim comes_from(@replica, @journal.events)
 
+// Whether the event is waiting here, to be applied or to be sent.
+pub spec fn Node.has_waiting(self, event: Frozen<Event>) -> Bool {
+  (any _, early in @early { early == event })
+    or any envelope in @outbox { envelope.message == :event(event) }
+}
+
+// The journal has only grown, and every event that's here was here before or came in `arrival`.
+pub spec fn Node.invents_nothing(self, before: Node, arrival: Message?) -> Bool {
+  @replica.owner == before.replica.owner
+    and @journal.people() == before.journal.people()
+    and before.journal.events.is_prefix_of(@journal.events)
+    and every event: Frozen<Event> {
+      if @journal.events.has(event) or @has_waiting(event) {
+        before.journal.events.has(event) or before.has_waiting(event) or arrival == :event(event)
+      }
+    }
+}
+
+// The journal has gained one event, the owner's action, which comes after all that it had.
+pub spec fn Node.has_taken(self, before: Node, action: Action) -> Bool {
+  @journal.events.last() is some(event)
+    and @journal.events == before.journal.events + [event]
+    and event.action == action
+    and event.author() == @replica.owner
+    and event.after == before.progress()
+    and @invents_nothing(before, :event(event))
+}
+
 pub fn Node.start(owner: Person, people: Size) -> Node { Node.recover(owner, Journal(people)) }
 
 // Starts a node again after a crash.
 pub fn Node.recover(owner: Person, take journal: Journal) -> Node {
   require owner < journal.people()
   claim result.replica.owner == owner and result.journal == old journal
+  claim every event: Frozen<Event> { not result.has_waiting(event) }
 
   var replica = Replica(owner)
   for at, event in journal.events {
@@ -48,6 +81,8 @@ pub fn Node.progress(self) -> Progress { @journal.progress() }
 // Each of the owner's actions is in the journal before anyone can hear of it. Otherwise a node that
 // crashed could give the same index to two different actions.
 pub fn Node.make(edit self, take changes: List<Change>) -> Action {
+  claim result.step == :made(old changes) and @has_taken(old self, result)
+
   action = @replica.make(changes)
   event = @journal.add_own(action)
   @broadcast(:event(event))
@@ -55,6 +90,12 @@ pub fn Node.make(edit self, take changes: List<Change>) -> Action {
 }
 
 pub fn Node.undo(edit self) -> Action? {
+  claim if result is some(action) {
+    action.step == :undone and @has_taken(old self, action)
+  } else {
+    identical(self, old self)
+  }
+
   action = try @replica.undo()
   event = @journal.add_own(action)
   @broadcast(:event(event))
@@ -62,15 +103,27 @@ pub fn Node.undo(edit self) -> Action? {
 }
 
 pub fn Node.redo(edit self) -> Action? {
+  claim if result is some(action) {
+    action.step == :redone and @has_taken(old self, action)
+  } else {
+    identical(self, old self)
+  }
+
   action = try @replica.redo()
   event = @journal.add_own(action)
   @broadcast(:event(event))
   action
 }
 
-pub fn Node.gossip(edit self) { @broadcast(:summary(@progress())) }
+pub fn Node.gossip(edit self) {
+  claim @invents_nothing(old self, none)
+
+  @broadcast(:summary(@progress()))
+}
 
 pub fn Node.receive(edit self, from: Person, message: Message) {
+  claim @invents_nothing(old self, message)
+
   match message {
     :event(event) => if event.index() >= @journal.by_author[event.author()].size {
       @early[(event.author(), event.index())] = event
@@ -86,7 +139,14 @@ pub fn Node.receive(edit self, from: Person, message: Message) {
 }
 
 // Returns the messages that are waiting to be sent.
-pub fn Node.take_outbox(edit self) -> List<Envelope> { replace(edit @outbox, []) }
+pub fn Node.take_outbox(edit self) -> List<Envelope> {
+  claim @invents_nothing(old self, none)
+  claim every envelope in result {
+    if envelope.message is :event(event) { (old self).has_waiting(event) }
+  }
+
+  replace(edit @outbox, [])
+}
 
 fn Node.take_ready(edit self) -> Frozen<Event>? {
   for author, events in @journal.by_author {
@@ -107,6 +167,9 @@ fn Node.accept(edit self, event: Frozen<Event>) {
 }
 
 fn Node.broadcast(edit self, message: Message) {
+  claim @invents_nothing(old self, message)
+  claim identical(self, Node { ..old self, outbox: @outbox })
+
   for peer in 0..@journal.people() {
     if peer != @replica.owner {
       @outbox.push(Envelope { from: @replica.owner, to: peer, message })
