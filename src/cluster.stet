@@ -1,12 +1,48 @@
 // Runs one node for each person on the simulated network, and crashes and restarts them.
 import ./gestures { Action, Person, Step }
-import ./journal { Journal }
+import ./history { is_sound, is_view_of }
+import ./journal { Event, Journal }
 import ./network { Conditions, Network }
-import ./node { Node }
+import ./node { Message, Node }
 
 pub type Machine = up(Node) | down(Journal)
 
-pub type Cluster { pub readonly machines: List<Machine>, pub readonly network: Network }
+pub spec fn Machine.journal(self) -> Journal {
+  match self {
+    :up(node) => node.journal
+    :down(journal) => journal
+  }
+}
+
+pub type Cluster {
+  pub readonly machines: List<Machine>,
+  pub readonly network: Network,
+  history: ProofOnly<List<Frozen<Event>>> = proof_only([]),
+}
+  // Every event, wherever it is, really happened, and is safe in its author's journal.
+  claim is_sound(@history)
+  claim are_true_to(@machines, @history)
+  claim carries_only(@network, @history)
+
+spec fn are_true_to(machines: [Machine], history: [Frozen<Event>]) -> Bool {
+  every person, machine in machines { machine.is_true_to(history, person, machines.size) }
+}
+
+spec fn Machine.is_true_to(self, history: [Frozen<Event>], owner: Int, people: Int) -> Bool {
+  @journal().people() == people
+    and is_view_of(history, @journal(), owner)
+    and if self is :up(node) {
+      node.replica.owner == owner and every event: Frozen<Event> {
+        if node.has_waiting(event) { history.has(event) }
+      }
+    }
+}
+
+spec fn carries_only(network: Network, history: [Frozen<Event>]) -> Bool {
+  every message: Message {
+    if network.carries(message) { message.is_from(history) }
+  }
+}
 
 pub fn Cluster.new(people: Size) -> Cluster {
   Cluster {
@@ -24,11 +60,14 @@ pub fn Cluster.node(self, person: Person) -> read Node? {
 // undo or redo.
 pub fn Cluster.act(edit self, person: Person, take step: Step) -> Action? {
   :up(node) = edit @machines[person] else return none
-  match take step {
+  action = match take step {
     :made(changes) => node.make(changes)
-    :undone => node.undo()
-    :redone => node.redo()
+    :undone => try node.undo()
+    :redone => try node.redo()
   }
+
+  @history = proof_only(@history + [node.journal.events[node.journal.events.size - 1]])
+  action
 }
 
 pub fn Cluster.split(edit self, people: [Person]) { @network.split(people) }
@@ -56,12 +95,16 @@ pub fn Cluster.tick(edit self) {
   // Nodes gossip once in the longest round trip, so that they don't ask for what's on its way.
   is_time_to_gossip = @network.now % (2 * @network.conditions.delay) == 0
   for edit machine in @machines {
+    invariant are_true_to(@machines, @history) and carries_only(@network, @history)
+
     :up(node) = edit machine else continue
     if is_time_to_gossip { node.gossip() }
     for envelope in node.take_outbox() { @network.send(envelope) }
   }
 
   for envelope in @network.tick() {
+    invariant are_true_to(@machines, @history)
+
     if edit @machines[envelope.to] is :up(node) { node.receive(envelope.from, envelope.message) }
   }
 }

@@ -1,6 +1,5 @@
 // A history is every action that anyone has taken, on any node. No node knows it, so it's only
 // there for proofs, which compare each journal with it.
-import ./gestures { Person }
 import ./journal { Event, Journal }
 
 // An author and an index name just one event, so a count of events says which they are.
@@ -13,7 +12,7 @@ pub spec fn is_sound(history: [Frozen<Event>]) -> Bool {
 }
 
 // The journal has nothing that didn't happen, and all that its owner did.
-pub spec fn is_view_of(history: [Frozen<Event>], journal: Journal, owner: Person) -> Bool {
+pub spec fn is_view_of(history: [Frozen<Event>], journal: Journal, owner: Int) -> Bool {
   (every event in journal.events { history.has(event) })
     and every event in history { event.author() != owner or journal.events.has(event) }
 }
