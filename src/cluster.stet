@@ -1,6 +1,7 @@
 // Runs one node for each person on the simulated network, and crashes and restarts them.
+import ./canvas { looks_the_same }
 import ./gestures { Action, Person, Step }
-import ./history { is_sound, is_view_of }
+import ./history { is_sound, is_view_of, progress_decides_board }
 import ./journal { Event, Journal }
 import ./network { Conditions, Network }
 import ./node { Message, Node }
@@ -59,6 +60,10 @@ pub fn Cluster.node(self, person: Person) -> read Node? {
 // Makes, undoes or redoes a gesture. Returns none if the person's node is down, or has nothing to
 // undo or redo.
 pub fn Cluster.act(edit self, person: Person, take step: Step) -> Action? {
+  proved require if step is :made(changes) and @machines.get(person) is some(:up(node)) {
+    node.replica.canvas.allows(changes)
+  }
+
   :up(node) = edit @machines[person] else return none
   action = match take step {
     :made(changes) => node.make(changes)
@@ -111,18 +116,71 @@ pub fn Cluster.tick(edit self) {
 
 // Lets time pass until more of it would change no board.
 pub fn Cluster.settle(edit self) {
+  // Those who can reach each other then have all of each other's actions, and the same board.
+  claim every a in 0..@machines.size {
+    every b in 0..a {
+      if @machines[a] is :up(first) and @machines[b] is :up(second) and @network.connects(a, b) {
+        agree(first, second)
+      }
+    }
+  }
+
   while not (@network.is_idle() and @is_in_step()) { @tick() }
+  proof same_progress_same_board(self)
 }
 
 // Whether running nodes that can reach each other have all applied the same actions.
 fn Cluster.is_in_step(self) -> Bool {
+  claim result == every a in 0..@machines.size {
+    every b in 0..a { @are_in_step(a, b) }
+  }
+
   for a in 0..@machines.size {
+    invariant every i in 0..a {
+      every j in 0..i { @are_in_step(i, j) }
+    }
+
     first = @node(a) else continue
     for b in 0..a {
+      invariant every j in 0..b { @are_in_step(a, j) }
+
       second = @node(b) else continue
       if @network.connects(a, b) and first.progress() != second.progress() { return false }
     }
   }
 
   true
+}
+
+spec fn Cluster.are_in_step(self, a: Person, b: Person) -> Bool {
+  if @machines[a] is :up(first) and @machines[b] is :up(second) and @network.connects(a, b) {
+    first.journal.has_same_progress(second.journal)
+  }
+}
+
+spec fn agree(a: Node, b: Node) -> Bool {
+  a.journal.has_same_events(b.journal) and looks_the_same(a.replica.canvas, b.replica.canvas)
+}
+
+// This holds at every moment, whatever has been lost, repeated, reordered or restarted.
+pub proof fn same_progress_same_board(cluster: Cluster) {
+  claim every a in cluster.machines {
+    every b in cluster.machines {
+      if a is :up(first) and b is :up(second) and first.journal.has_same_progress(second.journal) {
+        agree(first, second)
+      }
+    }
+  }
+
+  prove every a in cluster.machines {
+    every b in cluster.machines {
+      if a is :up(first) and b is :up(second) and first.journal.has_same_progress(second.journal) {
+        agree(first, second)
+      }
+    }
+  } by {
+    if a is :up(first) and b is :up(second) {
+      progress_decides_board(cluster.history, first, second)
+    }
+  }
 }

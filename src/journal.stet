@@ -62,6 +62,11 @@ pub spec fn Journal.has_same_events(self, other: Journal) -> Bool {
     and every event in other.events { @events.has(event) }
 }
 
+pub spec fn Journal.has_same_progress(self, other: Journal) -> Bool {
+  @by_author.size == other.by_author.size
+    and every person, events in @by_author { events.size == other.by_author[person].size }
+}
+
 pub fn Journal.progress(self) -> Progress {
   claim result.size == @people()
   claim every person, count in result { count == @by_author[person].size }

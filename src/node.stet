@@ -26,6 +26,7 @@ pub type Node {
 }
   claim @replica.owner < @journal.people()
   claim every key, event in @early { key.0 == event.author() }
+  claim every event in @journal.events { event.action.gesture.time <= @replica.clock }
   // The board and the history are just what the journal gives, so a crash can't lose any of them.
   claim comes_from(@replica, @journal.events)
 
@@ -68,6 +69,7 @@ pub fn Node.recover(owner: Person, take journal: Journal) -> Node {
   var replica = Replica(owner)
   for at, event in journal.events {
     invariant replica.owner == owner
+    invariant every each in journal.events[..at] { each.action.gesture.time <= replica.clock }
     invariant comes_from(replica, journal.events[..at])
 
     replica.apply(event.action)
@@ -82,6 +84,7 @@ pub fn Node.progress(self) -> Progress { @journal.progress() }
 // crashed could give the same index to two different actions.
 pub fn Node.make(edit self, take changes: List<Change>) -> Action {
   claim result.step == :made(old changes) and @has_taken(old self, result)
+  claim every event in (old @journal).events { event.action.gesture != result.gesture }
 
   action = @replica.make(changes)
   event = @journal.add_own(action)
