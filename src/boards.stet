@@ -37,6 +37,8 @@ fn history(replica: Replica, people: [Text]) -> Text {
 const columns: List<Property> = [:position, :color, :group]
 
 pub fn show(canvas: Canvas, people: [Text]) -> Text {
+  proved require canvas.is_complete()
+
   var rows = List<List<Text>>(), deletions = List<Text>()
   for shape in canvas.names() {
     if canvas.is_on_board(shape) {
@@ -55,6 +57,8 @@ fn indented_table(rows: [List<Text>]) -> Text {
 }
 
 fn cell(canvas: Canvas, shape: Text, property: Property, people: [Text]) -> Text {
+  proved require canvas.visible(shape, property) is not none  // So this can't panic.
+
   write = canvas.visible(shape, property) else panic("a shape is created with all its properties")
   note = if canvas.withdrawn.has(write.by) { ", undone" } else { "" }
   "{value_text(write.value)} ({gesture_name(write.by, people)}{note})"

@@ -7,6 +7,9 @@ pub type Canvas {
   registers: Map<(Text, Property), Register> = Map(),
   pub readonly withdrawn: Set<GestureId> = Set(),
 }
+  claim every key, register in @registers {
+    every write in register.writes { write.value.property() == key.1 }
+  }
 
 pub fn Canvas.new() -> Canvas { Canvas {} }
 
@@ -167,6 +170,9 @@ pub fn Canvas.visible(self, shape: Text, property: Property) -> Write? {
   }
 
   claim if property == :deletion or not @is_on_board(shape) { result is none }
+  claim if property != :deletion and @is_on_board(shape) and @is_complete() {
+    result is some(write) and write.value.property() == property
+  }
 
   if property == :deletion or not @is_on_board(shape) { return none }
   @standing(shape, property) else (try @registers.get((shape, property))).initial()
@@ -179,6 +185,20 @@ pub fn Canvas.names(self) -> List<Text> {
   }
 
   @registers.keys().filter(key => key.1 == :position).map(key => key.0).sorted()
+}
+
+// Every shape that a gesture has touched was created, with all of its properties.
+pub spec fn Canvas.is_complete(self) -> Bool {
+  every shape: Text, property: Property, write: Write {
+    if @holds(shape, property, write) { @has_creation_of(shape) }
+  }
+}
+
+pub spec fn Canvas.has_creation_of(self, shape: Text) -> Bool {
+  every property: Property {
+    property == :deletion
+      or any write: Write { @holds(shape, property, write) and write.is_initial }
+  }
 }
 
 // Whether someone who sees this board may make a gesture of these changes.
@@ -215,6 +235,23 @@ pub spec fn Canvas.has_no_ties(self) -> Bool {
 
 pub proof fn same_gestures_look_the_same(a: Canvas, b: Canvas) {
   require has_same_gestures(a, b) and a.has_no_ties()
+  claim looks_the_same(a, b)
+
+  prove every shape: Text, property: Property {
+    a.standing(shape, property) == b.standing(shape, property)
+  }
+
+  prove every shape: Text { a.is_on_board(shape) == b.is_on_board(shape) }
+}
+
+// The two have the very same writes, and have withdrawn the same gestures in whatever order.
+spec fn is_same_state(a: Canvas, b: Canvas) -> Bool {
+  identical(a.registers, b.registers)
+    and every id: GestureId { a.withdrawn.has(id) == b.withdrawn.has(id) }
+}
+
+pub proof fn same_state_looks_the_same(a: Canvas, b: Canvas) {
+  require is_same_state(a, b)
   claim looks_the_same(a, b)
 
   prove every shape: Text, property: Property {

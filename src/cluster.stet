@@ -1,7 +1,9 @@
 // Runs one node for each person on the simulated network, and crashes and restarts them.
 import ./canvas { looks_the_same }
 import ./gestures { Action, Person, Step }
-import ./history { is_sound, is_view_of, progress_decides_board }
+import ./history {
+  allowed_follows_creations, is_sound, is_view_of, progress_decides_board, shapes_are_complete,
+}
 import ./journal { Event, Journal }
 import ./network { Conditions, Network }
 import ./node { Message, Node }
@@ -54,7 +56,11 @@ pub fn Cluster.new(people: Size) -> Cluster {
 
 // Returns none while the person's node is down.
 pub fn Cluster.node(self, person: Person) -> read Node? {
-  if @machines[person] is :up(node) { node } else { none }
+  claim if result is some(node) { node.replica.canvas.is_complete() }
+
+  :up(node) = @machines[person] else return none
+  proof shapes_are_complete(@history, node)
+  node
 }
 
 // Makes, undoes or redoes a gesture. Returns none if the person's node is down, or has nothing to
@@ -65,13 +71,16 @@ pub fn Cluster.act(edit self, person: Person, take step: Step) -> Action? {
   }
 
   :up(node) = edit @machines[person] else return none
+  spec before = node
   action = match take step {
     :made(changes) => node.make(changes)
     :undone => try node.undo()
     :redone => try node.redo()
   }
 
-  @history = proof_only(@history + [node.journal.events[node.journal.events.size - 1]])
+  spec event = node.journal.events[node.journal.events.size - 1]
+  proof allowed_follows_creations(@history, before, event)
+  @history = proof_only(@history + [event])
   action
 }
 

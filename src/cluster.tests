@@ -1,8 +1,11 @@
-import ./gestures { Change }
+import ./gestures { Change, Point, Value }
 import ./network { Conditions }
 
+// Creates the box anew, since a gesture may only change a shape that its author has.
 fn Cluster.paint(edit self, person: Person, color: Str) {
-  expect @act(person, :made([Change { shape: "box", value: :color(color) }])) is not none
+  values: List<Value> = [:position(Point { x: 0, y: 0 }), :color(color), :group(none)]
+  changes = values.map(value => Change { shape: "box", value, is_initial: true })
+  expect @act(person, :made(changes)) is not none
 }
 
 fn Cluster.colors(self) -> List<Text> {

@@ -13,6 +13,7 @@ pub type Refusal = name_in_use(Text) | no_such_shape(Text) | no_such_group(Text)
 
 // An edit that can't be made to all of its targets is refused as a whole.
 pub fn changes_for(request: Edit, canvas: Canvas) -> List<Change> {
+  proved require canvas.is_complete()
   claim if succeeds { canvas.allows(result) }
 
   // One gesture changes every shape that a target covers, and no other.
@@ -71,6 +72,9 @@ fn selection(targets: [Target], canvas: Canvas) -> Set<Text> {
 }
 
 fn new_value(shape: Text, operation: Operation, canvas: Canvas) -> Value {
+  // So this can't panic.
+  proved require canvas.visible(shape, :position)?.value is some(:position(_))
+
   match operation {
     :move_by(offset) => {
       some(:position(from)) = canvas.visible(shape, :position)?.value

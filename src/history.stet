@@ -1,13 +1,17 @@
 // A history is every action that anyone has taken, on any node. No node knows it, so it's only
 // there for proofs, which compare each journal with it.
-import ./canvas { looks_the_same, same_gestures_look_the_same }
-import ./gestures { sets_each_property_once }
+import ./canvas { looks_the_same, same_gestures_look_the_same, write_of }
+import ./gestures { Property, creates, sets_each_property_once }
 import ./journal { Event, Journal }
 import ./node { Node }
+import ./register { Write }
 import ./replay { order_does_not_matter, replay_holds_its_writes }
+import ./replica { writes }
 
 pub spec fn is_sound(history: [Frozen<Event>]) -> Bool {
-  has_one_event_per_index(history) and has_distinct_gestures(history)
+  has_one_event_per_index(history)
+    and has_distinct_gestures(history)
+    and every event in history { follows_creations(history, event) }
 }
 
 // An author and an index name just one event, so a count of events says which they are.
@@ -28,6 +32,22 @@ spec fn has_distinct_gestures(history: [Frozen<Event>]) -> Bool {
       }
     }
   }
+}
+
+// A gesture only touches shapes that it creates, or whose creation its author had received.
+pub spec fn follows_creations(events: [Frozen<Event>], event: Frozen<Event>) -> Bool {
+  if event.action.step is :made(changes) {
+    every change in changes {
+      any creation in events {
+        is_creation(creation, change.shape)
+          and (creation == event or creation.is_cause_of(event.value))
+      }
+    }
+  }
+}
+
+spec fn is_creation(event: Frozen<Event>, shape: Text) -> Bool {
+  event.action.step is :made(changes) and creates(changes, shape)
 }
 
 // The journal has nothing that didn't happen, and all that its owner did.
@@ -68,4 +88,68 @@ proof fn count_covers(history: [Frozen<Event>], journal: Journal, event: Frozen<
   claim journal.events.has(event)
 
   prove journal.events.has(journal.by_author[event.author()][event.after[event.author()]])
+}
+
+// Causes arrive first, so a node that knows of a shape has its creation.
+proof fn has_creation(
+  history: [Frozen<Event>],
+  node: Node,
+  shape: Text,
+  property: Property,
+  write: Write,
+) {
+  require is_sound(history) and node.replica.canvas.holds(shape, property, write)
+  require every event in node.journal.events { history.has(event) }
+  claim any creation in node.journal.events { is_creation(creation, shape) }
+
+  replay_holds_its_writes(node.replica, node.journal.events)
+  if node.journal.events.first_where(each => writes(each.action, shape, property, write))
+      is some(event) {
+    prove follows_creations(history, event)
+    prove every creation in history {
+      if creation.is_cause_of(event.value) { node.journal.events.has(creation) }
+    } by {
+      count_covers(history, node.journal, creation)
+    }
+  }
+}
+
+pub proof fn shapes_are_complete(history: [Frozen<Event>], node: Node) {
+  require is_sound(history) and every event in node.journal.events { history.has(event) }
+  claim node.replica.canvas.is_complete()
+
+  replay_holds_its_writes(node.replica, node.journal.events)
+  prove every shape: Text, property: Property, write: Write {
+    if node.replica.canvas.holds(shape, property, write) {
+      node.replica.canvas.has_creation_of(shape)
+    }
+  } by {
+    has_creation(history, node, shape, property, write)
+    if node.journal.events.first_where(each => is_creation(each, shape)) is some(creation)
+        and creation.action.step is :made(changes) {
+      prove every change in changes {
+        node.replica.canvas.holds(
+          change.shape,
+          change.value.property(),
+          write_of(creation.action.gesture, change),
+        )
+      }
+    }
+  }
+}
+
+// A gesture that its author's board allows comes after the creation of every shape in it.
+pub proof fn allowed_follows_creations(history: [Frozen<Event>], node: Node, event: Frozen<Event>) {
+  require is_sound(history) and every each in node.journal.events { history.has(each) }
+  require every each in node.journal.events { each.is_cause_of(event.value) }
+  require if event.action.step is :made(changes) { node.replica.canvas.allows(changes) }
+  claim follows_creations(history + [event], event)
+
+  prove every shape: Text, property: Property, write: Write {
+    if node.replica.canvas.holds(shape, property, write) {
+      any creation in node.journal.events { is_creation(creation, shape) }
+    }
+  } by {
+    has_creation(history, node, shape, property, write)
+  }
 }

@@ -1,5 +1,7 @@
 // One person's copy of the whiteboard, with their private undo and redo history.
-import ./canvas { Canvas, keeps_later_work, looks_the_same, makes, write_of }
+import ./canvas {
+  Canvas, keeps_later_work, looks_the_same, makes, same_state_looks_the_same, write_of,
+}
 import ./gestures { Action, Change, GestureId, Person, Property }
 import ./register { Write }
 
@@ -214,6 +216,7 @@ pub fn redo_reverses_undo(before: Replica) -> ProofOnly<Bool> {
 
   var after = copy before
   if after.undo() is not none { _ = after.redo() }
+  proof same_state_looks_the_same(after.canvas, before.canvas)
   has_same_history = after.undo_stack == before.undo_stack and after.redo_stack == before.redo_stack
   proof_only(has_same_history and looks_the_same(after.canvas, before.canvas))
 }
