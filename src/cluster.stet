@@ -70,6 +70,15 @@ pub fn Cluster.act(edit self, person: Person, take step: Step) -> Action? {
     node.replica.canvas.allows(changes)
   }
 
+  claim only_adds_events(old @machines, @machines)
+
+  // The action is the one that was asked for, and it's in the person's journal.
+  claim if result is some(action) {
+    action.step == old step
+      and action.gesture.author == person
+      and @machines[person].journal().events.last()?.action == action
+  }
+
   :up(node) = edit @machines[person] else return none
   spec before = node
   action = match take step {
@@ -96,20 +105,40 @@ pub fn Cluster.set_conditions(edit self, conditions: Conditions) {
 
 // Everything but the journal is lost, including messages that the node hadn't sent yet.
 pub fn Cluster.crash(edit self, person: Person) {
+  claim keeps_journals(old @machines, @machines)
+
   if @machines[person] is :up(node) { @machines[person] = :down(copy node.journal) }
 }
 
 pub fn Cluster.restart(edit self, person: Person) {
+  claim keeps_journals(old @machines, @machines)
+
   if @machines[person] is :down(journal) {
     @machines[person] = :up(Node.recover(person, copy journal))
   }
 }
 
+spec fn keeps_journals(before: [Machine], after: [Machine]) -> Bool {
+  after.size == before.size
+    and every person, machine in before { after[person].journal() == machine.journal() }
+}
+
+// A journal never loses an event, and stays as it is while its node is down.
+spec fn only_adds_events(before: [Machine], after: [Machine]) -> Bool {
+  after.size == before.size and every person, machine in before {
+    machine.journal().events.is_prefix_of(after[person].journal().events)
+      and (machine is :up(_) or identical(after[person], machine))
+  }
+}
+
 pub fn Cluster.tick(edit self) {
+  claim only_adds_events(old @machines, @machines)
+
   // Nodes gossip once in the longest round trip, so that they don't ask for what's on its way.
   is_time_to_gossip = @network.now % (2 * @network.conditions.delay) == 0
   for edit machine in @machines {
     invariant are_true_to(@machines, @history) and carries_only(@network, @history)
+    invariant only_adds_events(old @machines, @machines)
 
     :up(node) = edit machine else continue
     if is_time_to_gossip { node.gossip() }
@@ -117,7 +146,7 @@ pub fn Cluster.tick(edit self) {
   }
 
   for envelope in @network.tick() {
-    invariant are_true_to(@machines, @history)
+    invariant are_true_to(@machines, @history) and only_adds_events(old @machines, @machines)
 
     if edit @machines[envelope.to] is :up(node) { node.receive(envelope.from, envelope.message) }
   }
@@ -192,4 +221,17 @@ pub proof fn same_progress_same_board(cluster: Cluster) {
       progress_decides_board(cluster.history, first, second)
     }
   }
+}
+
+// After a crash and a restart, the board, the gestures beneath it and both stacks are as they were.
+pub fn crash_loses_nothing(before: Cluster, person: Person) -> ProofOnly<Bool> {
+  claim result
+
+  node = before.node(person) else return proof_only(true)
+  var after = copy before
+  after.crash(person)
+  after.restart(person)
+  proof_only(
+    after.machines[person] is :up(restarted) and identical(restarted.replica, node.replica)
+  )
 }

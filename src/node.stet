@@ -179,10 +179,3 @@ fn Node.broadcast(edit self, message: Message) {
     }
   }
 }
-
-// A crash loses nothing: the board, the gestures beneath it and both stacks come back as they were.
-pub proof fn recovery_loses_nothing(node: Node) {
-  claim if Node.recover(node.replica.owner, node.journal) returns recovered {
-    identical(recovered.replica, node.replica)
-  }
-}
