@@ -48,3 +48,13 @@ test "a split stops messages between its sides until it heals" {
   network.send(numbered(4))
   expect network.drain() == [numbered(4)]
 }
+
+test "each split makes a side of its own, and one heal ends them all" {
+  var network = Network(3)
+  network.split([0])
+  network.split([1])
+  expect not (network.connects(0, 1) or network.connects(0, 2) or network.connects(1, 2))
+
+  network.heal()
+  expect not network.is_split()
+}

@@ -45,6 +45,7 @@ test problem_with {
   "ann: color box \u{1b}[31m"              => :unprintable
   "wait -1"                                => :bad_wait
   "network loss 100"                       => :bad_network
+  "network repeat 101"                     => :bad_network
   "network delay 0"                        => :bad_network
   "network repeat"                         => :bad_network
 }
