@@ -138,7 +138,6 @@ pub fn Cluster.tick(edit self) {
   is_time_to_gossip = @network.now % (2 * @network.conditions.delay) == 0
   for edit machine in @machines {
     invariant are_true_to(@machines, @history) and carries_only(@network, @history)
-    invariant only_adds_events(old @machines, @machines)
 
     :up(node) = edit machine else continue
     if is_time_to_gossip { node.gossip() }

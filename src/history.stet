@@ -76,6 +76,8 @@ proof fn progress_decides_events(history: [Frozen<Event>], a: Journal, b: Journa
   claim a.has_same_events(b)
 
   prove every event in a.events { b.events.has(event) } by { count_covers(history, b, event) }
+
+  // And the other way round.
   prove every event in b.events { a.events.has(event) } by { count_covers(history, a, event) }
 }
 

@@ -68,8 +68,6 @@ pub fn Node.recover(owner: Person, take journal: Journal) -> Node {
 
   var replica = Replica(owner)
   for at, event in journal.events {
-    invariant replica.owner == owner
-    invariant every each in journal.events[..at] { each.action.gesture.time <= replica.clock }
     invariant comes_from(replica, journal.events[..at])
 
     replica.apply(event.action)

@@ -76,6 +76,8 @@ pub proof fn order_does_not_matter(first: Replica, a: Journal, second: Replica, 
     first.canvas.withdrawn.has(id) == second.canvas.withdrawn.has(id)
   } by {
     replay_withdraws(first, a.events, id)
+
+    // The same goes for the other replica.
     replay_withdraws(second, b.events, id)
     if ends_undone(a.events, id) { ends_undone_in_both(a, b, id) }
     if ends_undone(b.events, id) { ends_undone_in_both(b, a, id) }
