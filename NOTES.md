@@ -9,6 +9,10 @@
   shape would erase their work, so it stays until their work is undone too. Its other properties
   keep the values that it was created with, and the board marks them as coming from an undone
   gesture. This is the only way in which an undone gesture shows.
+- **Which creation, if the name has been added more than once and all of those are undone?** The
+  last one before the earliest work that keeps the shape on the board. Taking the last of all would
+  let an undone `add` change the older shape beneath it. The price is that undoing that earliest
+  work can move the shape on to a later creation's values.
 - **Does a delete beat an edit made without knowing of it?** The later of the two wins. A later edit
   brings the whole shape back.
 - **Is redo a new change, or the old one again?** The old one, in its old place in the order. So
@@ -23,6 +27,7 @@
 5. Every property shows the latest gesture that set it and isn't undone, and names that gesture.
 6. Once messages get through, everyone has the same board, whatever was lost, repeated or reordered.
 7. A crash loses nothing from my board or from my undo and redo history.
+8. Making gestures and undoing them all, with nothing in between, gives me the board that I had.
 
 ## Other rules
 - My new gesture ends my chance to redo. Other people's gestures don't.

@@ -1,7 +1,7 @@
 // Works out what is visible from the gestures that a node knows, some of which are withdrawn.
 // The answer doesn't depend on the order in which the gestures arrived.
 import ./gestures { Change, GestureId, Property, creates, sets_each_property_once }
-import ./register { Register, Write }
+import ./register { Register, Write, outlasts }
 
 pub type Canvas {
   registers: Map<(Text, Property), Register> = Map(),
@@ -64,12 +64,14 @@ pub fn Canvas.withdraw(edit self, id: GestureId) {
   }
 
   @withdrawn.add(id)
+  proof one_mark_keeps_later_work(old self, self, id)
 }
 
 pub fn Canvas.restore(edit self, id: GestureId) {
   claim keeps_later_work(old self, self, id)
 
   _ = @withdrawn.swap_remove(id)
+  proof one_mark_keeps_later_work(old self, self, id)
 }
 
 // Whatever a standing gesture later than `id` showed before, it still shows, and whatever it
@@ -94,6 +96,39 @@ spec fn keeps_later_deletions(before: Canvas, after: Canvas, id: GestureId) -> B
         and deletion.by > id
         and not before.is_on_board(shape) {
       not after.is_on_board(shape)
+    }
+  }
+}
+
+proof fn one_mark_keeps_later_work(before: Canvas, after: Canvas, id: GestureId) {
+  require identical(before.registers, after.registers)
+  require every other: GestureId {
+    other == id or before.withdrawn.has(other) == after.withdrawn.has(other)
+  }
+
+  claim keeps_later_work(before, after, id)
+
+  // These steps spare the prover a search of over a minute.
+  prove every shape: Text, property: Property {
+    if before.standing(shape, property) is some(write) and write.by > id {
+      after.standing(shape, property) == write
+    }
+  }
+
+  // A deletion that comes or goes with the mark is earlier than that work.
+  prove every shape: Text, property: Property {
+    if before.is_on_board(shape)
+        and property != :deletion
+        and before.standing(shape, property) is some(write)
+        and write.by > id {
+      after.is_on_board(shape)
+    }
+  }
+
+  // What a standing gesture shows isn't a fallback.
+  prove every shape: Text, property: Property {
+    if before.visible(shape, property) is some(write) and not before.withdrawn.has(write.by) {
+      before.standing(shape, property) == write
     }
   }
 }
@@ -130,9 +165,9 @@ pub fn Canvas.is_on_board(self, shape: Text) -> Bool {
   }
 
   deletion = @standing(shape, :deletion)
-  outlasts(@standing(shape, :position), deletion)
-    or outlasts(@standing(shape, :color), deletion)
-    or outlasts(@standing(shape, :group), deletion)
+  (@standing(shape, :position) is some(position) and outlasts(position, deletion))
+    or (@standing(shape, :color) is some(color) and outlasts(color, deletion))
+    or (@standing(shape, :group) is some(group) and outlasts(group, deletion))
 }
 
 spec fn Canvas.has_no_work_after(self, shape: Text, id: GestureId) -> Bool {
@@ -141,13 +176,35 @@ spec fn Canvas.has_no_work_after(self, shape: Text, id: GestureId) -> Bool {
   }
 }
 
-fn outlasts(change: Write?, deletion: Write?) -> Bool {
-  write = change else return false
-  if deletion is some(deleted) { write.by > deleted.by } else { true }
+// Whether this write is enough to keep the shape on the board.
+spec fn Canvas.is_kept_by(self, shape: Text, property: Property, write: Write) -> Bool {
+  property != :deletion
+    and @stands(shape, property, write)
+    and outlasts(write, @standing(shape, :deletion))
+}
+
+// Returns the earliest of the gestures that keep the shape on the board.
+fn Canvas.kept_since(self, shape: Text) -> GestureId? {
+  claim if result is some(id) {
+    any property: Property, write: Write { @is_kept_by(shape, property, write) and write.by == id }
+  }
+
+  claim every property: Property, write: Write {
+    if @is_kept_by(shape, property, write) { result is some(id) and id <= write.by }
+  }
+
+  deletion = @standing(shape, :deletion)
+  [Property.position, :color, :group]
+    .filter_map(
+      property => @registers.get((shape, property))?.first_to_outlast(deletion, @withdrawn)?.by
+    )
+    .min()
 }
 
 // Returns the write that the board shows for a property. A shape that has outlived its creation
-// falls back on the values that it was created with.
+// falls back on the values that it was created with. If its name has been added more than once,
+// they come from the creation that the standing work was done on, and never from a later, undone
+// one.
 pub fn Canvas.visible(self, shape: Text, property: Property) -> Write? {
   // The gesture that's named did set this value, and only a creation shows once it's withdrawn.
   claim if result is some(write) {
@@ -160,13 +217,16 @@ pub fn Canvas.visible(self, shape: Text, property: Property) -> Write? {
     result == write
   }
 
-  // With no change to it standing, the property comes from the shape's latest creation.
-  claim if property != :deletion and @is_on_board(shape) and @standing(shape, property) is none {
-    every write: Write {
-      if @holds(shape, property, write) and write.is_initial {
-        result is some(latest) and latest.is_initial and write.by <= latest.by
+  // With no change to it standing, the property comes from the last creation before that work.
+  claim if property != :deletion
+      and @standing(shape, property) is none
+      and @kept_since(shape) is some(since) {
+    (result is none or (result is some(shown) and shown.is_initial and shown.by <= since))
+      and every write: Write {
+        if @holds(shape, property, write) and write.is_initial and write.by <= since {
+          result is some(latest) and write.by <= latest.by
+        }
       }
-    }
   }
 
   claim if property == :deletion or not @is_on_board(shape) { result is none }
@@ -175,7 +235,8 @@ pub fn Canvas.visible(self, shape: Text, property: Property) -> Write? {
   }
 
   if property == :deletion or not @is_on_board(shape) { return none }
-  @standing(shape, property) else (try @registers.get((shape, property))).initial()
+  if @standing(shape, property) is some(write) { return write }
+  (try @registers.get((shape, property))).initial(try @kept_since(shape))
 }
 
 // Returns the name of every shape that has ever been created, in order.
@@ -187,17 +248,18 @@ pub fn Canvas.names(self) -> List<Text> {
   @registers.keys().filter(key => key.1 == :position).map(key => key.0).sorted()
 }
 
-// Every shape that a gesture has touched was created, with all of its properties.
+// Every shape that a gesture has touched had been created by then, with all of its properties.
 pub spec fn Canvas.is_complete(self) -> Bool {
   every shape: Text, property: Property, write: Write {
-    if @holds(shape, property, write) { @has_creation_of(shape) }
+    if @holds(shape, property, write) { @was_created(shape, write.by) }
   }
 }
 
-pub spec fn Canvas.has_creation_of(self, shape: Text) -> Bool {
+pub spec fn Canvas.was_created(self, shape: Text, as_of: GestureId) -> Bool {
   every property: Property {
-    property == :deletion
-      or any write: Write { @holds(shape, property, write) and write.is_initial }
+    property == :deletion or any write: Write {
+      @holds(shape, property, write) and write.is_initial and write.by <= as_of
+    }
   }
 }
 
@@ -242,6 +304,7 @@ pub proof fn same_gestures_look_the_same(a: Canvas, b: Canvas) {
   }
 
   prove every shape: Text { a.is_on_board(shape) == b.is_on_board(shape) }
+  prove every shape: Text { a.kept_since(shape) == b.kept_since(shape) }
 }
 
 // The two have the very same writes, and have withdrawn the same gestures in whatever order.
@@ -257,4 +320,26 @@ pub proof fn same_state_looks_the_same(a: Canvas, b: Canvas) {
   prove every shape: Text, property: Property {
     a.standing(shape, property) == b.standing(shape, property)
   }
+
+  prove every shape: Text { a.is_on_board(shape) == b.is_on_board(shape) }
+  prove every shape: Text { a.kept_since(shape) == b.kept_since(shape) }
+}
+
+// New gestures that have all been undone leave the board as it was before them.
+pub proof fn undone_gestures_leave_no_trace(before: Canvas, after: Canvas, clock: Int) {
+  require after.has_no_ties()
+  require every shape: Text, property: Property, write: Write {
+    before.stands(shape, property, write) == after.stands(shape, property, write)
+      and before.holds(shape, property, write)
+        == (after.holds(shape, property, write) and write.by.time <= clock)
+  }
+
+  claim looks_the_same(before, after)
+
+  prove every shape: Text, property: Property {
+    before.standing(shape, property) == after.standing(shape, property)
+  }
+
+  prove every shape: Text { before.is_on_board(shape) == after.is_on_board(shape) }
+  prove every shape: Text { before.kept_since(shape) == after.kept_since(shape) }
 }

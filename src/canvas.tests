@@ -74,7 +74,7 @@ test "a deletion hides earlier work until it's withdrawn, and gives way to later
 
 test "shapes are named in order" { expect two_shapes().names() == ["box", "dot"] }
 
-test "a shape that has outlived two creations shows the later one" {
+test "a shape that has outlived two creations shows the one that was worked on" {
   var canvas = two_shapes()
   canvas.add(id(2, bo), [Change { shape: "box", value: :color("teal"), is_initial: true }])
   canvas.add(id(3, bo), [Change { shape: "box", value: :group("pair") }])
@@ -83,4 +83,19 @@ test "a shape that has outlived two creations shows the later one" {
 
   canvas.withdraw(id(1, ann))
   expect canvas.color("box") == "teal"
+}
+
+test "deleting a shape, adding its name again and undoing both leaves it as it was" {
+  var canvas = two_shapes()
+  canvas.add(id(2, bo), [Change { shape: "box", value: :group("pair") }])
+  canvas.withdraw(id(1, ann))
+  canvas.add(id(3, bo), [delete("box")])
+  canvas.add(id(4, bo), [Change { shape: "box", value: :color("teal"), is_initial: true }])
+  canvas.withdraw(id(4, bo))
+  canvas.withdraw(id(3, bo))
+  expect canvas.color("box") == "red"
+
+  // Nor does more work on the shape bring the undone color back.
+  canvas.add(id(5, bo), [Change { shape: "box", value: :group(none) }])
+  expect canvas.color("box") == "red"
 }

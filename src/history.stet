@@ -1,7 +1,7 @@
 // A history is every action that anyone has taken, on any node. No node knows it, so it's only
 // there for proofs, which compare each journal with it.
 import ./canvas { looks_the_same, same_gestures_look_the_same, write_of }
-import ./gestures { Property, creates, sets_each_property_once }
+import ./gestures { GestureId, Property, creates, sets_each_property_once }
 import ./journal { Event, Journal }
 import ./node { Node }
 import ./register { Write }
@@ -39,15 +39,15 @@ pub spec fn follows_creations(events: [Frozen<Event>], event: Frozen<Event>) -> 
   if event.action.step is :made(changes) {
     every change in changes {
       any creation in events {
-        is_creation(creation, change.shape)
+        is_creation(creation, change.shape, event.action.gesture)
           and (creation == event or creation.is_cause_of(event.value))
       }
     }
   }
 }
 
-spec fn is_creation(event: Frozen<Event>, shape: Text) -> Bool {
-  event.action.step is :made(changes) and creates(changes, shape)
+spec fn is_creation(event: Frozen<Event>, shape: Text, as_of: GestureId) -> Bool {
+  event.action.step is :made(changes) and creates(changes, shape) and event.action.gesture <= as_of
 }
 
 // The journal has nothing that didn't happen, and all that its owner did.
@@ -102,7 +102,7 @@ proof fn has_creation(
 ) {
   require is_sound(history) and node.replica.canvas.holds(shape, property, write)
   require every event in node.journal.events { history.has(event) }
-  claim any creation in node.journal.events { is_creation(creation, shape) }
+  claim any creation in node.journal.events { is_creation(creation, shape, write.by) }
 
   replay_holds_its_writes(node.replica, node.journal.events)
   if node.journal.events.first_where(each => writes(each.action, shape, property, write))
@@ -123,11 +123,11 @@ pub proof fn shapes_are_complete(history: [Frozen<Event>], node: Node) {
   replay_holds_its_writes(node.replica, node.journal.events)
   prove every shape: Text, property: Property, write: Write {
     if node.replica.canvas.holds(shape, property, write) {
-      node.replica.canvas.has_creation_of(shape)
+      node.replica.canvas.was_created(shape, write.by)
     }
   } by {
     has_creation(history, node, shape, property, write)
-    if node.journal.events.first_where(each => is_creation(each, shape)) is some(creation)
+    if node.journal.events.first_where(each => is_creation(each, shape, write.by)) is some(creation)
         and creation.action.step is :made(changes) {
       prove every change in changes {
         node.replica.canvas.holds(
@@ -144,12 +144,15 @@ pub proof fn shapes_are_complete(history: [Frozen<Event>], node: Node) {
 pub proof fn allowed_follows_creations(history: [Frozen<Event>], node: Node, event: Frozen<Event>) {
   require is_sound(history) and every each in node.journal.events { history.has(each) }
   require every each in node.journal.events { each.is_cause_of(event.value) }
-  require if event.action.step is :made(changes) { node.replica.canvas.allows(changes) }
+  require if event.action.step is :made(changes) {
+    node.replica.canvas.allows(changes) and event.action.gesture.time > node.replica.clock
+  }
+
   claim follows_creations(history + [event], event)
 
   prove every shape: Text, property: Property, write: Write {
     if node.replica.canvas.holds(shape, property, write) {
-      any creation in node.journal.events { is_creation(creation, shape) }
+      any creation in node.journal.events { is_creation(creation, shape, write.by) }
     }
   } by {
     has_creation(history, node, shape, property, write)

@@ -119,24 +119,30 @@ fn Model.known(self, arrived: [Size]) -> List<Int> {
 
 fn Model.board(self, arrived: [Size]) -> Board {
   var board = Board { present: Set(), deleted_by: Map(), cells: Map() }
-  known = @known(arrived)
-
-  // Beneath everything else lie the values that shapes were created with.
-  for gesture in known.map(at => @gestures[at]).filter(gesture => gesture.verb == "add") {
-    for (shape, property, value) in gesture.sets {
-      board.cells[(shape, property)] = Cell { value, by: "{gesture.name}, undone" }
-    }
-  }
-
-  for at in known {
+  var created = Map<(Text, Text), Cell>(), painted = Set<(Text, Text)>()
+  for at in @known(arrived) {
     gesture = @gestures[at]
+    if gesture.verb == "add" {
+      for (shape, property, value) in gesture.sets {
+        created[(shape, property)] = Cell { value, by: "{gesture.name}, undone" }
+      }
+    }
+
     if not @pasts[gesture.author][arrived[gesture.author]].standing.has(at) { continue }
     for (shape, property, value) in gesture.sets {
       if gesture.verb == "delete" {
         _ = board.present.swap_remove(shape)
         board.deleted_by[shape] = gesture.name
       } else {
+        // As a shape comes onto the board, its latest creation fills in whatever nobody has set.
+        if not board.present.has(shape) {
+          for key, cell in created {
+            if key.0 == shape and not painted.has(key) { board.cells[key] = cell }
+          }
+        }
+
         board.present.add(shape)
+        painted.add((shape, property))
         board.cells[(shape, property)] = Cell { value, by: gesture.name }
       }
     }

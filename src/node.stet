@@ -82,7 +82,7 @@ pub fn Node.progress(self) -> Progress { @journal.progress() }
 // crashed could give the same index to two different actions.
 pub fn Node.make(edit self, take changes: List<Change>) -> Action {
   claim result.step == :made(old changes) and @has_taken(old self, result)
-  claim every event in (old @journal).events { event.action.gesture != result.gesture }
+  claim result.gesture.time > (old @replica).clock
 
   action = @replica.make(changes)
   event = @journal.add_own(action)

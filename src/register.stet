@@ -31,12 +31,35 @@ pub fn Register.standing(self, withdrawn: Set<GestureId>) -> Write? {
   @writes.last_where(write => not withdrawn.has(write.by))
 }
 
-// Returns the value that the shape was last created with, even if that gesture is withdrawn.
-pub fn Register.initial(self) -> Write? {
-  claim if result is some(latest) { @writes.has(latest) and latest.is_initial }
-  claim every write in @writes {
-    not write.is_initial or (result is some(latest) and write.by <= latest.by)
+// Returns the earliest write that isn't withdrawn and is later than the deletion.
+pub fn Register.first_to_outlast(self, deletion: Write?, withdrawn: Set<GestureId>) -> Write? {
+  claim if result is some(first) {
+    @writes.has(first) and not withdrawn.has(first.by) and outlasts(first, deletion)
   }
 
-  @writes.last_where(write => write.is_initial)
+  claim every write in @writes {
+    if not withdrawn.has(write.by) and outlasts(write, deletion) {
+      result is some(first) and first.by <= write.by
+    }
+  }
+
+  @writes.first_where(write => outlasts(write, deletion) and not withdrawn.has(write.by))
+}
+
+pub fn outlasts(write: Write, deletion: Write?) -> Bool {
+  if deletion is some(deleted) { write.by > deleted.by } else { true }
+}
+
+// Returns the value that the shape had last been created with as of a gesture, even if that
+// creation is withdrawn.
+pub fn Register.initial(self, as_of: GestureId) -> Write? {
+  claim if result is some(latest) {
+    @writes.has(latest) and latest.is_initial and latest.by <= as_of
+  }
+
+  claim every write in @writes {
+    if write.is_initial and write.by <= as_of { result is some(latest) and write.by <= latest.by }
+  }
+
+  @writes.last_where(write => write.is_initial and write.by <= as_of)
 }

@@ -24,5 +24,8 @@ test "withdrawing a write uncovers the one beneath" {
 
 test "the initial value is found beneath later ones" {
   red = Write { ..paint(1, 0, "red"), is_initial: true }
-  expect register_of([paint(2, 1, "blue"), red]).initial() == red
+  teal = Write { ..paint(3, 0, "teal"), is_initial: true }
+  blue = paint(2, 1, "blue")
+  register = register_of([blue, teal, red])
+  expect register.initial(blue.by) == red and register.initial(teal.by) == teal
 }

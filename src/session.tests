@@ -156,6 +156,21 @@ fn rough_line(edit rng: Rng, people: [Text]) -> Text {
   }
 }
 
+// This doesn't ask the model, which could share a mistake in the rules.
+fn expect_undo_reverses_gestures(cluster: Cluster, people: [Text], edit rng: Rng) {
+  var node = copy (cluster.node(0) else return), made = 0
+  before = boards.show(node.replica.canvas, people)
+  for _ in 0..6 {
+    line = "{people[0]}: {rough_requests[rng.below(rough_requests.size)]}"
+    :act(_, :gesture(wanted)) = script.parse_command(line.words().list(), people) else continue
+    _ = node.make(edits.changes_for(wanted, node.replica.canvas) catch _ { continue })
+    made += 1
+  }
+
+  for _ in 0..made { expect node.undo() is not none }
+  expect boards.show(node.replica.canvas, people) == before
+}
+
 test "commands that nobody has vetted match the model too" (seed: Int, weather: Weather) {
   set_time_limit(120s)
   var trial = Trial(["ann", "bo", "cy"]), rng = random.stream(seed, 1)
@@ -164,6 +179,7 @@ test "commands that nobody has vetted match the model too" (seed: Int, weather: 
   lines += ["restart ann", "restart bo", "restart cy", "heal", "settle"]
   for line in lines {
     trial.follow(script.parse_command(line.words().list(), trial.people))
+    expect_undo_reverses_gestures(trial.cluster, trial.people, edit rng)
   }
 
   trial.expect_everyone_has_everything()
