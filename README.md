@@ -44,24 +44,44 @@ option or a file that can't be read.
 A gesture is a bundle of property changes with a Lamport time. Undo doesn't write old values back.
 It marks the bundle as withdrawn, redo clears the mark, and each property shows the latest bundle
 that still stands (src/canvas.stet, src/replica.stet). A node journals each action before sending
-it, holds back any that arrives ahead of its causes, and repairs losses by gossip (src/node.stet).
-NOTES.md says what "later" means, and how creating and deleting shapes are undone.
+it, holds back any that arrives ahead of its causes, and repairs losses by gossip (src/node.stet,
+src/journal.stet). NOTES.md says what "later" means, and how creating and deleting shapes are undone.
 
 History is never compacted, and a restart replays the whole journal. So an invented session of
 20,000 steps takes about a second, and one of 100,000 about 40.
 
 ## What's proved, and what's tested
-These are proved of each person's replica:
+These are proved of each person's replica (src/canvas.stet, src/replica.stet, src/edits.stet):
 - An undo or a redo, made here or elsewhere, leaves visible whatever a later standing gesture
   showed, and leaves deleted whatever one deleted.
-- Undo and redo each withdraw or restore just one gesture, which is the person's own. Other people's
-  actions never change that person's history.
-- Applying a gesture records all of its changes, and undoing it leaves none of them standing.
+- Undo and redo only take the person's own gestures, and undo takes the latest that stands. Other
+  people's actions never change that person's history.
+- An action, whether it's made here, received or replayed, adds, withdraws or restores all of its
+  own gesture, and leaves every other gesture as it was.
+- An edit that's accepted changes just the shapes that its targets cover. A new gesture carries the
+  changes that it was given, and is later than all that its author had received.
 - Undo followed by redo restores the same shapes, values, responsible gestures and history.
-- On a shape that's on the board, a property has the latest standing change to it, if there is one.
+- Gestures that are later than all the rest, and are all withdrawn, leave no trace on the board.
+- A shape is on the board just when its latest standing gesture didn't delete it, and never when
+  none stands. Each of its properties has the latest standing change to it, or else comes from the
+  creation that NOTES.md names.
 
-The rest is only tested, mostly by comparing random sessions with a plain model after every command
-and every tick of a `wait`: that gestures travel whole and after their causes, that boards agree once
-the network settles, that a crash loses nothing, that undo takes gestures latest first, what each
-line of a script changes, and the printing. That a node's own actions come back from its journal in
-a possible order is checked on every restart.
+These are proved of the whole cluster, whatever is lost, repeated, reordered or restarted
+(src/journal.stet, src/cluster.stet, with the lemmas in src/replay.stet and src/history.stet):
+- A node applies only actions that their authors really took, each whole, at most once, and after
+  all that its author had applied.
+- Two nodes that have applied as many of each person's actions have the same board, in whatever
+  order those came. If `settle` ends, so do all running nodes that can reach each other, and they
+  have all of each other's actions.
+- A node's board and history are just what its journal gives. A crash, a restart and the passing of
+  time take nothing from a journal, so a node comes back with the board and history that it had.
+- Every shape on a board has a position, a color and a group, so printing or moving it finds them.
+
+The proofs are about calls that return, and don't rule out every panic. That a node's own actions
+come back from its journal in a possible order is also checked on every restart. They stop at the
+simulation's edge: a journal is never damaged, and no message is forged.
+
+The rest is only tested: that messages do get through, so that `settle` ends; which edits are
+refused, and what values the others set; which gesture redo takes after several undos; who a split
+cuts off; reading scripts; and the printing. Most of that is tested by comparing random sessions
+with a plain model, on all that `show` prints, after every command and every tick of a `wait`.

@@ -72,7 +72,7 @@ fn selection(targets: [Target], canvas: Canvas) -> Set<Text> {
 }
 
 fn new_value(shape: Text, operation: Operation, canvas: Canvas) -> Value {
-  // So this can't panic.
+  // This rules out the panic.
   proved require canvas.visible(shape, :position)?.value is some(:position(_))
 
   match operation {
