@@ -78,7 +78,7 @@ proof fn progress_decides_events(history: [Frozen<Event>], a: Journal, b: Journa
   prove every event in a.events { b.events.has(event) } by { count_covers(history, b, event) }
 
   // And the other way round.
-  prove every event in b.events { a.events.has(event) } by { count_covers(history, a, event) }
+  prove every event in b.events { a.events.has(event) }
 }
 
 // A journal that has counted past an event has that very event.
