@@ -45,7 +45,8 @@ A gesture is a bundle of property changes with a Lamport time. Undo doesn't writ
 It marks the bundle as withdrawn, redo clears the mark, and each property shows the latest bundle
 that still stands (src/canvas.stet, src/replica.stet). A node journals each action before sending
 it, holds back any that arrives ahead of its causes, and repairs losses by gossip (src/node.stet,
-src/journal.stet). NOTES.md says what "later" means, and how creating and deleting shapes are undone.
+src/journal.stet). NOTES.md says what "later" means, and how creating and deleting shapes are
+undone.
 
 History is never compacted, and a restart replays the whole journal. So an invented session of
 20,000 steps takes about a second, and one of 100,000 about 40.
@@ -58,8 +59,9 @@ These are proved of each person's replica (src/canvas.stet, src/replica.stet, sr
   people's actions never change that person's history.
 - An action, whether it's made here, received or replayed, adds, withdraws or restores all of its
   own gesture, and leaves every other gesture as it was.
-- An edit that's accepted changes just the shapes that its targets cover. A new gesture carries the
-  changes that it was given, and is later than all that its author had received.
+- An edit that's accepted changes just the shape that it adds, or those that its targets cover. A
+  new gesture carries the changes that it was given, and is later than all that its author had
+  received.
 - Undo followed by redo restores the same shapes, values, responsible gestures and history.
 - Gestures that are later than all the rest, and are all withdrawn, leave no trace on the board.
 - A shape is on the board just when its latest standing gesture didn't delete it, and never when
@@ -71,8 +73,8 @@ These are proved of the whole cluster, whatever is lost, repeated, reordered or 
 - A node applies only actions that their authors really took, each whole, at most once, and after
   all that its author had applied.
 - Two nodes that have applied as many of each person's actions have the same board, in whatever
-  order those came. If `settle` ends, so do all running nodes that can reach each other, and they
-  have all of each other's actions.
+  order those came. When `settle` ends, running nodes that can reach each other have all of each
+  other's actions, and the same board.
 - A node's board and history are just what its journal gives. A crash, a restart and the passing of
   time take nothing from a journal, so a node comes back with the board and history that it had.
 - Every shape on a board has a position, a color and a group, so printing or moving it finds them.

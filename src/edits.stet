@@ -1,7 +1,7 @@
 // Turns what a person asks for into a gesture's changes, going by the board that they see. The
 // changes name each shape and its new value, so they mean the same on every node.
 import ./canvas { Canvas }
-import ./gestures { Change, Point, Value }
+import ./gestures { Change, Point, Value, creates }
 
 pub type Target = shape(Text) | group(Text)
 
@@ -15,6 +15,10 @@ pub type Refusal = name_in_use(Text) | no_such_shape(Text) | no_such_group(Text)
 pub fn changes_for(request: Edit, canvas: Canvas) -> List<Change> {
   proved require canvas.is_complete()
   claim if succeeds { canvas.allows(result) }
+
+  claim if succeeds and request is :add(shape, _, _) {
+    creates(result, shape) and every change in result { change.shape == shape }
+  }
 
   // One gesture changes every shape that a target covers, and no other.
   claim if succeeds and request is :change(targets, _) {
