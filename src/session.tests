@@ -184,3 +184,38 @@ test "commands that nobody has vetted match the model too" (seed: Int, weather: 
 
   trial.expect_everyone_has_everything()
 }
+
+// Returns the box's row on the last person's board, once everyone has everything.
+fn box_after(lines: [Str]) -> Text {
+  output = run(script.parse(lines.join("\nsettle\n") + "\nsettle"))
+  row = output.lines().last_where(line => line.starts_with("  box ")) else return "no box"
+  row.words().list().join(" ")
+}
+
+test "undoing my add doesn't hand the shape to an add that was undone before" {
+  expect box_after([
+    "people ann bo",
+    "ann: add box at 0 0 red",
+    "bo: delete box",
+    "bo: add box at 50 50 teal",
+    "bo: undo",
+    "bo: undo",
+    "bo: group box as @pair",
+    "ann: undo",
+  ]) == "box 0,0 (ann#1, undone) red (ann#1, undone) @pair (bo#3)"
+}
+
+test "undoing my recoloring doesn't move a shape that someone has worked on since" {
+  expect box_after([
+    "people ann bo",
+    "ann: add box at 0 0 red",
+    "bo: color box blue",
+    "ann: undo",
+    "ann: delete box",
+    "ann: add box at 50 50 teal",
+    "ann: undo",
+    "ann: undo",
+    "ann: group box as @pair",
+    "bo: undo",
+  ]) == "box 0,0 (ann#1, undone) red (ann#1, undone) @pair (ann#4)"
+}
