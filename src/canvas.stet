@@ -75,9 +75,11 @@ pub fn Canvas.restore(edit self, id: GestureId) {
 }
 
 // Whatever a standing gesture later than `id` showed before, it still shows, and whatever it
-// deleted stays deleted.
+// deleted stays deleted. On a shape that it changed, only what `id` itself set can change.
 pub spec fn keeps_later_work(before: Canvas, after: Canvas, id: GestureId) -> Bool {
-  keeps_later_values(before, after, id) and keeps_later_deletions(before, after, id)
+  keeps_later_values(before, after, id)
+    and keeps_later_deletions(before, after, id)
+    and keeps_other_properties(before, after, id)
 }
 
 spec fn keeps_later_values(before: Canvas, after: Canvas, id: GestureId) -> Bool {
@@ -98,6 +100,20 @@ spec fn keeps_later_deletions(before: Canvas, after: Canvas, id: GestureId) -> B
       not after.is_on_board(shape)
     }
   }
+}
+
+spec fn keeps_other_properties(before: Canvas, after: Canvas, id: GestureId) -> Bool {
+  every shape: Text, property: Property {
+    if before.is_on_board(shape)
+        and not before.has_no_work_after(shape, id)
+        and not before.was_set_by(shape, property, id) {
+      after.visible(shape, property) == before.visible(shape, property)
+    }
+  }
+}
+
+spec fn Canvas.was_set_by(self, shape: Text, property: Property, id: GestureId) -> Bool {
+  any write: Write { @holds(shape, property, write) and write.by == id }
 }
 
 proof fn one_mark_keeps_later_work(before: Canvas, after: Canvas, id: GestureId) {

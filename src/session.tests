@@ -143,6 +143,12 @@ const rough_requests: List<Text> = [
   "redo",
 ]
 
+fn rough_request(edit rng: Rng) -> Request {
+  line = "ann: {rough_requests[rng.below(rough_requests.size)]}"
+  :act(_, request) = script.parse_command(line.words().list(), ["ann"]) else panic("it's a request")
+  request
+}
+
 fn rough_line(edit rng: Rng, people: [Text]) -> Text {
   (name, other) = (people[rng.below(people.size)], people[rng.below(people.size)])
   match rng.below(32) {
@@ -161,8 +167,7 @@ fn expect_undo_reverses_gestures(cluster: Cluster, people: [Text], edit rng: Rng
   var node = copy (cluster.node(0) else return), made = 0
   before = boards.show(node.replica.canvas, people)
   for _ in 0..6 {
-    line = "{people[0]}: {rough_requests[rng.below(rough_requests.size)]}"
-    :act(_, :gesture(wanted)) = script.parse_command(line.words().list(), people) else continue
+    :gesture(wanted) = rough_request(edit rng) else continue
     _ = node.make(edits.changes_for(wanted, node.replica.canvas) catch _ { continue })
     made += 1
   }
@@ -183,6 +188,38 @@ test "commands that nobody has vetted match the model too" (seed: Int, weather: 
   }
 
   trial.expect_everyone_has_everything()
+}
+
+// Makes some gestures, and undoes them all before anyone else can see them.
+fn take_detour(edit cluster: Cluster, person: Person, edit rng: Rng) {
+  var made = 0
+  for _ in 0..4 {
+    request = rough_request(edit rng)
+    if request is :gesture(_) and act(edit cluster, person, request) is :acted(_) { made += 1 }
+  }
+
+  for _ in 0..made { expect act(edit cluster, person, :undo) is :acted(_) }
+}
+
+// The others do the same in two sessions, and Di only takes part in one. Nor does this ask the
+// model.
+test "gestures that were undone at once never show, whatever is done later" (seed: Int) {
+  people: List<Text> = ["ann", "bo", "cy", "di"]
+  var plain = Cluster(4), with_detours = Cluster(4), rng = random.stream(seed, 1)
+  for _ in 0..40 {
+    take_detour(edit with_detours, 3, edit rng)
+    with_detours.settle()
+
+    (person, request) = (rng.below(3), rough_request(edit rng))
+    expect settled_board(edit with_detours, person, request, people)
+      == settled_board(edit plain, person, request, people)
+  }
+}
+
+fn settled_board(edit cluster: Cluster, person: Person, request: Request, people: [Text]) -> Text {
+  _ = act(edit cluster, person, request)
+  cluster.settle()
+  boards.show((cluster.node(person) else panic("nobody crashes")).replica.canvas, people)
 }
 
 // Returns the box's row on the last person's board, once everyone has everything.
