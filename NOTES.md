@@ -10,9 +10,7 @@
   keep the values that it was created with, and the board marks them as coming from an undone
   gesture. This is the only way in which an undone gesture shows.
 - **Which creation, if the name has been added more than once and all of those are undone?** The
-  last one before the earliest work that keeps the shape on the board. Taking the last of all would
-  let an undone `add` change the older shape beneath it. The price is that undoing that earliest
-  work can move the shape on to a later creation's values.
+  one that the latest standing work on the shape was done on, as its author saw it.
 - **Does a delete beat an edit made without knowing of it?** The later of the two wins. A later edit
   brings the whole shape back.
 - **Is redo a new change, or the old one again?** The old one, in its old place in the order. So
@@ -20,7 +18,8 @@
   worked on since.
 
 ## Rules that must always hold
-1. My undo or redo never erases or hides someone else's later change.
+1. My undo or redo never erases or hides someone else's later change. On a shape that they changed
+   later, it alters only what my gesture set.
 2. Undo and redo only ever apply to my own gestures, and undo takes the latest first.
 3. A gesture that touches several shapes arrives, is undone and is redone as a whole.
 4. Undo followed by redo, with nothing in between, gives me exactly the same board.

@@ -54,7 +54,8 @@ History is never compacted, and a restart replays the whole journal. So an inven
 ## What's proved, and what's tested
 These are proved of each person's replica (src/canvas.stet, src/replica.stet, src/edits.stet):
 - An undo or a redo, made here or elsewhere, leaves visible whatever a later standing gesture
-  showed, and leaves deleted whatever one deleted.
+  showed, and leaves deleted whatever one deleted. On a shape that's on the board and that one
+  changed, it alters only the properties that its own gesture set.
 - Undo and redo only take the person's own gestures, and undo takes the latest that stands. Other
   people's actions never change that person's history.
 - An action, whether it's made here, received or replayed, adds, withdraws or restores all of its
@@ -66,7 +67,7 @@ These are proved of each person's replica (src/canvas.stet, src/replica.stet, sr
 - Gestures that are later than all the rest, and are all withdrawn, leave no trace on the board.
 - A shape is on the board just when its latest standing gesture didn't delete it, and never when
   none stands. Each of its properties has the latest standing change to it, or else comes from the
-  creation that NOTES.md names.
+  creation that its latest work was done on.
 
 These are proved of the whole cluster, whatever is lost, repeated, reordered or restarted
 (src/journal.stet, src/cluster.stet, with the lemmas in src/replay.stet and src/history.stet):

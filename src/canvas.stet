@@ -24,7 +24,7 @@ pub spec fn Canvas.stands(self, shape: Text, property: Property, write: Write) -
 }
 
 pub fn write_of(id: GestureId, change: Change) -> Write {
-  Write { by: id, value: change.value, is_initial: change.is_initial }
+  Write { by: id, value: change.value, origin: change.origin }
 }
 
 // Whether a gesture that makes these changes makes this write.
@@ -192,39 +192,52 @@ spec fn Canvas.has_no_work_after(self, shape: Text, id: GestureId) -> Bool {
   }
 }
 
-// Whether this write is enough to keep the shape on the board.
-spec fn Canvas.is_kept_by(self, shape: Text, property: Property, write: Write) -> Bool {
-  property != :deletion
-    and @stands(shape, property, write)
-    and outlasts(write, @standing(shape, :deletion))
+// Returns the latest standing change to the shape's position, color or group.
+fn Canvas.latest_work(self, shape: Text) -> Write? {
+  claim if result is some(work) {
+    @has_no_work_after(shape, work.by)
+      and any property: Property { property != :deletion and @stands(shape, property, work) }
+  }
+
+  claim if @is_on_board(shape) { result is not none }
+
+  later_of(
+    @standing(shape, :position),
+    later_of(@standing(shape, :color), @standing(shape, :group)),
+  )
 }
 
-// Returns the earliest of the gestures that keep the shape on the board.
-fn Canvas.kept_since(self, shape: Text) -> GestureId? {
-  claim if result is some(id) {
-    any property: Property, write: Write { @is_kept_by(shape, property, write) and write.by == id }
+fn later_of(take a: Write?, take b: Write?) -> Write? {
+  if a is some(write) and outlasts(write, b) { a } else { b }
+}
+
+// Returns the gesture that created the shape as this board shows it, for an edit to record.
+pub fn Canvas.creation(self, shape: Text) -> GestureId? {
+  claim if @is_on_board(shape) and @is_complete() {
+    result is some(creation) and @was_created(shape, creation)
   }
 
-  claim every property: Property, write: Write {
-    if @is_kept_by(shape, property, write) { result is some(id) and id <= write.by }
+  // If the board still shows any value that an add gave the shape, it's that add.
+  claim every property: Property {
+    if @is_complete() and @visible(shape, property) is some(write) and write.is_initial() {
+      result == write.by
+    }
   }
 
-  deletion = @standing(shape, :deletion)
-  [Property.position, :color, :group]
-    .filter_map(
-      property => @registers.get((shape, property))?.first_to_outlast(deletion, @withdrawn)?.by
-    )
-    .min()
+  for property in [Property.position, :color, :group] {
+    if @standing(shape, property) is some(write) and write.is_initial() { return write.by }
+  }
+
+  @latest_work(shape)?.creation()
 }
 
 // Returns the write that the board shows for a property. A shape that has outlived its creation
 // falls back on the values that it was created with. If its name has been added more than once,
-// they come from the creation that the standing work was done on, and never from a later, undone
-// one.
+// they come from the creation that the latest standing work was done on.
 pub fn Canvas.visible(self, shape: Text, property: Property) -> Write? {
   // The gesture that's named did set this value, and only a creation shows once it's withdrawn.
   claim if result is some(write) {
-    @holds(shape, property, write) and (write.is_initial or not @withdrawn.has(write.by))
+    @holds(shape, property, write) and (write.is_initial() or not @withdrawn.has(write.by))
   }
 
   claim if property != :deletion
@@ -233,16 +246,9 @@ pub fn Canvas.visible(self, shape: Text, property: Property) -> Write? {
     result == write
   }
 
-  // With no change to it standing, the property comes from the last creation before that work.
-  claim if property != :deletion
-      and @standing(shape, property) is none
-      and @kept_since(shape) is some(since) {
-    (result is none or (result is some(shown) and shown.is_initial and shown.by <= since))
-      and every write: Write {
-        if @holds(shape, property, write) and write.is_initial and write.by <= since {
-          result is some(latest) and write.by <= latest.by
-        }
-      }
+  // With no change to it standing, the property comes from the creation that was last worked on.
+  claim if @standing(shape, property) is none and result is some(write) {
+    write.is_initial() and @latest_work(shape)?.creation() == write.by
   }
 
   claim if property == :deletion or not @is_on_board(shape) { result is none }
@@ -252,7 +258,7 @@ pub fn Canvas.visible(self, shape: Text, property: Property) -> Write? {
 
   if property == :deletion or not @is_on_board(shape) { return none }
   if @standing(shape, property) is some(write) { return write }
-  (try @registers.get((shape, property))).initial(try @kept_since(shape))
+  (try @registers.get((shape, property))).initial(try @latest_work(shape)?.creation())
 }
 
 // Returns the name of every shape that has ever been created, in order.
@@ -264,25 +270,29 @@ pub fn Canvas.names(self) -> List<Text> {
   @registers.keys().filter(key => key.1 == :position).map(key => key.0).sorted()
 }
 
-// Every shape that a gesture has touched had been created by then, with all of its properties.
+// The creation that each write was made to is here, with all of its properties.
 pub spec fn Canvas.is_complete(self) -> Bool {
   every shape: Text, property: Property, write: Write {
-    if @holds(shape, property, write) { @was_created(shape, write.by) }
+    if @holds(shape, property, write) { @was_created(shape, write.creation()) }
   }
 }
 
-pub spec fn Canvas.was_created(self, shape: Text, as_of: GestureId) -> Bool {
+pub spec fn Canvas.was_created(self, shape: Text, creation: GestureId) -> Bool {
   every property: Property {
     property == :deletion or any write: Write {
-      @holds(shape, property, write) and write.is_initial and write.by <= as_of
+      @holds(shape, property, write) and write.is_initial() and write.by == creation
     }
   }
 }
 
 // Whether someone who sees this board may make a gesture of these changes.
 pub spec fn Canvas.allows(self, changes: [Change]) -> Bool {
-  sets_each_property_once(changes)
-    and every change in changes { @is_on_board(change.shape) or creates(changes, change.shape) }
+  sets_each_property_once(changes) and every change in changes {
+    match change.origin {
+      :initial => creates(changes, change.shape)
+      :edit_of(creation) => @is_on_board(change.shape) and @creation(change.shape) == creation
+    }
+  }
 }
 
 // They have the same shapes, with the same values from the same gestures, and the same deletions.
@@ -320,7 +330,7 @@ pub proof fn same_gestures_look_the_same(a: Canvas, b: Canvas) {
   }
 
   prove every shape: Text { a.is_on_board(shape) == b.is_on_board(shape) }
-  prove every shape: Text { a.kept_since(shape) == b.kept_since(shape) }
+  prove every shape: Text { a.latest_work(shape) == b.latest_work(shape) }
 }
 
 // The two have the very same writes, and have withdrawn the same gestures in whatever order.
@@ -338,12 +348,12 @@ pub proof fn same_state_looks_the_same(a: Canvas, b: Canvas) {
   }
 
   prove every shape: Text { a.is_on_board(shape) == b.is_on_board(shape) }
-  prove every shape: Text { a.kept_since(shape) == b.kept_since(shape) }
+  prove every shape: Text { a.latest_work(shape) == b.latest_work(shape) }
 }
 
 // New gestures that have all been undone leave the board as it was before them.
 pub proof fn undone_gestures_leave_no_trace(before: Canvas, after: Canvas, clock: Int) {
-  require after.has_no_ties()
+  require before.is_complete() and after.has_no_ties()
   require every shape: Text, property: Property, write: Write {
     before.stands(shape, property, write) == after.stands(shape, property, write)
       and before.holds(shape, property, write)
@@ -357,5 +367,5 @@ pub proof fn undone_gestures_leave_no_trace(before: Canvas, after: Canvas, clock
   }
 
   prove every shape: Text { before.is_on_board(shape) == after.is_on_board(shape) }
-  prove every shape: Text { before.kept_since(shape) == after.kept_since(shape) }
+  prove every shape: Text { before.latest_work(shape) == after.latest_work(shape) }
 }

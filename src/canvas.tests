@@ -1,13 +1,18 @@
-import ./gestures { Point }
+import ./gestures { Point, Value }
 
 fn id(time: Int, author: Size) -> GestureId { GestureId { time, author, number: time } }
 
 const ann = 0
 const bo = 1
 
-fn paint(shape: Str, color: Str) -> Change { Change { shape, value: :color(color) } }
+// An edit of one of `two_shapes`.
+fn change(shape: Str, value: Value) -> Change {
+  Change { shape, value, origin: :edit_of(id(1, ann)) }
+}
 
-fn delete(shape: Str) -> Change { Change { shape, value: :deleted } }
+fn paint(shape: Str, color: Str) -> Change { change(shape, :color(color)) }
+
+fn delete(shape: Str) -> Change { change(shape, :deleted) }
 
 // Ann has created a red box and a red dot, at time 1.
 fn two_shapes() -> Canvas {
@@ -15,8 +20,8 @@ fn two_shapes() -> Canvas {
   canvas.add(
     id(1, ann),
     ["dot", "box"].flat_map(shape => [
-      Change { shape, value: :position(Point { x: 0, y: 0 }), is_initial: true },
-      Change { shape, value: :color("red"), is_initial: true },
+      Change { shape, value: :position(Point { x: 0, y: 0 }), origin: :initial },
+      Change { shape, value: :color("red"), origin: :initial },
     ]),
   )
   canvas
@@ -76,8 +81,10 @@ test "shapes are named in order" { expect two_shapes().names() == ["box", "dot"]
 
 test "a shape that has outlived two creations shows the one that was worked on" {
   var canvas = two_shapes()
-  canvas.add(id(2, bo), [Change { shape: "box", value: :color("teal"), is_initial: true }])
-  canvas.add(id(3, bo), [Change { shape: "box", value: :group("pair") }])
+  canvas.add(id(2, bo), [Change { shape: "box", value: :color("teal"), origin: :initial }])
+  canvas.add(id(3, bo), [
+    Change { shape: "box", value: :group("pair"), origin: :edit_of(id(2, bo)) },
+  ])
   canvas.withdraw(id(2, bo))
   expect canvas.color("box") == "red"
 
@@ -87,15 +94,16 @@ test "a shape that has outlived two creations shows the one that was worked on" 
 
 test "deleting a shape, adding its name again and undoing both leaves it as it was" {
   var canvas = two_shapes()
-  canvas.add(id(2, bo), [Change { shape: "box", value: :group("pair") }])
+  canvas.add(id(2, bo), [change("box", :group("pair"))])
   canvas.withdraw(id(1, ann))
   canvas.add(id(3, bo), [delete("box")])
-  canvas.add(id(4, bo), [Change { shape: "box", value: :color("teal"), is_initial: true }])
+  canvas.add(id(4, bo), [Change { shape: "box", value: :color("teal"), origin: :initial }])
   canvas.withdraw(id(4, bo))
   canvas.withdraw(id(3, bo))
   expect canvas.color("box") == "red"
 
   // Nor does more work on the shape bring the undone color back.
-  canvas.add(id(5, bo), [Change { shape: "box", value: :group(none) }])
+  expect canvas.creation("box") == id(1, ann)
+  canvas.add(id(5, bo), [change("box", :group(none))])
   expect canvas.color("box") == "red"
 }

@@ -4,7 +4,7 @@ import ./network { Conditions }
 // Creates the box anew, since a gesture may only change a shape that its author has.
 fn Cluster.paint(edit self, person: Person, color: Str) {
   values: List<Value> = [:position(Point { x: 0, y: 0 }), :color(color), :group(none)]
-  changes = values.map(value => Change { shape: "box", value, is_initial: true })
+  changes = values.map(value => Change { shape: "box", value, origin: :initial })
   expect @act(person, :made(changes)) is not none
 }
 

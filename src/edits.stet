@@ -32,10 +32,12 @@ pub fn changes_for(request: Edit, canvas: Canvas) -> List<Change> {
     :add(shape, at, color) => {
       if canvas.is_on_board(shape) { fail Refusal.name_in_use(shape) }
       values: List<Value> = [:position(at), :color(color), :group(none)]
-      values.map(value => Change { shape, value, is_initial: true })
+      values.map(value => Change { shape, value, origin: :initial })
     }
-    :change(targets, operation) => selection(targets, canvas)
-      .map(shape => { Change { shape, value: new_value(shape, operation, canvas) } })
+    :change(targets, operation) => selection(targets, canvas).map(shape => {
+      creation = canvas.creation(shape) else panic("a selected shape is on the board")
+      Change { shape, value: new_value(shape, operation, canvas), origin: :edit_of(creation) }
+    })
   }
 }
 

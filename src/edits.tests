@@ -1,8 +1,11 @@
+import ./gestures { GestureId, Origin }
 import ./replica { Replica }
 
 fn Replica.perform(edit self, request: Edit) { _ = @make(changes_for(request, @canvas)) }
 
 fn point(x: Int, y: Int) -> Point { Point { x, y } }
+
+fn edit_of(number: Int) -> Origin { :edit_of(GestureId { time: number, author: 0, number }) }
 
 // The box and the dot are in the group "pair", and the star is alone.
 fn three_shapes() -> Replica {
@@ -15,8 +18,8 @@ fn three_shapes() -> Replica {
 test "moving a group moves each member once, from where it is" {
   request = Edit.change([:group("pair"), :shape("dot")], :move_by(point(10, -1)))
   expect changes_for(request, three_shapes().canvas) == [
-    Change { shape: "box", value: :position(point(10, -1)) },
-    Change { shape: "dot", value: :position(point(11, -1)) },
+    Change { shape: "box", value: :position(point(10, -1)), origin: edit_of(1) },
+    Change { shape: "dot", value: :position(point(11, -1)), origin: edit_of(2) },
   ]
 }
 
@@ -24,7 +27,7 @@ test "a group leaves out shapes that were deleted or ungrouped" {
   var ann = three_shapes()
   ann.perform(:change([:shape("box")], each(Operation.delete, Operation.ungroup)))
   expect changes_for(:change([:group("pair")], :color("blue")), ann.canvas)
-    == [Change { shape: "dot", value: :color("blue") }]
+    == [Change { shape: "dot", value: :color("blue"), origin: edit_of(2) }]
 }
 
 test "an edit that can't be made to every target is refused" {

@@ -25,8 +25,11 @@ pub fn Value.property(self) -> Property {
   }
 }
 
-// `is_initial` marks a value that the shape was created with.
-pub data Change { shape: Text, value: Value, is_initial: Bool = false }
+// A name can be added more than once. So a value is either one that a shape was created with, or an
+// edit of the shape that some earlier gesture created.
+pub type Origin = initial | edit_of(GestureId)
+
+pub data Change { shape: Text, value: Value, origin: Origin }
 
 pub type Step = made(List<Change>) | undone | redone
 
@@ -47,7 +50,7 @@ pub spec fn sets_each_property_once(changes: [Change]) -> Bool {
 pub spec fn creates(changes: [Change], shape: Text) -> Bool {
   every property: Property {
     property == :deletion or any change in changes {
-      change.shape == shape and change.value.property() == property and change.is_initial
+      change.shape == shape and change.value.property() == property and change.origin == :initial
     }
   }
 }

@@ -39,15 +39,15 @@ pub spec fn follows_creations(events: [Frozen<Event>], event: Frozen<Event>) -> 
   if event.action.step is :made(changes) {
     every change in changes {
       any creation in events {
-        is_creation(creation, change.shape, event.action.gesture)
+        is_creation(creation, change.shape, write_of(event.action.gesture, change).creation())
           and (creation == event or creation.is_cause_of(event.value))
       }
     }
   }
 }
 
-spec fn is_creation(event: Frozen<Event>, shape: Text, as_of: GestureId) -> Bool {
-  event.action.step is :made(changes) and creates(changes, shape) and event.action.gesture <= as_of
+spec fn is_creation(event: Frozen<Event>, shape: Text, id: GestureId) -> Bool {
+  event.action.step is :made(changes) and creates(changes, shape) and event.action.gesture == id
 }
 
 // The journal has nothing that didn't happen, and all that its owner did.
@@ -102,7 +102,7 @@ proof fn has_creation(
 ) {
   require is_sound(history) and node.replica.canvas.holds(shape, property, write)
   require every event in node.journal.events { history.has(event) }
-  claim any creation in node.journal.events { is_creation(creation, shape, write.by) }
+  claim any creation in node.journal.events { is_creation(creation, shape, write.creation()) }
 
   replay_holds_its_writes(node.replica, node.journal.events)
   if node.journal.events.first_where(each => writes(each.action, shape, property, write))
@@ -123,11 +123,12 @@ pub proof fn shapes_are_complete(history: [Frozen<Event>], node: Node) {
   replay_holds_its_writes(node.replica, node.journal.events)
   prove every shape: Text, property: Property, write: Write {
     if node.replica.canvas.holds(shape, property, write) {
-      node.replica.canvas.was_created(shape, write.by)
+      node.replica.canvas.was_created(shape, write.creation())
     }
   } by {
     has_creation(history, node, shape, property, write)
-    if node.journal.events.first_where(each => is_creation(each, shape, write.by)) is some(creation)
+    if node.journal.events.first_where(each => is_creation(each, shape, write.creation()))
+          is some(creation)
         and creation.action.step is :made(changes) {
       prove every change in changes {
         node.replica.canvas.holds(
@@ -152,9 +153,21 @@ pub proof fn allowed_follows_creations(history: [Frozen<Event>], node: Node, eve
 
   prove every shape: Text, property: Property, write: Write {
     if node.replica.canvas.holds(shape, property, write) {
-      any creation in node.journal.events { is_creation(creation, shape, write.by) }
+      any creation in node.journal.events { is_creation(creation, shape, write.creation()) }
     }
   } by {
     has_creation(history, node, shape, property, write)
   }
+
+  prove every shape: Text, id: GestureId {
+    if node.replica.canvas.was_created(shape, id) {
+      any creation in node.journal.events { is_creation(creation, shape, id) }
+    }
+  } by {
+    prove any write: Write {
+      node.replica.canvas.holds(shape, :position, write) and write.creation() == id
+    }
+  }
+
+  shapes_are_complete(history, node)
 }

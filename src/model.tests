@@ -4,12 +4,25 @@
 import ./edits { Edit, Target }
 import ./script { Request }
 
-// Each value is kept as the text that a board shows.
-data Gesture { time: Int, author: Int, name: Text, verb: Text, sets: List<(Text, Text, Text)> }
+// Each value is kept as the text that a board shows. `seen` is the `adds` of its author's board.
+data Gesture {
+  time: Int,
+  author: Int,
+  name: Text,
+  verb: Text,
+  sets: List<(Text, Text, Text)>,
+  seen: Map<Text, Int>,
+}
 
 data Cell { value: Text, by: Text }
 
-data Board { present: Set<Text>, deleted_by: Map<Text, Text>, cells: Map<(Text, Text), Cell> }
+// `adds` has the position in `gestures` of the add that each shape comes from.
+data Board {
+  present: Set<Text> = Set(),
+  deleted_by: Map<Text, Text> = Map(),
+  cells: Map<(Text, Text), Cell> = Map(),
+  adds: Map<Text, Int> = Map(),
+}
 
 // What one person had done after some number of actions. Each Int is a position in `gestures`.
 data History { made: List<Int> = [], standing: List<Int> = [], redoable: List<Int> = [] }
@@ -48,10 +61,11 @@ pub fn Model.act(edit self, person: Int, request: Request, arrived: [Size]) -> T
       history.standing.push(subject)
     }
     :gesture(wanted) => {
-      (verb, sets) = try interpret(wanted, @board(arrived))
+      board = @board(arrived)
+      (verb, sets) = try interpret(wanted, board)
       time = 1 + (@known(arrived).last().map(at => @gestures[at].time) else 0)
       name = "{@people[person]}#{history.made.size + 1}"
-      @gestures.push(Gesture { time, author: person, name, verb, sets })
+      @gestures.push(Gesture { time, author: person, name, verb, sets, seen: board.adds })
       history = History { made: history.made + [subject], standing: history.standing + [subject] }
     }
   }
@@ -118,32 +132,33 @@ fn Model.known(self, arrived: [Size]) -> List<Int> {
 }
 
 fn Model.board(self, arrived: [Size]) -> Board {
-  var board = Board { present: Set(), deleted_by: Map(), cells: Map() }
-  var created = Map<(Text, Text), Cell>(), painted = Set<(Text, Text)>()
+  var board = Board {}, painters = Map<(Text, Text), Int>()
   for at in @known(arrived) {
     gesture = @gestures[at]
-    if gesture.verb == "add" {
-      for (shape, property, value) in gesture.sets {
-        created[(shape, property)] = Cell { value, by: "{gesture.name}, undone" }
-      }
-    }
-
     if not @pasts[gesture.author][arrived[gesture.author]].standing.has(at) { continue }
     for (shape, property, value) in gesture.sets {
       if gesture.verb == "delete" {
         _ = board.present.swap_remove(shape)
         board.deleted_by[shape] = gesture.name
       } else {
-        // As a shape comes onto the board, its latest creation fills in whatever nobody has set.
-        if not board.present.has(shape) {
-          for key, cell in created {
-            if key.0 == shape and not painted.has(key) { board.cells[key] = cell }
-          }
-        }
-
         board.present.add(shape)
-        painted.add((shape, property))
         board.cells[(shape, property)] = Cell { value, by: gesture.name }
+        board.adds[shape] = if gesture.verb == "add" { at } else { gesture.seen[shape] }
+        painters[(shape, property)] = at
+      }
+    }
+  }
+
+  // A shape comes from the add that still shows on it, if there is one.
+  for (shape, _), at in painters {
+    if @gestures[at].verb == "add" { board.adds[shape] = at }
+  }
+
+  // Its add fills in whatever nobody has painted.
+  for _, at in board.adds {
+    for (shape, property, value) in @gestures[at].sets {
+      if not painters.has((shape, property)) {
+        board.cells[(shape, property)] = Cell { value, by: "{@gestures[at].name}, undone" }
       }
     }
   }

@@ -1,5 +1,5 @@
 fn Node.paint(edit self, color: Str) {
-  _ = @make(["box", "dot"].map(shape => Change { shape, value: :color(color) }))
+  _ = @make(["box", "dot"].map(shape => Change { shape, value: :color(color), origin: :initial }))
 }
 
 // Returns the color of both shapes, which are always painted together.

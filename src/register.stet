@@ -1,8 +1,15 @@
 // One property of one shape. It keeps every value that it was ever given, since withdrawing a
 // gesture uncovers whatever lies beneath.
-import ./gestures { GestureId, Value }
+import ./gestures { GestureId, Origin, Value }
 
-pub data Write { by: GestureId, value: Value, is_initial: Bool = false }
+pub data Write { by: GestureId, value: Value, origin: Origin }
+
+pub fn Write.is_initial(self) -> Bool { @origin == :initial }
+
+// Returns the gesture that created the shape that this write was made to.
+pub fn Write.creation(self) -> GestureId {
+  if @origin is :edit_of(creation) { creation } else { @by }
+}
 
 pub type Register { pub readonly writes: List<Write> = [] }
   // The writes are in the order of their gestures, whatever order they arrived in.
@@ -31,35 +38,19 @@ pub fn Register.standing(self, withdrawn: Set<GestureId>) -> Write? {
   @writes.last_where(write => not withdrawn.has(write.by))
 }
 
-// Returns the earliest write that isn't withdrawn and is later than the deletion.
-pub fn Register.first_to_outlast(self, deletion: Write?, withdrawn: Set<GestureId>) -> Write? {
-  claim if result is some(first) {
-    @writes.has(first) and not withdrawn.has(first.by) and outlasts(first, deletion)
-  }
-
-  claim every write in @writes {
-    if not withdrawn.has(write.by) and outlasts(write, deletion) {
-      result is some(first) and first.by <= write.by
-    }
-  }
-
-  @writes.first_where(write => outlasts(write, deletion) and not withdrawn.has(write.by))
-}
-
 pub fn outlasts(write: Write, deletion: Write?) -> Bool {
   if deletion is some(deleted) { write.by > deleted.by } else { true }
 }
 
-// Returns the value that the shape had last been created with as of a gesture, even if that
-// creation is withdrawn.
-pub fn Register.initial(self, as_of: GestureId) -> Write? {
-  claim if result is some(latest) {
-    @writes.has(latest) and latest.is_initial and latest.by <= as_of
+// Returns the value that this gesture created the shape with, even if it's withdrawn.
+pub fn Register.initial(self, creation: GestureId) -> Write? {
+  claim if result is some(found) {
+    @writes.has(found) and found.is_initial() and found.by == creation
   }
 
   claim every write in @writes {
-    if write.is_initial and write.by <= as_of { result is some(latest) and write.by <= latest.by }
+    if write.is_initial() and write.by == creation { result is not none }
   }
 
-  @writes.last_where(write => write.is_initial and write.by <= as_of)
+  @writes.last_where(write => write.is_initial() and write.by == creation)
 }

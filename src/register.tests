@@ -1,5 +1,6 @@
 fn paint(time: Int, author: Size, color: Str) -> Write {
-  Write { by: GestureId { time, author, number: 1 }, value: :color(color) }
+  origin = Origin.edit_of(GestureId { time: 0, author: 0, number: 1 })
+  Write { by: GestureId { time, author, number: 1 }, value: :color(color), origin }
 }
 
 fn register_of(writes: [Write]) -> Register {
@@ -23,9 +24,10 @@ test "withdrawing a write uncovers the one beneath" {
 }
 
 test "the initial value is found beneath later ones" {
-  red = Write { ..paint(1, 0, "red"), is_initial: true }
-  teal = Write { ..paint(3, 0, "teal"), is_initial: true }
+  red = Write { ..paint(1, 0, "red"), origin: :initial }
+  teal = Write { ..paint(3, 0, "teal"), origin: :initial }
   blue = paint(2, 1, "blue")
   register = register_of([blue, teal, red])
-  expect register.initial(blue.by) == red and register.initial(teal.by) == teal
+  expect register.initial(red.by) == red and register.initial(teal.by) == teal
+  expect register.initial(blue.by) is none
 }

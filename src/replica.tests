@@ -1,5 +1,5 @@
 fn Replica.paint(edit self, color: Str) -> Action {
-  @make([Change { shape: "box", value: :color(color) }])
+  @make([Change { shape: "box", value: :color(color), origin: :initial }])
 }
 
 fn Replica.color(self) -> Text? {

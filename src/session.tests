@@ -256,3 +256,14 @@ test "undoing my recoloring doesn't move a shape that someone has worked on sinc
     "bo: undo",
   ]) == "box 0,0 (ann#1, undone) red (ann#1, undone) @pair (ann#4)"
 }
+
+test "of two adds made at once and then undone, the shape keeps the one that was seen and worked on" {
+  expect box_after([
+    "people ann bo cy",
+    "ann: add box at 0 0 red\nann: color box blue\nbo: add box at 50 50 teal",
+    "cy: group box as @pair",
+    "ann: undo",
+    "ann: undo",
+    "bo: undo",
+  ]) == "box 50,50 (bo#1, undone) teal (bo#1, undone) @pair (cy#1)"
+}
