@@ -267,3 +267,8 @@ test "of two adds made at once and then undone, the shape keeps the one that was
     "bo: undo",
   ]) == "box 50,50 (bo#1, undone) teal (bo#1, undone) @pair (cy#1)"
 }
+
+test "a script with the longest delay ends" {
+  expect box_after(["people ann bo", "network delay 4294967295", "ann: add box at 0 0 red"])
+    == "box 0,0 (ann#1) red (ann#1) - (ann#1)"
+}
