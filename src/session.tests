@@ -2,6 +2,7 @@ import random { Rng }
 import ./invent
 import ./journal { Progress }
 import ./model { Model, covers_all }
+import ./network { Conditions, Delay }
 import ./node { Node }
 
 // Takes each command on both a cluster and the model. `arrived` is what each node had when it was
@@ -271,4 +272,19 @@ test "of two adds made at once and then undone, the shape keeps the one that was
 test "a script with the longest delay ends" {
   expect box_after(["people ann bo", "network delay 4294967295", "ann: add box at 0 0 red"])
     == "box 0,0 (ann#1) red (ann#1) - (ann#1)"
+}
+
+test "a session takes no longer to run for a longer delay" (seed: Int, delay: Delay) {
+  var cluster = Cluster(3), rng = random.stream(seed, 1)
+  cluster.reseed(seed)
+  cluster.set_conditions(Conditions { loss: 40, repeat: 20, delay })
+  for _ in 0..20 {
+    _ = act(edit cluster, rng.below(3), rough_request(edit rng))
+    (start, ticks) = (cluster.network.now, 3 * rng.below(delay))
+    _ = execute(edit cluster, :wait(ticks))
+    expect cluster.network.now == start + ticks
+  }
+
+  _ = execute(edit cluster, :settle)
+  expect boards.show_all(cluster, ["ann", "bo", "cy"]).ends_with("The boards agree.\n")
 }
