@@ -28,7 +28,7 @@ A script begins with `people ann bo ...`, and `//` starts a comment. A TARGET is
 | `ann: group TARGET... as @GROUP`, `ann: ungroup TARGET...` | Puts them in a group, or in none |
 | `ann: delete TARGET...` | Deletes them |
 | `ann: undo`, `ann: redo` | Withdraws or restores one of Ann's gestures |
-| `wait TICKS` | Lets time pass. Messages only move during this and `settle` |
+| `wait TICKS` | Lets time pass. Messages only move during this and `settle`. A script may wait 2^56 ticks in all |
 | `settle` | Waits until running nodes that can reach each other are in step |
 | `network loss 30 repeat 10 delay 4` | Loses 30% of messages (99 at most), repeats 10%, and takes 1 to 4 ticks. What's left out is perfect |
 | `seed N` | Seeds the network's choices. A script always gives the same output |

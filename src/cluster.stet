@@ -134,8 +134,7 @@ spec fn only_adds_events(before: [Machine], after: [Machine]) -> Bool {
 pub fn Cluster.tick(edit self) {
   claim only_adds_events(old @machines, @machines)
 
-  // Nodes gossip once in the longest round trip, so that they don't ask for what's on its way.
-  is_time_to_gossip = @network.now % (2 * @network.conditions.delay) == 0
+  is_time_to_gossip = @ticks_until_gossip() == 0
   for edit machine in @machines {
     invariant are_true_to(@machines, @history) and carries_only(@network, @history)
 
@@ -151,8 +150,32 @@ pub fn Cluster.tick(edit self) {
   }
 }
 
+// Nodes gossip once in the longest round trip, so that they don't ask for what's on its way.
+fn Cluster.ticks_until_gossip(self) -> Size {
+  (-@network.now).floor_mod(2 * @network.conditions.delay)
+}
+
+// Jumps over ticks in which nothing would be sent or received, so a long delay costs nothing.
+fn Cluster.skip_quiet_ticks(edit self, at_most: Size) {
+  if @machines.any(machine => machine is :up(node) and node.has_messages_to_send()) { return }
+  @network.skip(min(at_most, @ticks_until_gossip()))
+}
+
+pub fn Cluster.wait(edit self, ticks: Size) {
+  claim only_adds_events(old @machines, @machines)
+  claim @network.now == old @network.now + ticks
+
+  end = @network.now + ticks
+  while @network.now < end {
+    @skip_quiet_ticks(end - @network.now - 1)
+    @tick()
+  }
+}
+
 // Lets time pass until more of it would change no board.
 pub fn Cluster.settle(edit self) {
+  claim only_adds_events(old @machines, @machines)
+
   // Those who can reach each other then have all of each other's actions, and the same board.
   claim every a in 0..@machines.size {
     every b in 0..a {
@@ -162,7 +185,11 @@ pub fn Cluster.settle(edit self) {
     }
   }
 
-  while not (@network.is_idle() and @is_in_step()) { @tick() }
+  while not (@network.is_idle() and @is_in_step()) {
+    @skip_quiet_ticks(@ticks_until_gossip())
+    @tick()
+  }
+
   proof same_progress_same_board(self)
 }
 

@@ -64,3 +64,25 @@ test "each side of a split settles by itself, and they agree once it heals" {
   cluster.settle()
   expect cluster.colors() == ["blue", "blue", "blue"]
 }
+
+type ShortDelay = Int where 1 <= it <= 40
+
+test "skipping quiet ticks changes nothing" (seed: Int, delay: ShortDelay, waits: [u8; 6]) {
+  var skipping = Cluster(3)
+  skipping.reseed(seed)
+  skipping.set_conditions(Conditions { loss: 50, repeat: 20, delay })
+  for turn, ticks in waits {
+    skipping.paint(turn % 3, "gray{turn}")
+    var stepping = copy skipping
+    if turn % 2 == 0 {
+      skipping.wait(ticks)
+      for _ in 0..ticks { stepping.tick() }
+    } else {
+      skipping.settle()
+      while not (stepping.network.is_idle() and stepping.is_in_step()) { stepping.tick() }
+    }
+
+    expect skipping.machines == stepping.machines and skipping.network.now == stepping.network.now
+    expect skipping.network.traffic == stepping.network.traffic
+  }
+}

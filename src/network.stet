@@ -1,6 +1,7 @@
 // A simulated network that loses, repeats, delays and so reorders messages. Time passes in ticks,
 // and the same seed always gives the same run.
 import random
+import sorted { SortedMap }
 import ./gestures { Person }
 import ./node { Envelope, Message }
 
@@ -23,14 +24,20 @@ pub type Network {
   sides: List<Int>,
   splits: Int = 0,
   // Messages on their way, by the tick at which they arrive.
-  in_flight: Map<Int, List<Envelope>> = Map(),
+  in_flight: SortedMap<Int, List<Envelope>> = SortedMap(),
 }
+  claim @in_flight.is_valid()
+  // Time never jumps past a message, which would then stay on its way for ever.
+  claim every arrival: Int {
+    if @in_flight.get(arrival) is not none { arrival > @now }
+  }
 
 pub fn Network.new(people: Size) -> Network { Network { sides: List.filled(people, 0) } }
 
 pub spec fn Network.carries(self, message: Message) -> Bool {
-  any _, envelopes in @in_flight {
-    any envelope in envelopes { envelope.message == message }
+  any arrival: Int {
+    @in_flight.get(arrival) is some(envelopes)
+      and any envelope in envelopes { envelope.message == message }
   }
 }
 
@@ -75,6 +82,13 @@ fn Network.launch(edit self, envelope: Envelope) {
   @in_flight.get_or_insert(arrival, []).push(envelope)
 }
 
+// Lets up to this many ticks pass, but stops before one in which a message arrives.
+pub fn Network.skip(edit self, ticks: Size) {
+  claim every message: Message { @carries(message) == (old self).carries(message) }
+
+  @now += if @in_flight.first() is some(next) { min(ticks, next.key - @now - 1) } else { ticks }
+}
+
 // Lets one tick pass, and returns the messages that arrive. A split also cuts those on their way.
 pub fn Network.tick(edit self) -> List<Envelope> {
   // The network never makes a message up or alters one.
@@ -84,7 +98,7 @@ pub fn Network.tick(edit self) -> List<Envelope> {
   }
 
   @now += 1
-  var arrivals = @in_flight.swap_remove(@now) else return []
+  var arrivals = @in_flight.remove(@now) else return []
   due = arrivals.size
   arrivals.retain(envelope => @connects(envelope.from, envelope.to))
   @traffic.lost += due - arrivals.size

@@ -139,6 +139,8 @@ pub fn Node.receive(edit self, from: Person, message: Message) {
   }
 }
 
+pub fn Node.has_messages_to_send(self) -> Bool { not @outbox.is_empty() }
+
 // Returns the messages that are waiting to be sent.
 pub fn Node.take_outbox(edit self) -> List<Envelope> {
   claim @invents_nothing(old self, none)

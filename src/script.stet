@@ -31,14 +31,14 @@ pub table Problem | message: Str {
   bad_gesture     | "expected `add SHAPE at X Y COLOR`, `move TARGET... by X Y`, `color TARGET... COLOR`, `group TARGET... as @GROUP`, `ungroup TARGET...`, `delete TARGET...`, `undo` or `redo`"
   bad_name        | "a group's name is @ and a word, and a shape's name can't begin with @"
   bad_number      | "expected a whole number that fits in 64 bits"
-  bad_wait        | "expected a number of ticks from 0 to 2^56"
+  bad_wait        | "expected a number of ticks from 0 to 2^56, and no more than that in all"
   bad_network     | "expected any of `loss 0..99`, `repeat 0..100` and `delay 1..4294967295`"
 }
 
 pub data Mistake { line_number: Int, problem: Problem }
 
 pub fn parse(source: Str) -> Script {
-  var people = List<Text>(), lines = List<Line>()
+  var people = List<Text>(), lines = List<Line>(), waited = 0
   for index, line in source.lines() {
     words = line.cut_text("//").0.words().list()
     if words.is_empty() { continue }
@@ -48,7 +48,11 @@ pub fn parse(source: Str) -> Script {
       if people.is_empty() {
         people = parse_people(words)
       } else {
-        lines.push(Line { text: words.join(" "), command: parse_command(words, people) })
+        command = parse_command(words, people)
+
+        // This keeps the waits from overflowing the network's clock.
+        if command is :wait(ticks) { waited = Size.of(waited + ticks) else fail Problem.bad_wait }
+        lines.push(Line { text: words.join(" "), command })
       }
     } catch problem {
       fail Mistake { line_number: index + 1, problem }

@@ -61,3 +61,9 @@ test "a script begins with different people, and a mistake has its line number" 
   expect parse(each("", "people", "show")) fails Mistake { line_number: 1, problem: :no_people }
   expect parse("\npeople ann ann") fails Mistake { line_number: 2, problem: :repeated_person }
 }
+
+test "a script's waits can't add up to more than 2^56 ticks" {
+  longest = "people ann\nwait {(1 << 56) - 1}\nwait 1"
+  expect parse(longest).lines.size == 2
+  expect parse("{longest}\nwait 1") fails Mistake { line_number: 4, problem: :bad_wait }
+}

@@ -48,7 +48,7 @@ pub fn execute(edit cluster: Cluster, command: Command) -> Outcome {
     :heal => cluster.heal()
     :network(conditions) => cluster.set_conditions(conditions)
     :seed(seed) => cluster.reseed(seed)
-    :wait(ticks) => for _ in 0..ticks { cluster.tick() }
+    :wait(ticks) => cluster.wait(ticks)
     :settle => cluster.settle()
     :show => {}
   }
