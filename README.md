@@ -60,8 +60,10 @@ These are proved of each person's replica (src/canvas.stet, src/replica.stet, sr
   people's actions never change that person's history.
 - An action, whether it's made here, received or replayed, adds, withdraws or restores all of its
   own gesture, and leaves every other gesture as it was.
-- An edit that's accepted changes just the shape that it adds, or those that its targets cover. A
-  new gesture carries the changes that it was given, and is later than all that its author had
+- An edit sets the values that were asked for, on just the shape that it adds, or those that its
+  targets cover. It's refused just when the name is in use, a target is missing or a position
+  wouldn't fit.
+- A new gesture carries the changes that it was given, and is later than all that its author had
   received.
 - Undo followed by redo restores the same shapes, values, responsible gestures and history.
 - Gestures that are later than all the rest, and are all withdrawn, leave no trace on the board.
@@ -84,7 +86,7 @@ The proofs are about calls that return, and don't rule out every panic. That a n
 come back from its journal in a possible order is also checked on every restart. They stop at the
 simulation's edge: a journal is never damaged, and no message is forged.
 
-The rest is only tested: that messages do get through, so that `settle` ends; which edits are
-refused, and what values the others set; which gesture redo takes after several undos; who a split
-cuts off; reading scripts; and the printing. Most of that is tested by comparing random sessions
-with a plain model, on all that `show` prints, after every command and every tick of a `wait`.
+The rest is only tested: that messages do get through, so that `settle` ends; which gesture redo
+takes after several undos; who a split cuts off; reading scripts, and passing their commands on; and
+the printing. Most of that is tested by comparing random sessions with a plain model, on all that
+`show` prints, after every command and every tick of a `wait`.

@@ -28,6 +28,13 @@ pub fn changes_for(request: Edit, canvas: Canvas) -> List<Change> {
     }
   }
 
+  // It sets the values that were asked for, and is refused only when it can't.
+  claim if succeeds {
+    every change in result { asks_for(request, change, canvas) }
+  }
+
+  claim succeeds == is_possible(request, canvas)
+
   match request {
     :add(shape, at, color) => {
       if canvas.is_on_board(shape) { fail Refusal.name_in_use(shape) }
@@ -38,6 +45,45 @@ pub fn changes_for(request: Edit, canvas: Canvas) -> List<Change> {
       creation = canvas.creation(shape) else panic("a selected shape is on the board")
       Change { shape, value: new_value(shape, operation, canvas), origin: :edit_of(creation) }
     })
+  }
+}
+
+spec fn asks_for(request: Edit, change: Change, canvas: Canvas) -> Bool {
+  value = change.value
+  match request {
+    :add(_, at, color) => value == :position(at) or value == :color(color) or value == :group(none)
+    :change(_, :move_by(offset)) => canvas.visible(change.shape, :position)?.value
+        is some(:position(from))
+      and value is :position(to)
+      and to.x - from.x == offset.x
+      and to.y - from.y == offset.y
+    :change(_, :color(color)) => value == :color(color)
+    :change(_, :group(name)) => value == :group(name)
+    :change(_, :ungroup) => value == :group(none)
+    :change(_, :delete) => value == :deleted
+  }
+}
+
+spec fn is_possible(request: Edit, canvas: Canvas) -> Bool {
+  match request {
+    :add(shape, _, _) => not canvas.is_on_board(shape)
+    :change(targets, operation) => every target in targets {
+      exists(target, canvas) and every shape: Text {
+        if covers(target, shape, canvas) { stays_in_range(shape, operation, canvas) }
+      }
+    }
+  }
+}
+
+spec fn exists(target: Target, canvas: Canvas) -> Bool {
+  any shape: Text { covers(target, shape, canvas) }
+}
+
+spec fn stays_in_range(shape: Text, operation: Operation, canvas: Canvas) -> Bool {
+  if operation is :move_by(offset)
+      and canvas.visible(shape, :position)?.value is some(:position(from)) {
+    Int.min_value() <= from.x + offset.x <= Int.max_value()
+      and Int.min_value() <= from.y + offset.y <= Int.max_value()
   }
 }
 
@@ -57,6 +103,8 @@ fn selection(targets: [Target], canvas: Canvas) -> Set<Text> {
       result.has(shape) == any target in targets { covers(target, shape, canvas) }
     }
   }
+
+  claim succeeds == every target in targets { exists(target, canvas) }
 
   var shapes = Set<Text>()
   for target in targets {
