@@ -56,7 +56,8 @@ These are proved of each person's replica (src/canvas.stet, src/replica.stet, sr
 - An undo or a redo, made here or elsewhere, leaves visible whatever a later standing gesture
   showed, and leaves deleted whatever one deleted. On a shape that's on the board and that one
   changed, it alters only the properties that its own gesture set.
-- Undo and redo only take the person's own gestures, and undo takes the latest that stands. Other
+- Undo and redo only take the person's own gestures. Undo takes the latest that stands, and redo
+  takes them back in reverse order. A running node refuses neither while it has one to take. Other
   people's actions never change that person's history.
 - An action, whether it's made here, received or replayed, adds, withdraws or restores all of its
   own gesture, and leaves every other gesture as it was.
@@ -86,7 +87,7 @@ The proofs are about calls that return, and don't rule out every panic. That a n
 come back from its journal in a possible order is also checked on every restart. They stop at the
 simulation's edge: a journal is never damaged, and no message is forged.
 
-The rest is only tested: that messages do get through, so that `settle` ends; which gesture redo
-takes after several undos; who a split cuts off; reading scripts, and passing their commands on; and
-the printing. Most of that is tested by comparing random sessions with a plain model, on all that
-`show` prints, after every command and every tick of a `wait`.
+The rest is only tested: that messages do get through, so that `settle` ends; who a split cuts off;
+reading scripts, and passing their commands on; and the printing. Most of that is tested by
+comparing random sessions with a plain model, on all that `show` prints, after every command and
+every tick of a `wait`.

@@ -79,6 +79,14 @@ pub fn Cluster.act(edit self, person: Person, take step: Step) -> Action? {
       and @machines[person].journal().events.last()?.action == action
   }
 
+  claim if (old @machines)[person] is :up(node) {
+    match old step {
+      :made(_) => result is not none
+      :undone => result?.gesture == node.replica.undo_stack.last()
+      :redone => result?.gesture == node.replica.redo_stack.last()
+    }
+  }
+
   :up(node) = edit @machines[person] else return none
   spec before = node
   action = match take step {

@@ -91,6 +91,7 @@ pub fn Node.make(edit self, take changes: List<Change>) -> Action {
 }
 
 pub fn Node.undo(edit self) -> Action? {
+  claim result?.gesture == (old @replica).undo_stack.last()
   claim if result is some(action) {
     action.step == :undone and @has_taken(old self, action)
   } else {
@@ -104,6 +105,7 @@ pub fn Node.undo(edit self) -> Action? {
 }
 
 pub fn Node.redo(edit self) -> Action? {
+  claim result?.gesture == (old @replica).redo_stack.last()
   claim if result is some(action) {
     action.step == :redone and @has_taken(old self, action)
   } else {

@@ -86,6 +86,11 @@ pub fn Replica.make(edit self, take changes: List<Change>) -> Action {
 // Withdraws the owner's latest standing gesture. Returns none if there isn't one.
 pub fn Replica.undo(edit self) -> Action? {
   claim result?.gesture == (old @undo_stack).last()
+  claim if result is some(action) {
+    @undo_stack + [action.gesture] == old @undo_stack
+      and @redo_stack == old @redo_stack + [action.gesture]
+  }
+
   claim if result is some(action) { action.step == :undone and action.gesture.author == @owner }
   claim if result is some(action) { keeps_later_work(old @canvas, @canvas, action.gesture) }
   claim every id: GestureId {
@@ -113,6 +118,11 @@ pub fn Replica.undo(edit self) -> Action? {
 // Restores the gesture that the owner undid last. Returns none if there isn't one.
 pub fn Replica.redo(edit self) -> Action? {
   claim result?.gesture == (old @redo_stack).last()
+  claim if result is some(action) {
+    @redo_stack + [action.gesture] == old @redo_stack
+      and @undo_stack == old @undo_stack + [action.gesture]
+  }
+
   claim if result is some(action) { action.step == :redone and action.gesture.author == @owner }
   claim if result is some(action) { keeps_later_work(old @canvas, @canvas, action.gesture) }
   claim every id: GestureId {
