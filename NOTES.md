@@ -40,3 +40,4 @@
   name can be added again, which sets all of its properties anew and keeps its history beneath.
 - A gesture is refused as a whole if any target is missing, or a position wouldn't fit in 64 bits.
 - The people are fixed for a run and follow the rules. A journal is never lost or damaged.
+- The people named in a `split` can reach each other, even if an earlier split had parted them.

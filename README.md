@@ -81,13 +81,14 @@ These are proved of the whole cluster, whatever is lost, repeated, reordered or 
   other's actions, and the same board.
 - A node's board and history are just what its journal gives. A crash, a restart and the passing of
   time take nothing from a journal, so a node comes back with the board and history that it had.
+- A split parts the people that it names from all the others, and `heal` joins everyone again.
 - Every shape on a board has a position, a color and a group, so printing or moving it finds them.
 
 The proofs are about calls that return, and don't rule out every panic. That a node's own actions
 come back from its journal in a possible order is also checked on every restart. They stop at the
 simulation's edge: a journal is never damaged, and no message is forged.
 
-The rest is only tested: that messages do get through, so that `settle` ends; who a split cuts off;
-reading scripts, and passing their commands on; and the printing. Most of that is tested by
+The rest is only tested: that messages do get through, so that `settle` ends; that none crosses a
+split; reading scripts, and passing their commands on; and the printing. Most of that is tested by
 comparing random sessions with a plain model, on all that `show` prints, after every command and
 every tick of a `wait`.

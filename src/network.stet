@@ -26,6 +26,7 @@ pub type Network {
   // Messages on their way, by the tick at which they arrive.
   in_flight: SortedMap<Int, List<Envelope>> = SortedMap(),
 }
+  claim @splits >= 0 and every side in @sides { side <= @splits }
   claim @in_flight.is_valid()
   // Time never jumps past a message, which would then stay on its way for ever.
   claim every arrival: Int {
@@ -45,11 +46,32 @@ pub fn Network.reseed(edit self, seed: Int) { @rng = random.new(seed) }
 
 // Cuts these people off from everyone else, but not from each other.
 pub fn Network.split(edit self, people: [Person]) {
+  claim every a in 0..@sides.size {
+    every b in 0..@sides.size {
+      @connects(a, b)
+        == if people.has(a) or people.has(b) {
+          people.has(a) and people.has(b)
+        } else {
+          (old self).connects(a, b)
+        }
+    }
+  }
+
   @splits += 1
-  for person in people { @sides[person] = @splits }
+  for at, person in people {
+    invariant every other, side in @sides {
+      side == if people[..at].has(other) { @splits } else { (old @sides)[other] }
+    }
+
+    @sides[person] = @splits
+  }
 }
 
 pub fn Network.heal(edit self) {
+  claim every a in 0..@sides.size {
+    every b in 0..@sides.size { @connects(a, b) }
+  }
+
   for edit side in @sides { side = 0 }
 }
 
