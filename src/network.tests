@@ -1,5 +1,5 @@
 fn numbered(number: Size, to: Person = 1) -> Envelope {
-  Envelope { from: 0, to, message: :summary([number]) }
+  Envelope { from: 0, to, message: :summary(Frozen.of([number])) }
 }
 
 fn Network.drain(edit self) -> List<Envelope> {
@@ -8,24 +8,26 @@ fn Network.drain(edit self) -> List<Envelope> {
   arrivals
 }
 
-const hundred: List<Envelope> = List.filled_by(100, number => numbered(number))
+fn hundred() -> List<Envelope> { List.filled_by(100, number => numbered(number)) }
 
 fn after_sending_hundred(conditions: Conditions) -> Network {
   var network = Network(2)
   network.conditions = conditions
-  for envelope in hundred { network.send(envelope) }
+  for envelope in hundred() { network.send(envelope) }
   network
 }
 
 test "a perfect network delivers everything in order, in one tick" {
   var network = after_sending_hundred(Conditions {})
-  expect network.tick() == hundred and network.is_idle()
+  expect network.tick() == hundred() and network.is_idle()
 }
 
 test "delays reorder messages without losing any" {
   var network = after_sending_hundred(Conditions { delay: 5 })
   arrivals = network.drain()
-  expect arrivals != hundred and arrivals.size == 100 and hundred.all(sent => arrivals.has(sent))
+  expect arrivals != hundred()
+    and arrivals.size == 100
+    and hundred().all(sent => arrivals.has(sent))
   expect network.now == 5
 }
 

@@ -6,7 +6,7 @@ import ./journal { Event, Journal, Progress }
 import ./replay { comes_from }
 import ./replica { Replica }
 
-pub type Message = event(Frozen<Event>) | summary(Progress)
+pub type Message = event(Frozen<Event>) | summary(Frozen<Progress>)
 
 pub spec fn Message.is_from(self, history: [Frozen<Event>]) -> Bool {
   if self is :event(event) { history.has(event) } else { true }
@@ -121,7 +121,7 @@ pub fn Node.redo(edit self) -> Action? {
 pub fn Node.gossip(edit self) {
   claim @invents_nothing(old self, none)
 
-  @broadcast(:summary(@progress()))
+  @broadcast(:summary(Frozen.of(@progress())))
 }
 
 pub fn Node.receive(edit self, from: Person, message: Message) {
