@@ -37,8 +37,8 @@ A script begins with `people ann bo ...`, and `//` starts a comment. A TARGET is
 | `show` | Prints every board |
 
 A line that can't be carried out, such as moving a shape that hasn't arrived yet, is reported as
-refused, and the script goes on. The exit code is 1 for a mistake in the script, and 2 for a wrong
-option or a file that can't be read.
+refused, and the script goes on. The exit code is 1 for a mistake in the script, 2 for a wrong
+option or a file that can't be read, and 3 if the output couldn't all be written.
 
 ## How it works
 A gesture is a bundle of property changes with a Lamport time. Undo doesn't write old values back.
