@@ -9,13 +9,20 @@
   shape would erase their work, so it stays until their work is undone too. Its other properties
   keep the values that it was created with, and the board marks them as coming from an undone
   gesture. This is the only way in which an undone gesture shows.
+- **Should that hold when the add reused a deleted shape's name?** Today it doesn't. Ann deletes a
+  box and adds a new one, Bo colors it, and Ann undoes her add: it keeps his color, but takes the
+  deleted box's position and group, whose gestures still stand (rule 5). The alternative is that
+  every add makes a separate shape, and then two people who add one name at once would get two.
 - **Which creation, if the name has been added more than once and all of those are undone?** The
   one that the latest standing work on the shape was done on, as its author saw it.
 - **Does a delete beat an edit made without knowing of it?** The later of the two wins. A later edit
   brings the whole shape back.
 - **Is redo a new change, or the old one again?** The old one, in its old place in the order. So
-  redo doesn't cover what others did meanwhile, and a redone delete spares a shape that they have
-  worked on since.
+  redo doesn't cover what others did after receiving the gesture, and a redone delete spares a shape
+  that they have worked on since. But it can cover the work of someone who hadn't received it, even
+  work done after the undo. As a new change, it would cover everyone's.
+- **How long can a session be?** The spec gives no size. All history is kept, and README.md says
+  what that costs. Much longer sessions would need snapshots and an index of standing changes.
 
 ## Rules that must always hold
 1. My undo or redo never erases or hides someone else's later change. On a shape that they changed
@@ -26,7 +33,8 @@
 5. Every property shows the latest gesture that set it and isn't undone, and names that gesture.
 6. Once messages get through, everyone has the same board, whatever was lost, repeated or reordered.
 7. A crash loses nothing from my board or from my undo and redo history.
-8. Making gestures and undoing them all, with nothing in between, gives me the board that I had.
+8. Making gestures and undoing them all, with nothing in between, gives me the board that I had. If
+   nobody saw them and I don't redo them, they never show again.
 
 ## Other rules
 - My new gesture ends my chance to redo. Other people's gestures don't.

@@ -49,7 +49,9 @@ src/journal.stet). NOTES.md says what "later" means, and how creating and deleti
 undone.
 
 History is never compacted, and a restart replays the whole journal. So an invented session of
-20,000 steps takes about a second, and one of 100,000 about 40.
+20,000 steps takes about a second, and one of 100,000 about 45. It takes about a minute to make and
+undo 50,000 moves of one shape, or to merge 100,000 from each of two people. Naming a group looks at
+every shape, and a `wait` takes time for each round of gossip in it.
 
 ## What's proved, and what's tested
 These are proved of each person's replica (src/canvas.stet, src/replica.stet, src/edits.stet):
@@ -81,6 +83,7 @@ These are proved of the whole cluster, whatever is lost, repeated, reordered or 
   other's actions, and the same board.
 - A node's board and history are just what its journal gives. A crash, a restart and the passing of
   time take nothing from a journal, so a node comes back with the board and history that it had.
+- A `wait` lasts as long as it says, and time never jumps past a message that's on its way.
 - A split parts the people that it names from all the others, and `heal` joins everyone again.
 - Every shape on a board has a position, a color and a group, so printing or moving it finds them.
 

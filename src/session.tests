@@ -288,3 +288,25 @@ test "a session takes no longer to run for a longer delay" (seed: Int, delay: De
   _ = execute(edit cluster, :settle)
   expect boards.show_all(cluster, ["ann", "bo", "cy"]).ends_with("The boards agree.\n")
 }
+
+// The spec doesn't settle these two. NOTES.md puts them to the owner.
+test "undoing the add of a reused name uncovers the deleted shape beneath someone's work" {
+  expect box_after([
+    "people ann bo",
+    "ann: add box at 0 0 red",
+    "ann: group box as @old",
+    "ann: delete box",
+    "ann: add box at 50 50 teal",
+    "bo: color box blue",
+    "ann: undo",
+  ]) == "box 0,0 (ann#1) blue (bo#1) @old (ann#2)"
+}
+
+test "a redo can cover a change whose author had never received the gesture" {
+  expect box_after([
+    "people ann bo",
+    "ann: add box at 0 0 red",
+    "ann: move box by 1 1\nann: color box green\nann: undo\nbo: color box blue",
+    "ann: redo",
+  ]) == "box 1,1 (ann#2) green (ann#3) - (ann#1)"
+}
