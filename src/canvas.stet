@@ -346,9 +346,6 @@ pub proof fn same_state_looks_the_same(a: Canvas, b: Canvas) {
   prove every shape: Text, property: Property {
     a.standing(shape, property) == b.standing(shape, property)
   }
-
-  prove every shape: Text { a.is_on_board(shape) == b.is_on_board(shape) }
-  prove every shape: Text { a.latest_work(shape) == b.latest_work(shape) }
 }
 
 // New gestures that have all been undone leave the board as it was before them.

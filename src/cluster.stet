@@ -175,6 +175,8 @@ pub fn Cluster.wait(edit self, ticks: Size) {
 
   end = @network.now + ticks
   while @network.now < end {
+    invariant @network.now <= end  // The skip leaves room for the tick.
+
     @skip_quiet_ticks(end - @network.now - 1)
     @tick()
   }

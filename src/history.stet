@@ -159,15 +159,5 @@ pub proof fn allowed_follows_creations(history: [Frozen<Event>], node: Node, eve
     has_creation(history, node, shape, property, write)
   }
 
-  prove every shape: Text, id: GestureId {
-    if node.replica.canvas.was_created(shape, id) {
-      any creation in node.journal.events { is_creation(creation, shape, id) }
-    }
-  } by {
-    prove any write: Write {
-      node.replica.canvas.holds(shape, :position, write) and write.creation() == id
-    }
-  }
-
   shapes_are_complete(history, node)
 }
