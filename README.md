@@ -56,8 +56,8 @@ every shape, and a `wait` takes time for each round of gossip in it.
 ## What's proved, and what's tested
 These are proved of each person's replica (src/canvas.stet, src/replica.stet, src/edits.stet):
 - An undo or a redo, made here or elsewhere, leaves visible whatever a later standing gesture
-  showed, and leaves deleted whatever one deleted. On a shape that's on the board and that one
-  changed, it alters only the properties that its own gesture set.
+  showed, and leaves deleted whatever one deleted. If a later gesture changed a shape that's on the
+  board, the undo or redo alters only the properties of it that its own gesture set.
 - Undo and redo only take the person's own gestures. Undo takes the latest that stands, and redo
   takes them back in reverse order. A running node refuses neither while it has one to take. Other
   people's actions never change that person's history.
@@ -92,6 +92,7 @@ come back from its journal in a possible order is also checked on every restart.
 simulation's edge: a journal is never damaged, and no message is forged.
 
 The rest is only tested: that messages do get through, so that `settle` ends; that none crosses a
-split; reading scripts, and passing their commands on; and the printing. Most of that is tested by
-comparing random sessions with a plain model, on all that `show` prints, after every command and
-every tick of a `wait`.
+split; that gestures undone before anyone saw them never show after later work; which add an edit is
+made on when none of an add's values still shows; reading scripts, and passing their commands on;
+and the printing. Most of that is tested by comparing random sessions with a plain model, on all
+that `show` prints, after every command and every tick of a `wait`.
