@@ -141,6 +141,7 @@ spec fn only_adds_events(before: [Machine], after: [Machine]) -> Bool {
 
 pub fn Cluster.tick(edit self) {
   claim only_adds_events(old @machines, @machines)
+  claim @network.now == old @network.now + 1
 
   is_time_to_gossip = @ticks_until_gossip() == 0
   for edit machine in @machines {
@@ -165,6 +166,8 @@ fn Cluster.ticks_until_gossip(self) -> Size {
 
 // Jumps over ticks in which nothing would be sent or received, so a long delay costs nothing.
 fn Cluster.skip_quiet_ticks(edit self, at_most: Size) {
+  claim @network.now <= old @network.now + at_most
+
   if @machines.any(machine => machine is :up(node) and node.has_messages_to_send()) { return }
   @network.skip(min(at_most, @ticks_until_gossip()))
 }
