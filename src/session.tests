@@ -223,10 +223,13 @@ fn settled_board(edit cluster: Cluster, person: Person, request: Request, people
   boards.show((cluster.node(person) else panic("nobody crashes")).replica.canvas, people)
 }
 
-// Returns the box's row on the last person's board, once everyone has everything.
+// Returns what a script prints if everyone gets everything after each of these lines.
+fn settled_output(lines: [Str]) -> Text { run(script.parse(lines.join("\nsettle\n") + "\nsettle")) }
+
+// Returns the box's row on the last person's board.
 fn box_after(lines: [Str]) -> Text {
-  output = run(script.parse(lines.join("\nsettle\n") + "\nsettle"))
-  row = output.lines().last_where(line => line.starts_with("  box ")) else return "no box"
+  row = settled_output(lines).lines().last_where(line => line.starts_with("  box "))
+    else return "no box"
   row.words().list().join(" ")
 }
 
@@ -289,17 +292,89 @@ test "a session takes no longer to run for a longer delay" (seed: Int, delay: De
   expect boards.show_all(cluster, ["ann", "bo", "cy"]).ends_with("The boards agree.\n")
 }
 
-// The spec doesn't settle these two. NOTES.md puts them to the owner.
-test "undoing the add of a reused name uncovers the deleted shape beneath someone's work" {
-  expect box_after([
+// Bo has colored the second box of that name, and Ann is yet to undo its add.
+const reused_name: [Str] = [
+  "people ann bo",
+  "ann: add box at 0 0 red",
+  "ann: group box as @old",
+  "ann: delete box",
+  "ann: add box at 50 50 teal",
+  "bo: color box blue",
+]
+
+const kept_box = "box 50,50 (ann#4, undone) blue (bo#1) - (ann#4, undone)"
+
+test "an undone add covers a deleted shape of that name, until the work on it is undone too" {
+  expect box_after(reused_name + ["ann: undo"]) == kept_box
+  expect box_after(reused_name + ["ann: undo", "bo: undo"]) == "box was deleted by ann#3"
+}
+
+test "an undone add covers the older shape even when the delete is undone" {
+  lines = reused_name + ["ann: undo", "ann: undo"]
+  expect box_after(lines) == kept_box
+  expect box_after(lines + ["bo: undo"]) == "box 0,0 (ann#1) red (ann#1) @old (ann#2)"
+  expect box_after(lines + ["bo: undo", "bo: redo"]) == kept_box
+}
+
+test "an undone add covers another that was made at the same time" {
+  lines: List<Str> = [
+    "people ann bo cy",
+    "ann: add box at 0 0 red\nbo: add box at 50 50 teal",
+    "cy: color box blue",
+    "bo: undo",
+  ]
+  expect box_after(lines) == "box 50,50 (bo#1, undone) blue (cy#1) - (bo#1, undone)"
+  expect box_after(lines + ["cy: undo"]) == "box 0,0 (ann#1) red (ann#1) - (ann#1)"
+}
+
+test "deleting a group spares a shape whose name was once in it" {
+  lines: List<Str> = [
+    "people ann bo",
+    "ann: add box at 0 0 red",
+    "ann: add dot at 5 5 red",
+    "ann: group box dot as @old",
+    "ann: color box blue",
+    "ann: delete box",
+    "bo: add box at 50 50 green",
+    "ann: move box by 1 1",
+    "bo: undo",
+    "ann: delete @old",
+  ]
+  expect box_after(lines) == "box 51,51 (ann#6) green (bo#1, undone) - (bo#1, undone)"
+  expect settled_output(lines).contains("  dot was deleted by ann#7\n")
+}
+
+test "moves and refusals go by what an undone add shows, after a crash too" {
+  lines: List<Str> = [
     "people ann bo",
     "ann: add box at 0 0 red",
     "ann: group box as @old",
     "ann: delete box",
     "ann: add box at 50 50 teal",
+    "ann: move box by 1 1",
+    "ann: color box pink",
+    "ann: group box as @new",
     "bo: color box blue",
-    "ann: undo",
-  ]) == "box 0,0 (ann#1) blue (bo#1) @old (ann#2)"
+    "ann: undo\nann: undo\nann: undo\nann: undo",
+    "crash bo\nrestart bo",
+    "bo: move box by 2 3",
+    "bo: ungroup @old",
+  ]
+  expect box_after(lines) == "box 52,53 (bo#2) blue (bo#1) - (ann#4, undone)"
+  expect settled_output(lines).contains("ungroup @old -> refused: @old isn't on this board\n")
+}
+
+test "an edit that's later than a delete brings the shape back with the values that it had" {
+  lines: List<Str> = [
+    "people ann bo",
+    "ann: add box at 0 0 red",
+    "ann: move box by 3 4",
+    "ann: group box as @old",
+    "ann: delete box\nbo: color box blue",
+  ]
+  expect box_after(lines) == "box 3,4 (ann#2) blue (bo#1) @old (ann#3)"
+  expect box_after(lines + ["ann: undo", "ann: undo", "ann: undo", "ann: undo"])
+    == "box 0,0 (ann#1, undone) blue (bo#1) - (ann#1, undone)"
 }
 
 test "a redo can cover a change whose author had never received the gesture" {
