@@ -75,11 +75,13 @@ pub fn Canvas.restore(edit self, id: GestureId) {
 }
 
 // Whatever a standing gesture later than `id` showed before, it still shows, and whatever it
-// deleted stays deleted. On a shape that it changed, only what `id` itself set can change.
+// deleted stays deleted. On a shape that it changed, only what `id` itself set can change. And
+// if `id` is the add that a shape's latest work was done on, none of that shape's values change.
 pub spec fn keeps_later_work(before: Canvas, after: Canvas, id: GestureId) -> Bool {
   keeps_later_values(before, after, id)
     and keeps_later_deletions(before, after, id)
     and keeps_other_properties(before, after, id)
+    and keeps_shapes_in_use(before, after, id)
 }
 
 spec fn keeps_later_values(before: Canvas, after: Canvas, id: GestureId) -> Bool {
@@ -107,6 +109,16 @@ spec fn keeps_other_properties(before: Canvas, after: Canvas, id: GestureId) -> 
     if before.is_on_board(shape)
         and not before.has_no_work_after(shape, id)
         and not before.was_set_by(shape, property, id) {
+      after.visible(shape, property) == before.visible(shape, property)
+    }
+  }
+}
+
+spec fn keeps_shapes_in_use(before: Canvas, after: Canvas, id: GestureId) -> Bool {
+  every shape: Text, property: Property {
+    if before.is_complete()
+        and before.has_no_ties()
+        and before.latest_work(shape)?.origin == :edit_of(id) {
       after.visible(shape, property) == before.visible(shape, property)
     }
   }

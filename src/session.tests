@@ -223,6 +223,43 @@ fn settled_board(edit cluster: Cluster, person: Person, request: Request, people
   boards.show((cluster.node(person) else panic("nobody crashes")).replica.canvas, people)
 }
 
+fn play(edit cluster: Cluster, line: Str, people: [Text]) -> Outcome {
+  execute(edit cluster, script.parse_command(line.words().list(), people))
+}
+
+fn unmarked_box(cluster: Cluster, person: Person, people: [Text]) -> Text {
+  board = boards.show((cluster.node(person) else panic("nobody crashes")).replica.canvas, people)
+  row = board.lines().first_where(line => line.starts_with("  box ")) else return "no box"
+  row.replace(", undone", "").words().list().join(" ")
+}
+
+// Bo adds a box over whatever past its name has, and Cy works on it. Nor does this ask the model.
+test "undoing an add that someone has worked on changes only the marks" (seed: Int) {
+  people: List<Text> = ["ann", "bo", "cy"]
+  var cluster = Cluster(3), rng = random.stream(seed, 1)
+  for _ in 0..12 {
+    for _ in 0..rng.below(8) { _ = act(edit cluster, rng.below(3), rough_request(edit rng)) }
+    cluster.settle()
+    _ = play(edit cluster, "ann: delete box", people)
+    cluster.settle()
+
+    // Ann may take back her delete, or make an add of her own, which loses the tie with Bo's.
+    expect play(edit cluster, "bo: add box at 50 50 gold", people) is :acted(_)
+    _ = play(edit cluster, ["ann: undo", "ann: add box at 7 7 gray", "show"][rng.below(3)], people)
+    cluster.settle()
+    for _ in 0..=rng.below(3) {
+      work = ["move box by 1 1", "color box tan", "group box as @new"][rng.below(3)]
+      expect play(edit cluster, "cy: {work}", people) is :acted(_)
+    }
+
+    cluster.settle()
+    before = unmarked_box(cluster, 1, people)
+    expect play(edit cluster, "bo: undo", people) is :acted(_)
+    cluster.settle()
+    for person in 0..3 { expect unmarked_box(cluster, person, people) == before }
+  }
+}
+
 // Returns what a script prints if everyone gets everything after each of these lines.
 fn settled_output(lines: [Str]) -> Text { run(script.parse(lines.join("\nsettle\n") + "\nsettle")) }
 
