@@ -9,10 +9,6 @@
   shape would erase their work, so it stays until their work is undone too. Its other properties
   keep the values that it was created with, and the board marks them as coming from an undone
   gesture. This is the only way in which an undone gesture shows.
-- **Should that hold when the add reused a deleted shape's name?** Today it doesn't. Ann deletes a
-  box and adds a new one, Bo colors it, and Ann undoes her add: it keeps his color, but takes the
-  deleted box's position and group, whose gestures still stand (rule 5). The alternative is that
-  every add makes a separate shape, and then two people who add one name at once would get two.
 - **Which creation, if the name has been added more than once and all of those are undone?** The
   one that the latest standing work on the shape was done on, as its author saw it.
 - **Does a delete beat an edit made without knowing of it?** The later of the two wins. A later edit
@@ -31,10 +27,15 @@
 3. A gesture that touches several shapes arrives, is undone and is redone as a whole.
 4. Undo followed by redo, with nothing in between, gives me exactly the same board.
 5. Every property shows the latest gesture that set it and isn't undone, and names that gesture.
+   The one exception is the add that a shape's latest standing work was done on, as that work's
+   author saw it. Even when it's undone, it covers every earlier gesture on the shape, so a property
+   that no later standing gesture set shows the add's own value, marked as undone.
 6. Once messages get through, everyone has the same board, whatever was lost, repeated or reordered.
 7. A crash loses nothing from my board or from my undo and redo history.
 8. Making gestures and undoing them all, with nothing in between, gives me the board that I had. If
    nobody saw them and I don't redo them, they never show again.
+9. When I undo my add, and the shape's latest standing work was done on it, the shape keeps the
+   position, color and group that it showed. Only the "undone" marks change.
 
 ## Other rules
 - My new gesture ends my chance to redo. Other people's gestures don't.
@@ -46,6 +47,9 @@
   its author's board at that moment. Grouping into a name that's in use joins that group.
 - A shape's name is its identity. Two people who add the same name at once get one shape. A deleted
   name can be added again, which sets all of its properties anew and keeps its history beneath.
+- An undone add covers what's earlier (rule 5) whether or not a delete before it stands. Moves,
+  `@group` targets and refusals go by what the board shows, and new work on the shape is work on
+  that same add. Once all the work on it is undone too, the older shape or its deletion is back.
 - A gesture is refused as a whole if any target is missing, or a position wouldn't fit in 64 bits.
 - The people are fixed for a run and follow the rules. A journal is never lost or damaged.
 - The people named in a `split` can reach each other, even if an earlier split had parted them.

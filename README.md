@@ -43,8 +43,9 @@ option or a file that can't be read, and 3 if the output couldn't all be written
 ## How it works
 A gesture is a bundle of property changes with a Lamport time. Undo doesn't write old values back.
 It marks the bundle as withdrawn, redo clears the mark, and each property shows the latest bundle
-that still stands (src/canvas.stet, src/replica.stet). A node journals each action before sending
-it, holds back any that arrives ahead of its causes, and repairs losses by gossip (src/node.stet,
+that still stands (src/canvas.stet, src/replica.stet). The add that a shape's latest work was done
+on keeps its place even when it's withdrawn. A node journals each action before sending it, holds
+back any that arrives ahead of its causes, and repairs losses by gossip (src/node.stet,
 src/journal.stet). NOTES.md says what "later" means, and how creating and deleting shapes are
 undone.
 
@@ -58,6 +59,8 @@ These are proved of each person's replica (src/canvas.stet, src/replica.stet, sr
 - An undo or a redo, made here or elsewhere, leaves visible whatever a later standing gesture
   showed, and leaves deleted whatever one deleted. If a later gesture changed a shape that's on the
   board, the undo or redo alters only the properties of it that its own gesture set.
+- Undoing or redoing the add that a shape's latest standing work was done on changes none of that
+  shape's values, nor the gestures named for them.
 - Undo and redo only take the person's own gestures. Undo takes the latest that stands, and redo
   takes them back in reverse order. A running node refuses neither while it has one to take. Other
   people's actions never change that person's history.
@@ -71,8 +74,9 @@ These are proved of each person's replica (src/canvas.stet, src/replica.stet, sr
 - Undo followed by redo restores the same shapes, values, responsible gestures and history.
 - Gestures that are later than all the rest, and are all withdrawn, leave no trace on the board.
 - A shape is on the board just when its latest standing gesture didn't delete it, and never when
-  none stands. Each of its properties has the latest standing change to it, or else comes from the
-  creation that its latest work was done on.
+  none stands. Each of its properties comes from the add that its latest standing work was done on,
+  undone or not, unless a later change to it stands. Then it has the latest of those.
+- While a shape shows any value that an add gave it, a new edit of it is made on that add.
 
 These are proved of the whole cluster, whatever is lost, repeated, reordered or restarted
 (src/journal.stet, src/cluster.stet, with the lemmas in src/replay.stet and src/history.stet):

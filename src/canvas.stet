@@ -6,9 +6,18 @@ import ./register { Register, Write, outlasts }
 pub type Canvas {
   registers: Map<(Text, Property), Register> = Map(),
   pub readonly withdrawn: Set<GestureId> = Set(),
+  // For each shape, the latest add that any edit was made on, even an edit that's withdrawn.
+  latest_edited: Map<Text, GestureId> = Map(),
 }
   claim every key, register in @registers {
     every write in register.writes { write.value.property() == key.1 }
+  }
+  claim every key, register in @registers {
+    every write in register.writes {
+      if write.origin is :edit_of(creation) {
+        @latest_edited.get(key.0) is some(latest) and creation <= latest
+      }
+    }
   }
 
 pub fn Canvas.new() -> Canvas { Canvas {} }
@@ -51,7 +60,14 @@ pub fn Canvas.add(edit self, id: GestureId, changes: [Change]) {
 
   for change in changes {
     edit register = @registers.get_or_insert((change.shape, change.value.property()), Register())
+    is_new_origin = register.writes.last()?.origin != change.origin
     register.add(write_of(id, change))
+
+    // Most edits are made on the same add as the one before, and needn't pay for this lookup.
+    if is_new_origin and change.origin is :edit_of(creation) {
+      edit latest = @latest_edited.get_or_insert(change.shape, creation)
+      latest = max(latest, creation)
+    }
   }
 }
 
@@ -118,7 +134,9 @@ spec fn keeps_shapes_in_use(before: Canvas, after: Canvas, id: GestureId) -> Boo
   every shape: Text, property: Property {
     if before.is_complete()
         and before.has_no_ties()
-        and before.latest_work(shape)?.origin == :edit_of(id) {
+        and before.latest_work(shape) is some(work)
+        and work.by > id
+        and work.origin == :edit_of(id) {
       after.visible(shape, property) == before.visible(shape, property)
     }
   }
@@ -153,12 +171,47 @@ proof fn one_mark_keeps_later_work(before: Canvas, after: Canvas, id: GestureId)
     }
   }
 
+  prove every shape: Text {
+    if before.latest_work(shape) is some(work) and work.by > id { after.latest_work(shape) == work }
+  }
+
   // What a standing gesture shows isn't a fallback.
   prove every shape: Text, property: Property {
     if before.visible(shape, property) is some(write) and not before.withdrawn.has(write.by) {
       before.standing(shape, property) == write
     }
   }
+
+  prove every shape: Text, property: Property {
+    if not before.was_set_by(shape, property, id) {
+      after.standing(shape, property) == before.standing(shape, property)
+    }
+  }
+
+  prove every shape: Text {
+    if before.is_on_board(shape) and not before.has_no_work_after(shape, id) {
+      after.is_on_board(shape) and after.latest_work(shape) == before.latest_work(shape)
+    }
+  }
+
+  prove keeps_later_values(before, after, id)
+  prove keeps_later_deletions(before, after, id)
+  prove keeps_other_properties(before, after, id)
+  prove every shape: Text, property: Property {
+    if before.is_complete()
+        and before.has_no_ties()
+        and before.latest_work(shape) is some(work)
+        and work.by > id
+        and work.origin == :edit_of(id) {
+      after.visible(shape, property) == before.visible(shape, property)
+    }
+  } by {
+    prove after.is_on_board(shape) == before.is_on_board(shape)
+    prove after.value_as_created(shape, property) == before.value_as_created(shape, property)
+    prove property == :deletion or before.value_as_created(shape, property)?.by == id
+  }
+
+  prove keeps_shapes_in_use(before, after, id)
 }
 
 // Returns the latest write to the property that isn't withdrawn, even if the shape is deleted.
@@ -236,16 +289,105 @@ pub fn Canvas.creation(self, shape: Text) -> GestureId? {
     }
   }
 
-  for property in [Property.position, :color, :group] {
-    if @standing(shape, property) is some(write) and write.is_initial() { return write.by }
+  proof one_add_shows(self, shape)
+  prove every property: Property {
+    if property != :deletion
+        and @is_complete()
+        and @standing(shape, property) is some(add)
+        and add.is_initial()
+        and not @may_be_covered(shape, add)
+        and @latest_work(shape) is some(work) {
+      work.creation() <= add.by
+    }
   }
 
-  @latest_work(shape)?.creation()
+  prove every property: Property {
+    if @visible(shape, property) is some(shown) and shown.is_initial() {
+      property != :deletion
+        and @latest_work(shape) is some(work)
+        and (@standing(shape, property) == shown or shown.by == work.creation())
+    }
+  }
+
+  var work: Write? = none, standing_add: GestureId? = none
+  for at, property in [Property.position, :color, :group] {
+    invariant work == match at {
+      0 => none
+      1 => @standing(shape, :position)
+      2 => later_of(@standing(shape, :position), @standing(shape, :color))
+      else => @latest_work(shape)
+    }
+
+    invariant if standing_add is some(add) {
+      any each: Property {
+        each != :deletion
+          and @standing(shape, each) is some(write)
+          and write.is_initial()
+          and write.by == add
+      }
+    }
+
+    invariant every each in [Property.position, :color, :group][..at] {
+      if @standing(shape, each) is some(write) and write.is_initial() { standing_add is not none }
+    }
+
+    write = @standing(shape, property) else continue
+    if write.is_initial() {
+      if not @may_be_covered(shape, write) { return write.by }
+      standing_add = write.by
+    }
+
+    work = later_of(work, write)
+  }
+
+  prove work == @latest_work(shape)
+
+  // The later of the two covers the other.
+  worked_on = try work?.creation()
+  max(worked_on, standing_add else worked_on)
 }
 
-// Returns the write that the board shows for a property. A shape that has outlived its creation
-// falls back on the values that it was created with. If its name has been added more than once,
-// they come from the creation that the latest standing work was done on.
+// An add sets every property, so no shape shows the values of two.
+proof fn one_add_shows(canvas: Canvas, shape: Text) {
+  claim every property: Property, other: Property {
+    if canvas.is_complete()
+        and canvas.visible(shape, property) is some(shown)
+        and shown.is_initial()
+        and other != :deletion
+        and canvas.standing(shape, other) is some(add)
+        and add.is_initial()
+        and canvas.latest_work(shape) is some(work) {
+      shown.by == max(add.by, work.creation())
+    }
+  } by {
+    prove if canvas.standing(shape, other) is some(add) {
+      canvas.was_created(shape, add.by)
+        and canvas.standing(shape, property) is some(write)
+        and write.by >= add.by
+    }
+
+    prove if canvas.standing(shape, property) is some(write) and write.is_initial() {
+      canvas.was_created(shape, write.by)
+        and canvas.standing(shape, other) is some(add)
+        and write.by == add.by
+    }
+
+    prove canvas.value_as_created(shape, property)?.by == canvas.latest_work(shape)?.creation()
+  }
+}
+
+// Whether the write is older than the creation that the shape's latest standing work was done on.
+spec fn Canvas.is_covered(self, shape: Text, write: Write) -> Bool {
+  @latest_work(shape) is some(work) and write.by < work.creation()
+}
+
+// That's rare, and ruling it out spares a search of the shape's other properties for that work.
+fn Canvas.may_be_covered(self, shape: Text, write: Write) -> Bool {
+  @latest_edited.get(shape) is some(creation) and creation > write.by
+}
+
+// Returns the write that the board shows for a property. That's the latest that stands, except that
+// the creation that the latest standing work was done on covers all before it, even once withdrawn.
 pub fn Canvas.visible(self, shape: Text, property: Property) -> Write? {
   // The gesture that's named did set this value, and only a creation shows once it's withdrawn.
   claim if result is some(write) {
@@ -254,7 +396,8 @@ pub fn Canvas.visible(self, shape: Text, property: Property) -> Write? {
 
   claim if property != :deletion
       and @is_on_board(shape)
-      and @standing(shape, property) is some(write) {
+      and @standing(shape, property) is some(write)
+      and not @is_covered(shape, write) {
     result == write
   }
 
@@ -263,13 +406,38 @@ pub fn Canvas.visible(self, shape: Text, property: Property) -> Write? {
     write.is_initial() and @latest_work(shape)?.creation() == write.by
   }
 
+  // So it does if the change that stands is older than that creation.
+  claim if @is_complete()
+      and @standing(shape, property) is some(older)
+      and @is_covered(shape, older)
+      and result is some(write) {
+    write.is_initial() and @latest_work(shape)?.creation() == write.by
+  }
+
+  // The shortcut below never changes the answer.
+  claim if property != :deletion and @is_on_board(shape) {
+    result == later_of(@value_as_created(shape, property), @standing(shape, property))
+  }
+
   claim if property == :deletion or not @is_on_board(shape) { result is none }
   claim if property != :deletion and @is_on_board(shape) and @is_complete() {
     result is some(write) and write.value.property() == property
   }
 
-  if property == :deletion or not @is_on_board(shape) { return none }
-  if @standing(shape, property) is some(write) { return write }
+  if property == :deletion { return none }
+  register = try @registers.get((shape, property))
+  (standing, deletion) = (register.standing(@withdrawn), @standing(shape, :deletion))
+
+  if standing is some(write) and outlasts(write, deletion) and not @may_be_covered(shape, write) {
+    return write
+  }
+
+  work = try @latest_work(shape)
+  if not outlasts(work, deletion) { return none }
+  later_of(register.initial(work.creation()), standing)
+}
+
+spec fn Canvas.value_as_created(self, shape: Text, property: Property) -> Write? {
   (try @registers.get((shape, property))).initial(try @latest_work(shape)?.creation())
 }
 

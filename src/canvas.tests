@@ -86,7 +86,7 @@ test "a shape that has outlived two creations shows the one that was worked on" 
     Change { shape: "box", value: :group("pair"), origin: :edit_of(id(2, bo)) },
   ])
   canvas.withdraw(id(2, bo))
-  expect canvas.color("box") == "red"
+  expect canvas.color("box") == "teal"
 
   canvas.withdraw(id(1, ann))
   expect canvas.color("box") == "teal"

@@ -128,8 +128,11 @@ fn Model.lines(self, arrived: [Size]) -> List<Text> {
 fn Model.known(self, arrived: [Size]) -> List<Int> {
   var known = List<Int>()
   for person, count in arrived { known.extend(@pasts[person][count].made) }
-  known.sorted_by(at => (@gestures[at].time, @gestures[at].author))
+  known.sorted_by(at => @rank(at))
 }
+
+// The later of two gestures has the greater rank.
+fn Model.rank(self, at: Int) -> (Int, Int) { (@gestures[at].time, @gestures[at].author) }
 
 fn Model.board(self, arrived: [Size]) -> Board {
   var board = Board {}, painters = Map<(Text, Text), Int>()
@@ -149,18 +152,21 @@ fn Model.board(self, arrived: [Size]) -> Board {
     }
   }
 
+  // The add that a shape's latest work was done on covers every earlier gesture, even when undone.
+  for _, at in board.adds {
+    for (shape, property, value) in @gestures[at].sets {
+      if painters.get((shape, property)) is some(painter) and @rank(painter) >= @rank(at) {
+        continue
+      }
+
+      board.cells[(shape, property)] = Cell { value, by: "{@gestures[at].name}, undone" }
+      painters[(shape, property)] = at
+    }
+  }
+
   // A shape comes from the add that still shows on it, if there is one.
   for (shape, _), at in painters {
     if @gestures[at].verb == "add" { board.adds[shape] = at }
-  }
-
-  // Its add fills in whatever nobody has painted.
-  for _, at in board.adds {
-    for (shape, property, value) in @gestures[at].sets {
-      if not painters.has((shape, property)) {
-        board.cells[(shape, property)] = Cell { value, by: "{@gestures[at].name}, undone" }
-      }
-    }
   }
 
   board

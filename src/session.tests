@@ -401,6 +401,28 @@ test "moves and refusals go by what an undone add shows, after a crash too" {
   expect settled_output(lines).contains("ungroup @old -> refused: @old isn't on this board\n")
 }
 
+test "new work on a shape that an undone add shows is work on that add" {
+  lines = reused_name + ["ann: undo", "ann: move box by 1 1", "bo: undo"]
+  expect box_after(lines) == "box 51,51 (ann#5) teal (ann#4, undone) - (ann#4, undone)"
+}
+
+test "an undone add stops covering when the latest work was done on another" {
+  lines: List<Str> = [
+    "people ann bo cy",
+    "ann: add box at 0 0 red",
+    "split cy",
+    "ann: delete box\nann: add box at 50 50 teal",
+    "bo: color box blue",
+    "ann: undo",
+    "cy: move box by 1 1\ncy: move box by 1 1\ncy: move box by 1 1",
+    "heal",
+  ]
+  expect box_after(lines) == "box 3,3 (cy#3) blue (bo#1) - (ann#1)"
+  expect box_after(lines + ["cy: undo"]) == "box 2,2 (cy#2) blue (bo#1) - (ann#3, undone)"
+  expect box_after(lines + ["cy: undo", "cy: undo"])
+    == "box 50,50 (ann#3, undone) blue (bo#1) - (ann#3, undone)"
+}
+
 test "an edit that's later than a delete brings the shape back with the values that it had" {
   lines: List<Str> = [
     "people ann bo",
