@@ -194,9 +194,7 @@ proof fn one_mark_keeps_later_work(before: Canvas, after: Canvas, id: GestureId)
     }
   }
 
-  prove keeps_later_values(before, after, id)
-  prove keeps_later_deletions(before, after, id)
-  prove keeps_other_properties(before, after, id)
+  // The add's values show whether it stands or not.
   prove every shape: Text, property: Property {
     if before.is_complete()
         and before.has_no_ties()
@@ -210,8 +208,6 @@ proof fn one_mark_keeps_later_work(before: Canvas, after: Canvas, id: GestureId)
     prove after.value_as_created(shape, property) == before.value_as_created(shape, property)
     prove property == :deletion or before.value_as_created(shape, property)?.by == id
   }
-
-  prove keeps_shapes_in_use(before, after, id)
 }
 
 // Returns the latest write to the property that isn't withdrawn, even if the shape is deleted.
@@ -290,25 +286,8 @@ pub fn Canvas.creation(self, shape: Text) -> GestureId? {
   }
 
   proof one_add_shows(self, shape)
-  prove every property: Property {
-    if property != :deletion
-        and @is_complete()
-        and @standing(shape, property) is some(add)
-        and add.is_initial()
-        and not @may_be_covered(shape, add)
-        and @latest_work(shape) is some(work) {
-      work.creation() <= add.by
-    }
-  }
 
-  prove every property: Property {
-    if @visible(shape, property) is some(shown) and shown.is_initial() {
-      property != :deletion
-        and @latest_work(shape) is some(work)
-        and (@standing(shape, property) == shown or shown.by == work.creation())
-    }
-  }
-
+  // This finds the latest work as it goes, so that no property is searched twice.
   var work: Write? = none, standing_add: GestureId? = none
   for at, property in [Property.position, :color, :group] {
     invariant work == match at {
@@ -340,8 +319,6 @@ pub fn Canvas.creation(self, shape: Text) -> GestureId? {
     work = later_of(work, write)
   }
 
-  prove work == @latest_work(shape)
-
   // The later of the two covers the other.
   worked_on = try work?.creation()
   max(worked_on, standing_add else worked_on)
@@ -349,6 +326,25 @@ pub fn Canvas.creation(self, shape: Text) -> GestureId? {
 
 // An add sets every property, so no shape shows the values of two.
 proof fn one_add_shows(canvas: Canvas, shape: Text) {
+  claim every property: Property {
+    if property != :deletion
+        and canvas.is_complete()
+        and canvas.standing(shape, property) is some(add)
+        and add.is_initial()
+        and not canvas.may_be_covered(shape, add)
+        and canvas.latest_work(shape) is some(work) {
+      work.creation() <= add.by
+    }
+  }
+
+  claim every property: Property {
+    if canvas.visible(shape, property) is some(shown) and shown.is_initial() {
+      property != :deletion
+        and canvas.latest_work(shape) is some(work)
+        and (canvas.standing(shape, property) == shown or shown.by == work.creation())
+    }
+  }
+
   claim every property: Property, other: Property {
     if canvas.is_complete()
         and canvas.visible(shape, property) is some(shown)
@@ -371,8 +367,6 @@ proof fn one_add_shows(canvas: Canvas, shape: Text) {
         and canvas.standing(shape, other) is some(add)
         and write.by == add.by
     }
-
-    prove canvas.value_as_created(shape, property)?.by == canvas.latest_work(shape)?.creation()
   }
 }
 
@@ -381,7 +375,7 @@ spec fn Canvas.is_covered(self, shape: Text, write: Write) -> Bool {
   @latest_work(shape) is some(work) and write.by < work.creation()
 }
 
-// That's rare, and ruling it out spares a search of the shape's other properties for that work.
+// A quick test that rules out `is_covered` for most writes, without searching for the latest work.
 fn Canvas.may_be_covered(self, shape: Text, write: Write) -> Bool {
   @latest_edited.get(shape) is some(creation) and creation > write.by
 }
