@@ -1,24 +1,7 @@
 # Notes
 
 ## Open questions about the spec
-- **What is "later" when two people haven't seen each other's gestures?** Nodes share no clock. A
-  gesture is later than every gesture that its author had received. Other pairs are ordered by
-  Lamport time, and a tie goes to whoever is further along the list of people. So the gesture that
-  wins may have been made first by the wall clock.
-- **What does undoing the creation of a shape do, once someone else has worked on it?** Removing the
-  shape would erase their work, so it stays until their work is undone too. Its other properties
-  keep the values that it was created with, and the board marks them as coming from an undone
-  gesture. This is the only way in which an undone gesture shows.
-- **Which creation, if the name has been added more than once and all of those are undone?** The
-  one that the latest standing work on the shape was done on, as its author saw it.
-- **Does a delete beat an edit made without knowing of it?** The later of the two wins. A later edit
-  brings the whole shape back.
-- **Is redo a new change, or the old one again?** The old one, in its old place in the order. So
-  redo doesn't cover what others did after receiving the gesture, and a redone delete spares a shape
-  that they have worked on since. But it can cover the work of someone who hadn't received it, even
-  work done after the undo. As a new change, it would cover everyone's.
-- **How long can a session be?** The spec gives no size. All history is kept, and README.md says
-  what that costs. Much longer sessions would need snapshots and an index of standing changes.
+None.
 
 ## Rules that must always hold
 1. My undo or redo never erases or hides someone else's later change. On a shape that they changed
@@ -38,6 +21,19 @@
    position, color and group that it showed. Only the "undone" marks change.
 
 ## Other rules
+- "Later" is the Lamport order. A gesture is later than every gesture that its author had received,
+  and a tie goes to whoever is further along the list of people. So the gesture that wins may have
+  been made first by the wall clock.
+- An undone add stays under other people's work, until that's undone too. Of several adds of one
+  name, it's the one that the latest standing work was done on. No other undone gesture ever shows.
+- An undone add covers what's earlier (rule 5) whether or not a delete before it stands. Moves,
+  `@group` targets and refusals go by what the board shows, and new work on the shape is work on
+  that same add. Once all the work on it is undone too, the older shape or its deletion is back.
+- The later of a delete and an edit wins. A later edit brings the whole shape back, with the values
+  that it had.
+- A redo puts the gesture back in its old place in the order. So it doesn't cover what others did
+  after receiving the gesture, and a redone delete spares a shape that they have worked on since. It
+  may cover work by someone who hadn't received it, as the gesture would have without the undo.
 - My new gesture ends my chance to redo. Other people's gestures don't.
 - Undoing a gesture that others have completely covered still takes one step, and changes nothing
   visible until they undo theirs.
@@ -47,9 +43,8 @@
   its author's board at that moment. Grouping into a name that's in use joins that group.
 - A shape's name is its identity. Two people who add the same name at once get one shape. A deleted
   name can be added again, which sets all of its properties anew and keeps its history beneath.
-- An undone add covers what's earlier (rule 5) whether or not a delete before it stands. Moves,
-  `@group` targets and refusals go by what the board shows, and new work on the shape is work on
-  that same add. Once all the work on it is undone too, the older shape or its deletion is back.
 - A gesture is refused as a whole if any target is missing, or a position wouldn't fit in 64 bits.
 - The people are fixed for a run and follow the rules. A journal is never lost or damaged.
 - The people named in a `split` can reach each other, even if an earlier split had parted them.
+- Sessions of about 20,000 steps are the size to serve, and must not get slower. Longer ones may be
+  slow, and need no snapshots.
