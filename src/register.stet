@@ -19,13 +19,18 @@ pub type Register { pub readonly writes: List<Write> = [] }
 
 pub fn Register.new() -> Register { Register {} }
 
-pub fn Register.add(edit self, write: Write) {
+pub fn Register.add(edit self, take write: Write) {
   claim every each: Write {
-    @writes.has(each) == (each == write or (old @writes).has(each))
+    @writes.has(each) == (each == old write or (old @writes).has(each))
   }
 
-  at = @writes.partition_point(each => each.by <= write.by)
-  @writes.insert(at, write)
+  // Most writes arrive in order, and need no search.
+  if @writes.last() is some(last) and last.by > write.by {
+    at = @writes.partition_point(each => each.by <= write.by)
+    @writes.insert(at, write)
+  } else {
+    @writes.push(write)
+  }
 }
 
 // Returns the latest write whose gesture hasn't been withdrawn.
