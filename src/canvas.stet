@@ -408,7 +408,7 @@ pub fn Canvas.visible(self, shape: Text, property: Property) -> Write? {
     write.is_initial() and @latest_work(shape)?.creation() == write.by
   }
 
-  // The shortcut below never changes the answer.
+  // The shortcuts below never change the answer.
   claim if property != :deletion and @is_on_board(shape) {
     result == later_of(@value_as_created(shape, property), @standing(shape, property))
   }
@@ -423,12 +423,17 @@ pub fn Canvas.visible(self, shape: Text, property: Property) -> Write? {
   (standing, deletion) = (register.standing(@withdrawn), @standing(shape, :deletion))
 
   if standing is some(write) and outlasts(write, deletion) and not @may_be_covered(shape, write) {
+    // This step and the next spare the prover a long search.
+    prove if @value_as_created(shape, property) is some(created) { created.by <= write.by }
     return write
   }
 
   work = try @latest_work(shape)
   if not outlasts(work, deletion) { return none }
-  later_of(register.initial(work.creation()), standing)
+
+  prove @value_as_created(shape, property) == register.initial(work.creation())
+  if standing is some(write) and write.by >= work.creation() { return write }
+  register.initial(work.creation()) else standing
 }
 
 spec fn Canvas.value_as_created(self, shape: Text, property: Property) -> Write? {
