@@ -52,7 +52,9 @@ undone.
 History is never compacted, and a restart replays the whole journal. So an invented session of
 20,000 steps takes about a second, and one of 100,000 about 45. It takes about a minute to make and
 undo 50,000 moves of one shape, or to merge 100,000 from each of two people. Naming a group looks at
-every shape, and a `wait` takes time for each round of gossip in it.
+every shape, and a `wait` takes time for each round of gossip in it. Once a name has been added
+again and edited, each edit of it looks through its latest undone changes, to find the add that it's
+made on. So recoloring such a shape and undoing that, 10,000 times over, takes nearly a second.
 
 ## What's proved, and what's tested
 These are proved of each person's replica (src/canvas.stet, src/replica.stet, src/edits.stet):
