@@ -50,7 +50,7 @@ src/journal.stet). NOTES.md says what "later" means, and how creating and deleti
 undone.
 
 History is never compacted, and a restart replays the whole journal. So an invented session of
-20,000 steps takes about a second, and one of 100,000 about 45. It takes about a minute to make and
+20,000 steps takes about a second, and one of 100,000 about a minute. It takes as long to make and
 undo 50,000 moves of one shape, or to merge 100,000 from each of two people. Naming a group looks at
 every shape, and a `wait` takes time for each round of gossip in it. Once a name has been added
 again and edited, each edit of it looks through its latest undone changes, to find the add that it's
