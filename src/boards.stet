@@ -29,8 +29,8 @@ pub fn show_all(cluster: Cluster, people: [Text]) -> Text {
 }
 
 fn history(replica: Replica, people: [Text]) -> Text {
-  undo = replica.undo_stack.last().map(id => gesture_name(id, people)) else "nothing"
-  redo = replica.redo_stack.last().map(id => gesture_name(id, people)) else "nothing"
+  undo = replica.to_undo().map(id => gesture_name(id, people)) else "nothing"
+  redo = replica.to_redo().map(id => gesture_name(id, people)) else "nothing"
   "can undo {undo}, can redo {redo}"
 }
 

@@ -63,9 +63,9 @@ pub fn Cluster.node(self, person: Person) -> read Node? {
   node
 }
 
-// Makes, undoes or redoes a gesture. Returns none if the person's node is down, or has nothing to
-// undo or redo.
-pub fn Cluster.act(edit self, person: Person, take step: Step) -> Action? {
+// Makes, undoes or redoes a gesture. An undo or a redo may give the `number` of the person's
+// gesture to take. Returns none if their node is down, or has no such gesture to undo or redo.
+pub fn Cluster.act(edit self, person: Person, take step: Step, number: Int? = none) -> Action? {
   proved require if step is :made(changes) and @machines.get(person) is some(:up(node)) {
     node.replica.canvas.allows(changes)
   }
@@ -82,8 +82,8 @@ pub fn Cluster.act(edit self, person: Person, take step: Step) -> Action? {
   claim if (old @machines)[person] is :up(node) {
     match old step {
       :made(_) => result is not none
-      :undone => result?.gesture == node.replica.undo_stack.last()
-      :redone => result?.gesture == node.replica.redo_stack.last()
+      :undone => result?.gesture == node.replica.to_undo(number)
+      :redone => result?.gesture == node.replica.to_redo(number)
     }
   }
 
@@ -91,8 +91,8 @@ pub fn Cluster.act(edit self, person: Person, take step: Step) -> Action? {
   spec before = node
   action = match take step {
     :made(changes) => node.make(changes)
-    :undone => try node.undo()
-    :redone => try node.redo()
+    :undone => try node.undo(number)
+    :redone => try node.redo(number)
   }
 
   spec event = node.journal.events[node.journal.events.size - 1]

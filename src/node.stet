@@ -90,29 +90,29 @@ pub fn Node.make(edit self, take changes: List<Change>) -> Action {
   action
 }
 
-pub fn Node.undo(edit self) -> Action? {
-  claim result?.gesture == (old @replica).undo_stack.last()
+pub fn Node.undo(edit self, number: Int? = none) -> Action? {
+  claim result?.gesture == (old @replica).to_undo(number)
   claim if result is some(action) {
     action.step == :undone and @has_taken(old self, action)
   } else {
     identical(self, old self)
   }
 
-  action = try @replica.undo()
+  action = try @replica.undo(number)
   event = @journal.add_own(action)
   @broadcast(:event(event))
   action
 }
 
-pub fn Node.redo(edit self) -> Action? {
-  claim result?.gesture == (old @replica).redo_stack.last()
+pub fn Node.redo(edit self, number: Int? = none) -> Action? {
+  claim result?.gesture == (old @replica).to_redo(number)
   claim if result is some(action) {
     action.step == :redone and @has_taken(old self, action)
   } else {
     identical(self, old self)
   }
 
-  action = try @replica.redo()
+  action = try @replica.redo(number)
   event = @journal.add_own(action)
   @broadcast(:event(event))
   action

@@ -79,3 +79,12 @@ test "the journal brings back the board and both histories" {
   expect restarted.replica == ann.replica and restarted.take_outbox().is_empty()
   expect restarted.redo() is not none and restarted.color() == "green"
 }
+
+test "an undo or a redo by number travels, and comes back from the journal" {
+  var ann = Node.start(0, 2), bo = Node.start(1, 2)
+  for color in ["red", "green", "blue"] { ann.paint(color) }
+  for number in [2, 1, 3] { _ = ann.undo(number) }
+  _ = ann.redo(1)
+  bo.receive_all(ann.take_outbox())
+  expect bo.color() == "red" and Node.recover(0, ann.journal).replica == ann.replica
+}

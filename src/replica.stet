@@ -8,38 +8,50 @@ import ./register { Write }
 pub type Replica {
   pub readonly owner: Person,
   pub readonly canvas: Canvas = Canvas(),
-  pub readonly undo_stack: List<GestureId> = [],
+  pub readonly made: List<GestureId> = [],        // All of the owner's gestures, oldest first.
+  pub readonly undo_stack: List<GestureId> = [],  // Those that stand, oldest first.
+  // Those that were undone since the latest was made, and still are, in the order of their undos.
   pub readonly redo_stack: List<GestureId> = [],
   pub readonly clock: Int = 0,  // The time of the latest gesture that this replica knows.
-  gestures_made: Int = 0,
 }
-  // Only the owner's gestures can be undone or redone, and each step does change what stands.
-  claim every id in @undo_stack { id.author == @owner and not @canvas.withdrawn.has(id) }
-  claim every id in @redo_stack { id.author == @owner and @canvas.withdrawn.has(id) }
-  // The history is in the order of the gestures, and has all of the owner's that stand.
-  claim is_in_order(@undo_stack, @redo_stack)
+  // A number names one of the owner's gestures, and every one of them has a number.
+  claim every at, id in @made { id.author == @owner and id.number == at + 1 }
   claim every shape: Text, property: Property, write: Write {
-    if @canvas.stands(shape, property, write) and write.by.author == @owner {
-      @undo_stack.has(write.by)
-    }
+    if @canvas.holds(shape, property, write) and write.by.author == @owner { @made.has(write.by) }
   }
+  claim every id in @canvas.withdrawn { id.author != @owner or @made.has(id) }
+  // Only the owner's gestures can be undone or redone, and each step does change what stands.
+  claim every id in @undo_stack { @made.has(id) and not @canvas.withdrawn.has(id) }
+  claim every id in @redo_stack { @made.has(id) and @canvas.withdrawn.has(id) }
+  claim has_no_repeats(@redo_stack)
+  // The history is in the order of the gestures, and has all of the owner's that stand.
+  claim is_in_order(@made) and is_in_order(@undo_stack)
+  claim every id in @made { @canvas.withdrawn.has(id) or @undo_stack.has(id) }
   // So a new gesture can't be mistaken for an old one.
-  claim every id in @undo_stack { id.time <= @clock }
+  claim every id in @made { id.time <= @clock }
   claim every shape: Text, property: Property, write: Write {
     if @canvas.holds(shape, property, write) { write.by.time <= @clock }
   }
-  claim every id in @canvas.withdrawn { id.author != @owner or id.time <= @clock }
 
-spec fn is_in_order(undoable: [GestureId], redoable: [GestureId]) -> Bool {
-  (every j in 0..undoable.size {
-    every i in 0..j { undoable[i].time < undoable[j].time }
-  })
-    and (every j in 0..redoable.size {
-      every i in 0..j { redoable[i].time > redoable[j].time }
-    })
-    and every done in undoable {
-      every undone in redoable { done.time < undone.time }
-    }
+spec fn is_in_order(ids: [GestureId]) -> Bool {
+  every j in 0..ids.size {
+    every i in 0..j { ids[i].time < ids[j].time }
+  }
+}
+
+spec fn has_no_repeats(ids: [GestureId]) -> Bool {
+  every j in 0..ids.size {
+    every i in 0..j { ids[i] != ids[j] }
+  }
+}
+
+// Whether `after` is `before` without this gesture, if it had it, and otherwise in the same order.
+spec fn leaves_out(id: GestureId, before: [GestureId], after: [GestureId]) -> Bool {
+  if before.find_last(id) is some(at) {
+    after == before[..at] + before[at + 1..]
+  } else {
+    after == before
+  }
 }
 
 // Whether the action is a gesture that makes this write.
@@ -69,6 +81,7 @@ pub fn Replica.new(owner: Person) -> Replica { Replica { owner } }
 pub fn Replica.make(edit self, take changes: List<Change>) -> Action {
   claim result.gesture.author == @owner and result.gesture.time > old @clock
   claim @undo_stack == old @undo_stack + [result.gesture] and @redo_stack.is_empty()
+  claim @made == old @made + [result.gesture]
   claim result.step == :made(old changes) and does_just(result, old @canvas, @canvas)
 
   // The gesture stands, and is later than all that its author has received.
@@ -77,17 +90,53 @@ pub fn Replica.make(edit self, take changes: List<Change>) -> Action {
     if (old @canvas).holds(shape, property, write) { write.by < result.gesture }
   }
 
-  gesture = GestureId { time: @clock + 1, author: @owner, number: @gestures_made + 1 }
+  gesture = GestureId { time: @clock + 1, author: @owner, number: @made.size + 1 }
   action = Action { gesture, step: :made(changes) }
   @apply(action)
   action
 }
 
-// Withdraws the owner's latest standing gesture. Returns none if there isn't one.
-pub fn Replica.undo(edit self) -> Action? {
-  claim result?.gesture == (old @undo_stack).last()
+// Returns the owner's gesture of this number, if it has been made.
+pub fn Replica.numbered(self, number: Int) -> GestureId? {
+  claim every id: GestureId { (result == id) == (@made.has(id) and id.number == number) }
+
+  if 1 <= number <= @made.size { @made[number - 1] } else { none }
+}
+
+// Returns the gesture that an undo would take: the one of this number if it stands, or with no
+// number the latest that does.
+pub fn Replica.to_undo(self, number: Int? = none) -> GestureId? {
+  claim if result is some(id) { @made.has(id) and not @canvas.withdrawn.has(id) }
+  claim if result is some(id) { number is none or number == id.number }
+  claim every id in @made {
+    if not @canvas.withdrawn.has(id) and (number is none or number == id.number) {
+      result is some(taken) and id.number <= taken.number
+    }
+  }
+
+  id = try @numbered(number else return @undo_stack.last())
+  if @canvas.withdrawn.has(id) { none } else { id }
+}
+
+// Returns the gesture that a redo would take: the one of this number if it's undone, or with no
+// number the one that was undone most recently since the owner's latest gesture.
+pub fn Replica.to_redo(self, number: Int? = none) -> GestureId? {
+  claim if number is none { result == @redo_stack.last() }
+  claim if number is not none {
+    every id: GestureId {
+      (result == id) == (@made.has(id) and number == id.number and @canvas.withdrawn.has(id))
+    }
+  }
+
+  id = try @numbered(number else return @redo_stack.last())
+  if @canvas.withdrawn.has(id) { id } else { none }
+}
+
+// Withdraws the gesture that `to_undo` gives. Returns none if there isn't one.
+pub fn Replica.undo(edit self, number: Int? = none) -> Action? {
+  claim result?.gesture == (old self).to_undo(number) and @made == old @made
   claim if result is some(action) {
-    @undo_stack + [action.gesture] == old @undo_stack
+    leaves_out(action.gesture, old @undo_stack, @undo_stack)
       and @redo_stack == old @redo_stack + [action.gesture]
   }
 
@@ -103,24 +152,26 @@ pub fn Replica.undo(edit self) -> Action? {
     identical(self, old self)
   }
 
-  // While any of the owner's work stands, undo takes the latest of it.
+  // While any of the owner's work stands, a plain undo takes the latest of it.
   claim every shape: Text, property: Property, write: Write {
-    if (old @canvas).stands(shape, property, write) and write.by.author == @owner {
+    if number is none
+        and (old @canvas).stands(shape, property, write)
+        and write.by.author == @owner {
       result is some(action) and write.by <= action.gesture
     }
   }
 
-  action = Action { gesture: try @undo_stack.last(), step: :undone }
+  action = Action { gesture: try @to_undo(number), step: :undone }
   @apply(action)
   action
 }
 
-// Restores the gesture that the owner undid last. Returns none if there isn't one.
-pub fn Replica.redo(edit self) -> Action? {
-  claim result?.gesture == (old @redo_stack).last()
+// Restores the gesture that `to_redo` gives. Returns none if there isn't one.
+pub fn Replica.redo(edit self, number: Int? = none) -> Action? {
+  claim result?.gesture == (old self).to_redo(number) and @made == old @made
   claim if result is some(action) {
-    @redo_stack + [action.gesture] == old @redo_stack
-      and @undo_stack == old @undo_stack + [action.gesture]
+    leaves_out(action.gesture, old @redo_stack, @redo_stack)
+      and leaves_out(action.gesture, @undo_stack, old @undo_stack)
   }
 
   claim if result is some(action) { action.step == :redone and action.gesture.author == @owner }
@@ -135,7 +186,7 @@ pub fn Replica.redo(edit self) -> Action? {
     identical(self, old self)
   }
 
-  action = Action { gesture: try @redo_stack.last(), step: :redone }
+  action = Action { gesture: try @to_redo(number), step: :redone }
   @apply(action)
   action
 }
@@ -172,7 +223,7 @@ pub fn Replica.apply(edit self, action: Action) {
 
   // The history is private: what other people do never changes it.
   claim if action.gesture.author != @owner {
-    @undo_stack == old @undo_stack and @redo_stack == old @redo_stack
+    @made == old @made and @undo_stack == old @undo_stack and @redo_stack == old @redo_stack
   }
 
   claim @clock >= old @clock and @clock >= action.gesture.time
@@ -189,19 +240,29 @@ pub fn Replica.apply(edit self, action: Action) {
 
   match action.step {
     :made(_) => {
-      @gestures_made = id.number
+      @made.push(id)
       @undo_stack.push(id)
       @redo_stack.clear()
     }
     :undone => {
-      _ = @undo_stack.pop()
+      remove(edit @undo_stack, id)
       @redo_stack.push(id)
     }
     :redone => {
-      _ = @redo_stack.pop()
-      @undo_stack.push(id)
+      remove(edit @redo_stack, id)
+      insert_in_order(edit @undo_stack, id)
     }
   }
+}
+
+// This and the next search from the top of the stack, where most undos and redos find their place.
+fn remove(edit stack: List<GestureId>, id: GestureId) {
+  if stack.find_last(id) is some(at) { stack.remove(at) }
+}
+
+fn insert_in_order(edit stack: List<GestureId>, id: GestureId) {
+  below = stack.find_last_where(each => each.time < id.time) else -1
+  stack.insert(below + 1, id)
 }
 
 // `apply` in a form that claims can call. To them, it's none if that call would panic.
@@ -212,21 +273,25 @@ pub fn Replica.after(self, action: Action) -> Replica? {
 }
 
 fn Replica.could_do_next(self, action: Action) -> Bool {
+  id = action.gesture
   match action.step {
-    :made(_) => action.gesture.time > @clock
-    :undone => @undo_stack.last() == action.gesture
-    :redone => @redo_stack.last() == action.gesture
+    :made(_) => id.time > @clock and id.number == @made.size + 1
+    :undone => @to_undo() == id or @to_undo(id.number) == id
+    :redone => @to_redo() == id or @to_redo(id.number) == id
   }
 }
 
-// Undo followed by redo restores every shape, every property and the gesture responsible for it,
-// and the history as well. This is stated as a function so that it can make both calls.
-pub fn redo_reverses_undo(before: Replica) -> ProofOnly<Bool> {
+// Any undo followed by a plain redo restores every shape, every property and the gesture
+// responsible for it, and the history as well. This is stated as a function so that it can make
+// both calls.
+pub fn redo_reverses_undo(before: Replica, number: Int?) -> ProofOnly<Bool> {
   claim result
 
   var after = copy before
-  if after.undo() is not none { _ = after.redo() }
+  if after.undo(number) is not none { _ = after.redo() }
   proof same_state_looks_the_same(after.canvas, before.canvas)
-  has_same_history = after.undo_stack == before.undo_stack and after.redo_stack == before.redo_stack
+  has_same_history = after.made == before.made
+    and after.undo_stack == before.undo_stack
+    and after.redo_stack == before.redo_stack
   proof_only(has_same_history and looks_the_same(after.canvas, before.canvas))
 }

@@ -44,3 +44,33 @@ test "a gesture covers all that its author has seen" {
   bo.apply(ann.paint("blue"))
   expect ann.color() == "blue" and bo.color() == "blue"
 }
+
+fn painted(colors: [Str]) -> Replica {
+  var ann = Replica(0)
+  for color in colors { _ = ann.paint(color) }
+  ann
+}
+
+test "a number takes just that gesture, and only if there's something to do" {
+  var ann = painted(["red", "green", "blue"])
+  expect ann.undo(each(-1, 0, 4)) is none and ann.redo(2) is none
+  expect ann.undo(2)?.gesture.number == 2 and ann.color() == "blue"
+  expect ann.undo(2) is none
+  expect ann.undo()?.gesture.number == 3 and ann.color() == "red"
+}
+
+test "a gesture can be redone by number after a new one, and goes back to its old place" {
+  var ann = painted(["red", "green"])
+  _ = ann.undo()
+  _ = ann.paint("blue")
+  expect ann.redo(2)?.gesture.number == 2 and ann.color() == "blue"
+  expect ann.undo()?.gesture.number == 3 and ann.color() == "green"
+}
+
+test "a plain redo takes the most recently undone of those that still are" {
+  var ann = painted(["red", "green", "blue", "pink"])
+  for number in [3, 1, 4, 2] { _ = ann.undo(number) }
+  _ = ann.redo(4)
+  for number in [2, 1, 3] { expect ann.redo()?.gesture.number == number }
+  expect ann.redo() is none and ann.undo()?.gesture.number == 4
+}
