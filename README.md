@@ -27,7 +27,8 @@ A script begins with `people ann bo ...`, and `//` starts a comment. A TARGET is
 | `ann: color TARGET... COLOR` | Recolors them. A color is any word |
 | `ann: group TARGET... as @GROUP`, `ann: ungroup TARGET...` | Puts them in a group, or in none |
 | `ann: delete TARGET...` | Deletes them |
-| `ann: undo`, `ann: redo` | Withdraws or restores one of Ann's gestures |
+| `ann: undo`, `ann: redo` | Withdraws Ann's latest standing gesture, or restores the one that she undid last since making one |
+| `ann: undo ann#3`, `ann: redo ann#3` | Withdraws or restores just that gesture of hers, however old it is |
 | `wait TICKS` | Lets time pass. Messages only move during this and `settle`. A script may wait 2^56 ticks in all |
 | `settle` | Waits until running nodes that can reach each other are in step |
 | `network loss 30 repeat 10 delay 4` | Loses 30% of messages (99 at most), repeats 10%, and takes 1 to 4 ticks. What's left out is perfect |

@@ -25,7 +25,12 @@ data Board {
 }
 
 // What one person had done after some number of actions. Each Int is a position in `gestures`.
-data History { made: List<Int> = [], standing: List<Int> = [], redoable: List<Int> = [] }
+// `undos` has every undo since their last new gesture.
+data History { made: List<Int> = [], standing: List<Int> = [], undos: List<Int> = [] }
+
+fn History.next_undo(self) -> Int? { @made.last_where(at => @standing.has(at)) }
+
+fn History.next_redo(self) -> Int? { @undos.last_where(at => not @standing.has(at)) }
 
 pub type Model {
   people: List<Text>,
@@ -48,17 +53,28 @@ pub fn covers_all(arrived: [Size], needed: [Size]) -> Bool {
 
 pub fn Model.action_counts(self) -> List<Size> { @pasts.map(past => Size(past.size - 1)) }
 
-// Returns what the command reports, or none for a refusal.
+// Returns what the command reports, or none for a refusal that doesn't name a gesture.
 pub fn Model.act(edit self, person: Int, request: Request, arrived: [Size]) -> Text? {
   var history = copy @pasts[person][@pasts[person].size - 1], subject = @gestures.size
   match request {
-    :undo => {
-      subject = try history.standing.pop()
-      history.redoable.push(subject)
-    }
-    :redo => {
-      subject = try history.redoable.pop()
-      history.standing.push(subject)
+    :undo(named) | :redo(named) => {
+      is_undo = request is :undo(_)
+      if named is some(name) {
+        refused = " -> refused: {@people[name.author]}#{name.number}"
+        if name.author != person { return "{refused} is someone else's" }
+        subject = history.made.get(name.number - 1) else return "{refused} hasn't been made"
+        if is_undo and not history.standing.has(subject) { return "{refused} is already undone" }
+        if not is_undo and history.standing.has(subject) { return "{refused} isn't undone" }
+      } else {
+        subject = try if is_undo { history.next_undo() } else { history.next_redo() }
+      }
+
+      if is_undo {
+        history.standing.retain(at => at != subject)
+        history.undos.push(subject)
+      } else {
+        history.standing.push(subject)
+      }
     }
     :gesture(wanted) => {
       board = @board(arrived)
@@ -74,8 +90,8 @@ pub fn Model.act(edit self, person: Int, request: Request, arrived: [Size]) -> T
   @pasts[person].push(history)
   name = @gestures[subject].name
   match request {
-    :undo => " -> undid {name}"
-    :redo => " -> redid {name}"
+    :undo(_) => " -> undid {name}"
+    :redo(_) => " -> redid {name}"
     :gesture(_) => " -> {name}"
   }
 }
@@ -87,7 +103,7 @@ pub fn Model.show(self, nodes: [List<Size>?]) -> List<Text> {
   for person, name in @people {
     if nodes[person] is some(arrived) {
       history = @pasts[person][@pasts[person].size - 1]
-      (undo, redo) = (@next_of(history.standing), @next_of(history.redoable))
+      (undo, redo) = (@name_of(history.next_undo()), @name_of(history.next_redo()))
       board = @lines(arrived)
       lines += ["{name}'s board (can undo {undo}, can redo {redo})"] + board
       boards.push(board)
@@ -104,8 +120,8 @@ pub fn Model.show(self, nodes: [List<Size>?]) -> List<Text> {
   lines
 }
 
-fn Model.next_of(self, stack: [Int]) -> Text {
-  if stack.last() is some(at) { @gestures[at].name } else { "nothing" }
+fn Model.name_of(self, gesture: Int?) -> Text {
+  if gesture is some(at) { @gestures[at].name } else { "nothing" }
 }
 
 fn Model.lines(self, arrived: [Size]) -> List<Text> {

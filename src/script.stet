@@ -20,19 +20,24 @@ pub type Command =
   | settle
   | show
 
-pub type Request = gesture(Edit) | undo | redo
+// An undo or a redo with no name is a plain one.
+pub type Request = gesture(Edit) | undo(GestureName?) | redo(GestureName?)
 
-pub table Problem | message: Str {
-  no_people       | "a script begins with its people, as in `people ann bo`"
-  repeated_person | "two people have the same name"
-  unknown_person  | "that name isn't among the people"
-  unprintable     | "the line has a control character"
-  bad_command     | "expected `NAME: GESTURE`, `crash NAME`, `restart NAME`, `split NAME...`, `heal`, `network ...`, `seed N`, `wait TICKS`, `settle` or `show`"
-  bad_gesture     | "expected `add SHAPE at X Y COLOR`, `move TARGET... by X Y`, `color TARGET... COLOR`, `group TARGET... as @GROUP`, `ungroup TARGET...`, `delete TARGET...`, `undo` or `redo`"
-  bad_name        | "a group's name is @ and a word, and a shape's name can't begin with @"
-  bad_number      | "expected a whole number that fits in 64 bits"
-  bad_wait        | "expected a number of ticks from 0 to 2^56, and no more than that in all"
-  bad_network     | "expected any of `loss 0..99`, `repeat 0..100` and `delay 1..4294967295`"
+// A name such as ann#3, whose gesture may not have been made.
+pub data GestureName { author: Person, number: Int }
+
+pub table Problem  | message: Str {
+  no_people        | "a script begins with its people, as in `people ann bo`"
+  repeated_person  | "two people have the same name"
+  unknown_person   | "that name isn't among the people"
+  unprintable      | "the line has a control character"
+  bad_command      | "expected `NAME: GESTURE`, `crash NAME`, `restart NAME`, `split NAME...`, `heal`, `network ...`, `seed N`, `wait TICKS`, `settle` or `show`"
+  bad_gesture      | "expected `add SHAPE at X Y COLOR`, `move TARGET... by X Y`, `color TARGET... COLOR`, `group TARGET... as @GROUP`, `ungroup TARGET...`, `delete TARGET...`, `undo [NAME#N]` or `redo [NAME#N]`"
+  bad_gesture_name | "a gesture's name is a person's, then # and a number from 1 up, as in `ann#3`"
+  bad_name         | "a group's name is @ and a word, and a shape's name can't begin with @"
+  bad_number       | "expected a whole number that fits in 64 bits"
+  bad_wait         | "expected a number of ticks from 0 to 2^56, and no more than that in all"
+  bad_network      | "expected any of `loss 0..99`, `repeat 0..100` and `delay 1..4294967295`"
 }
 
 pub data Mistake { line_number: Int, problem: Problem }
@@ -72,7 +77,7 @@ fn parse_people(words: [Str]) -> List<Text> {
 
 pub fn parse_command(words: [Str], people: [Text]) -> Command {
   if words.first()?.strip_suffix(":") is some(name) {
-    return :act(person(name, people), parse_request(words[1..]))
+    return :act(person(name, people), parse_request(words[1..], people))
   }
 
   match words {
@@ -89,10 +94,12 @@ pub fn parse_command(words: [Str], people: [Text]) -> Command {
   }
 }
 
-fn parse_request(words: [Str]) -> Request {
+fn parse_request(words: [Str], people: [Text]) -> Request {
   match words {
-    ["undo"] => :undo
-    ["redo"] => :redo
+    ["undo"] => :undo(none)
+    ["redo"] => :redo(none)
+    ["undo", name] => :undo(gesture_name(name, people))
+    ["redo", name] => :redo(gesture_name(name, people))
     ["add", name, "at", x, y, color] => {
       :shape(shape) = target(name) else fail Problem.bad_name
       :gesture(:add(shape, point(x, y), color))
@@ -136,6 +143,14 @@ fn target(word: Str) -> Target {
 
 fn person(name: Str, people: [Text]) -> Person {
   people.find_where(each => each == name) else fail Problem.unknown_person
+}
+
+// A person's name may have a # of its own.
+fn gesture_name(word: Str, people: [Text]) -> GestureName {
+  (author, some(digits)) = word.cut_last('#') else fail Problem.bad_gesture_name
+  name = GestureName { author: person(author, people), number: number(digits) }
+  if name.number < 1 { fail Problem.bad_gesture_name }
+  name
 }
 
 fn point(x: Str, y: Str) -> Point { Point { x: number(x), y: number(y) } }

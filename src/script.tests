@@ -9,8 +9,10 @@ test command {
   "bo: group box as @pair"   => by_bo(:change([:shape("box")], :group("pair")))
   "bo: ungroup @pair"        => by_bo(:change([:group("pair")], :ungroup))
   "bo: delete box"           => by_bo(:change([:shape("box")], :delete))
-  "ann: undo"                => :act(0, :undo)
-  "ann: redo"                => :act(0, :redo)
+  "ann: undo"                => :act(0, :undo(none))
+  "ann: redo"                => :act(0, :redo(none))
+  "ann: undo ann#3"          => :act(0, :undo(GestureName { author: 0, number: 3 }))
+  "ann: redo bo#01"          => :act(0, :redo(GestureName { author: 1, number: 1 }))
   "crash bo"                 => :crash(1)
   "restart bo"               => :restart(1)
   "split bo ann"             => :split([1, 0])
@@ -43,6 +45,15 @@ test problem_with {
   "ann: delete @"                          => :bad_name
   "ann: move box by 9223372036854775808 0" => :bad_number
   "ann: color box \u{1b}[31m"              => :unprintable
+  "ann: undo ann#1 ann#2"                  => :bad_gesture
+  "ann: undo 3"                            => :bad_gesture_name
+  "ann: undo ann"                          => :bad_gesture_name
+  "ann: redo ann#0"                        => :bad_gesture_name
+  "ann: undo ann#-1"                       => :bad_gesture_name
+  "ann: undo #1"                           => :unknown_person
+  "ann: undo cy#1"                         => :unknown_person
+  "ann: undo ann#"                         => :bad_number
+  "ann: redo ann#9223372036854775808"      => :bad_number
   "wait -1"                                => :bad_wait
   "network loss 100"                       => :bad_network
   "network repeat 101"                     => :bad_network
@@ -53,7 +64,7 @@ test problem_with {
 test "comments, blank lines and extra spaces are ignored" {
   expect parse("// Two people.\n\npeople ann bo\r\n \tann:   undo  // nothing yet\n") == Script {
     people: ["ann", "bo"],
-    lines: [Line { text: "ann: undo", command: :act(0, :undo) }],
+    lines: [Line { text: "ann: undo", command: :act(0, :undo(none)) }],
   }
 }
 
@@ -66,4 +77,9 @@ test "a script's waits can't add up to more than 2^56 ticks" {
   longest = "people ann\nwait {(1 << 56) - 1}\nwait 1"
   expect parse(longest).lines.size == 2
   expect parse("{longest}\nwait 1") fails Mistake { line_number: 4, problem: :bad_wait }
+}
+
+test "a gesture's number comes after the last # of its name" {
+  expect parse("people a a#1\na: undo a#1#2").lines[0].command
+    == :act(0, :undo(GestureName { author: 1, number: 2 }))
 }

@@ -2,11 +2,25 @@
 import ./boards
 import ./cluster { Cluster }
 import ./edits
-import ./gestures { Action, Person }
-import ./script { Command, Request, Script }
+import ./gestures { Action, Person, Step }
+import ./replica { Replica }
+import ./script { Command, GestureName, Request, Script }
 
 // A refusal isn't a mistake in the script, since it may depend on what the network delivered.
-pub type Refusal = edit_refused(edits.Refusal) | nothing_to_undo | nothing_to_redo | is_down | is_up
+pub type Refusal =
+  | edit_refused(edits.Refusal)
+  | name_refused(GestureName, NameProblem)
+  | nothing_to_undo
+  | nothing_to_redo
+  | is_down
+  | is_up
+
+pub table NameProblem | message: Str {
+  someone_elses       | "is someone else's"
+  not_made            | "hasn't been made"
+  already_undone      | "is already undone"
+  not_undone          | "isn't undone"
+}
 
 pub type Outcome = done | acted(Action) | refused(Refusal)
 
@@ -66,8 +80,35 @@ fn act(edit cluster: Cluster, person: Person, request: Request) -> Outcome {
 
       :acted(cluster.act(person, :made(changes)) else panic("the node is running"))
     }
-    :undo => :acted(cluster.act(person, :undone) else return :refused(:nothing_to_undo))
-    :redo => :acted(cluster.act(person, :redone) else return :refused(:nothing_to_redo))
+    :undo(none) => :acted(cluster.act(person, :undone) else return :refused(:nothing_to_undo))
+    :redo(none) => :acted(cluster.act(person, :redone) else return :refused(:nothing_to_redo))
+    :undo(some(name)) | :redo(some(name)) => {
+      step = if request is :undo(_) { Step.undone } else { Step.redone }
+      if name_problem(node.replica, name, step) is some(problem) {
+        return :refused(:name_refused(name, problem))
+      }
+
+      :acted(cluster.act(person, step, name.number) else panic("the gesture can be taken"))
+    }
+  }
+}
+
+// Returns the first reason why the replica's owner can't undo or redo the gesture of this name.
+fn name_problem(replica: Replica, name: GestureName, step: Step) -> NameProblem? {
+  claim if step is :undone {
+    (result is none) == (name.author == replica.owner and replica.to_undo(name.number) is not none)
+  }
+
+  claim if step is :redone {
+    (result is none) == (name.author == replica.owner and replica.to_redo(name.number) is not none)
+  }
+
+  if name.author != replica.owner { return :someone_elses }
+  id = replica.numbered(name.number) else return :not_made
+  match (step, replica.canvas.withdrawn.has(id)) {
+    (:undone, true) => :already_undone
+    (:redone, false) => :not_undone
+    else => none
   }
 }
 
@@ -82,16 +123,17 @@ fn outcome_text(outcome: Outcome, people: [Text]) -> Text {
         :redone => " -> redid {name}"
       }
     }
-    :refused(refusal) => " -> refused: {refusal_text(refusal)}"
+    :refused(refusal) => " -> refused: {refusal_text(refusal, people)}"
   }
 }
 
-fn refusal_text(refusal: Refusal) -> Text {
+fn refusal_text(refusal: Refusal, people: [Text]) -> Text {
   match refusal {
     :edit_refused(:name_in_use(shape)) => "{shape} is already on this board"
     :edit_refused(:no_such_shape(shape)) => "{shape} isn't on this board"
     :edit_refused(:no_such_group(group)) => "@{group} isn't on this board"
     :edit_refused(:too_far(shape)) => "{shape}'s position wouldn't fit in 64 bits"
+    :name_refused(name, problem) => "{people[name.author]}#{name.number} {problem.message}"
     :nothing_to_undo => "nothing to undo"
     :nothing_to_redo => "nothing to redo"
     :is_down => "the node is down"

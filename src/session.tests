@@ -38,6 +38,10 @@ fn Trial.follow(edit self, command: Command) {
   @expect_same_boards()
 }
 
+fn Trial.follow_line(edit self, line: Str) {
+  @follow(script.parse_command(line.words().list(), @people))
+}
+
 // The model applies each gesture whole, so agreeing with it at every moment also shows that no
 // board ever holds part of one.
 fn Trial.expect_same_boards(edit self) {
@@ -59,8 +63,8 @@ fn Trial.expect_same_answer(edit self, person: Person, request: Request) {
   is_up = @cluster.node(person) is not none
   expected = if is_up { @model.act(person, request, @arrived[person]) } else { none }
   outcome = execute(edit @cluster, :act(person, request))
-  if outcome is :refused(_) {
-    expect expected is none
+  if expected is none {
+    expect outcome is :refused(_)
   } else {
     expect outcome_text(outcome, @people) == expected
   }
@@ -184,10 +188,41 @@ test "commands that nobody has vetted match the model too" (seed: Int, weather: 
   for _ in 0..100 { lines.push(rough_line(edit rng, trial.people)) }
   lines += ["restart ann", "restart bo", "restart cy", "heal", "settle"]
   for line in lines {
-    trial.follow(script.parse_command(line.words().list(), trial.people))
+    trial.follow_line(line)
     expect_undo_reverses_gestures(trial.cluster, trial.people, edit rng)
   }
 
+  trial.expect_everyone_has_everything()
+}
+
+// Undoes or redoes any of someone's gestures, or now and then one that they can't.
+fn line_by_name(edit rng: Rng, trial: Trial) -> Text {
+  person = rng.below(trial.people.size)
+  author = if rng.below(10) == 0 { rng.below(trial.people.size) } else { person }
+  made = trial.cluster.node(author)?.replica.made.size else 0
+  verb = ["undo", "redo"][rng.below(2)]
+  "{trial.people[person]}: {verb} {trial.people[author]}#{1 + rng.below(made + 1)}"
+}
+
+test "undo and redo by name match the model" (seed: Int, weather: Weather) {
+  set_time_limit(120s)
+  var trial = Trial(["ann", "bo", "cy"][..each(1, 3)].map(name => "{name}"))
+  var rng = random.stream(seed, 1)
+  trial.follow_line("seed {seed}")
+  trial.follow_line("network {weather.conditions}")
+  for _ in 0..120 {
+    is_by_name = rng.below(3) == 0
+    line = if is_by_name {
+      line_by_name(edit rng, trial)
+    } else {
+      rough_line(edit rng, trial.people)
+    }
+
+    trial.follow_line(line)
+  }
+
+  for name in copy trial.people { trial.follow_line("restart {name}") }
+  for line in ["heal", "settle"] { trial.follow_line(line) }
   trial.expect_everyone_has_everything()
 }
 
@@ -199,7 +234,7 @@ fn take_detour(edit cluster: Cluster, person: Person, edit rng: Rng) {
     if request is :gesture(_) and act(edit cluster, person, request) is :acted(_) { made += 1 }
   }
 
-  for _ in 0..made { expect act(edit cluster, person, :undo) is :acted(_) }
+  for _ in 0..made { expect act(edit cluster, person, :undo(none)) is :acted(_) }
 }
 
 // The others do the same in two sessions, and Di only takes part in one. Nor does this ask the
@@ -443,4 +478,23 @@ test "a redo can cover a change whose author had never received the gesture" {
     "ann: move box by 1 1\nann: color box green\nann: undo\nbo: color box blue",
     "ann: redo",
   ]) == "box 1,1 (ann#2) green (ann#3) - (ann#1)"
+}
+
+test "my undone add stays under my own later move, and comes back when that's redone" {
+  lines: List<Str> = ["people ann bo", "ann: add box at 0 0 red", "ann: move box by 1 1"]
+  kept = "box 1,1 (ann#2) red (ann#1, undone) - (ann#1, undone)"
+  expect box_after(lines + ["ann: undo ann#1"]) == kept
+  expect box_after(lines + ["ann: undo ann#1", "ann: undo"]) == "no box"
+  expect box_after(lines + ["ann: undo", "ann: undo", "ann: redo ann#2"]) == kept
+}
+
+test "a delete that's redone by name spares my own later work" {
+  expect box_after([
+    "people ann bo",
+    "ann: add box at 0 0 red",
+    "ann: delete box",
+    "ann: undo",
+    "ann: color box blue",
+    "ann: redo ann#2",
+  ]) == "box 0,0 (ann#1) blue (ann#3) - (ann#1)"
 }
