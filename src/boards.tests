@@ -5,7 +5,7 @@ const people: List<Text> = ["ann", "bo"]
 
 fn Cluster.perform(edit self, person: Size, request: Edit) {
   node = @node(person) else panic("the node is down")
-  _ = @act(person, :made(changes_for(request, node.replica.canvas)))
+  _ = @act(person, :made(changes_for(request, node.replica.canvas), ""))
   @settle()
 }
 

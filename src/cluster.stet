@@ -66,7 +66,7 @@ pub fn Cluster.node(self, person: Person) -> read Node? {
 // Makes, undoes or redoes a gesture. An undo or a redo may give the `number` of the person's
 // gesture to take. Returns none if their node is down, or has no such gesture to undo or redo.
 pub fn Cluster.act(edit self, person: Person, take step: Step, number: Int? = none) -> Action? {
-  proved require if step is :made(changes) and @machines.get(person) is some(:up(node)) {
+  proved require if step is :made(changes, _) and @machines.get(person) is some(:up(node)) {
     node.replica.canvas.allows(changes)
   }
 
@@ -81,7 +81,7 @@ pub fn Cluster.act(edit self, person: Person, take step: Step, number: Int? = no
 
   claim if (old @machines)[person] is :up(node) {
     match old step {
-      :made(_) => result is not none
+      :made(_, _) => result is not none
       :undone => result?.gesture == node.replica.to_undo(number)
       :redone => result?.gesture == node.replica.to_redo(number)
     }
@@ -90,7 +90,7 @@ pub fn Cluster.act(edit self, person: Person, take step: Step, number: Int? = no
   :up(node) = edit @machines[person] else return none
   spec before = node
   action = match take step {
-    :made(changes) => node.make(changes)
+    :made(changes, words) => node.make(changes, words)
     :undone => try node.undo(number)
     :redone => try node.redo(number)
   }

@@ -1,7 +1,7 @@
 import ./gestures { GestureId, Origin }
 import ./replica { Replica }
 
-fn Replica.perform(edit self, request: Edit) { _ = @make(changes_for(request, @canvas)) }
+fn Replica.perform(edit self, request: Edit) { _ = @make(changes_for(request, @canvas), "") }
 
 fn point(x: Int, y: Int) -> Point { Point { x, y } }
 

@@ -31,7 +31,8 @@ pub type Origin = initial | edit_of(GestureId)
 
 pub data Change { shape: Text, value: Value, origin: Origin }
 
-pub type Step = made(List<Change>) | undone | redone
+// `words` is what the author asked for, such as "move @pair by 1 1", which the changes don't tell.
+pub type Step = made(changes: List<Change>, words: Text) | undone | redone
 
 // An action has no author apart from its gesture's, so it can't undo another person's gesture.
 pub data Action { gesture: GestureId, step: Step }

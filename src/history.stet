@@ -26,9 +26,9 @@ spec fn has_one_event_per_index(history: [Frozen<Event>]) -> Bool {
 // No two gestures share an id, and none gives a property two values.
 spec fn has_distinct_gestures(history: [Frozen<Event>]) -> Bool {
   every a in history {
-    if a.action.step is :made(changes) {
+    if a.action.step is :made(changes, _) {
       sets_each_property_once(changes) and every b in history {
-        if b.action.step is :made(_) and a.action.gesture == b.action.gesture { a == b }
+        if b.action.step is :made(_, _) and a.action.gesture == b.action.gesture { a == b }
       }
     }
   }
@@ -36,7 +36,7 @@ spec fn has_distinct_gestures(history: [Frozen<Event>]) -> Bool {
 
 // A gesture only touches shapes that it creates, or whose creation its author had received.
 pub spec fn follows_creations(events: [Frozen<Event>], event: Frozen<Event>) -> Bool {
-  if event.action.step is :made(changes) {
+  if event.action.step is :made(changes, _) {
     every change in changes {
       any creation in events {
         is_creation(creation, change.shape, write_of(event.action.gesture, change).creation())
@@ -47,7 +47,7 @@ pub spec fn follows_creations(events: [Frozen<Event>], event: Frozen<Event>) -> 
 }
 
 spec fn is_creation(event: Frozen<Event>, shape: Text, id: GestureId) -> Bool {
-  event.action.step is :made(changes) and creates(changes, shape) and event.action.gesture == id
+  event.action.step is :made(changes, _) and creates(changes, shape) and event.action.gesture == id
 }
 
 // The journal has nothing that didn't happen, and all that its owner did.
@@ -129,7 +129,7 @@ pub proof fn shapes_are_complete(history: [Frozen<Event>], node: Node) {
     has_creation(history, node, shape, property, write)
     if node.journal.events.first_where(each => is_creation(each, shape, write.creation()))
           is some(creation)
-        and creation.action.step is :made(changes) {
+        and creation.action.step is :made(changes, _) {
       prove every change in changes {
         node.replica.canvas.holds(
           change.shape,
@@ -145,7 +145,7 @@ pub proof fn shapes_are_complete(history: [Frozen<Event>], node: Node) {
 pub proof fn allowed_follows_creations(history: [Frozen<Event>], node: Node, event: Frozen<Event>) {
   require is_sound(history) and every each in node.journal.events { history.has(each) }
   require every each in node.journal.events { each.is_cause_of(event.value) }
-  require if event.action.step is :made(changes) {
+  require if event.action.step is :made(changes, _) {
     node.replica.canvas.allows(changes) and event.action.gesture.time > node.replica.clock
   }
 

@@ -76,7 +76,7 @@ pub fn Model.act(edit self, person: Int, request: Request, arrived: [Size]) -> T
         history.standing.push(subject)
       }
     }
-    :gesture(wanted) => {
+    :gesture(wanted, _) => {
       board = @board(arrived)
       (verb, sets) = try interpret(wanted, board)
       time = 1 + (@known(arrived).last().map(at => @gestures[at].time) else 0)
@@ -92,7 +92,7 @@ pub fn Model.act(edit self, person: Int, request: Request, arrived: [Size]) -> T
   match request {
     :undo(_) => " -> undid {name}"
     :redo(_) => " -> redid {name}"
-    :gesture(_) => " -> {name}"
+    :gesture(_, _) => " -> {name}"
   }
 }
 

@@ -80,11 +80,11 @@ pub fn Node.progress(self) -> Progress { @journal.progress() }
 
 // Each of the owner's actions is in the journal before anyone can hear of it. Otherwise a node that
 // crashed could give the same index to two different actions.
-pub fn Node.make(edit self, take changes: List<Change>) -> Action {
-  claim result.step == :made(old changes) and @has_taken(old self, result)
+pub fn Node.make(edit self, take changes: List<Change>, take words: Text) -> Action {
+  claim result.step == :made(old changes, old words) and @has_taken(old self, result)
   claim result.gesture.time > (old @replica).clock
 
-  action = @replica.make(changes)
+  action = @replica.make(changes, words)
   event = @journal.add_own(action)
   @broadcast(:event(event))
   action

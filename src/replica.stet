@@ -56,7 +56,7 @@ spec fn leaves_out(id: GestureId, before: [GestureId], after: [GestureId]) -> Bo
 
 // Whether the action is a gesture that makes this write.
 pub spec fn writes(action: Action, shape: Text, property: Property, write: Write) -> Bool {
-  action.step is :made(changes) and makes(action.gesture, changes, shape, property, write)
+  action.step is :made(changes, _) and makes(action.gesture, changes, shape, property, write)
 }
 
 // The action adds, withdraws or restores its own gesture, and leaves every other as it was.
@@ -67,7 +67,7 @@ pub spec fn does_just(action: Action, before: Canvas, after: Canvas) -> Bool {
   })
     and every id: GestureId {
       after.withdrawn.has(id)
-        == if id != action.gesture or action.step is :made(_) {
+        == if id != action.gesture or action.step is :made(_, _) {
           before.withdrawn.has(id)
         } else {
           action.step is :undone
@@ -78,11 +78,11 @@ pub spec fn does_just(action: Action, before: Canvas, after: Canvas) -> Bool {
 pub fn Replica.new(owner: Person) -> Replica { Replica { owner } }
 
 // Makes a gesture, and returns the action to tell the others.
-pub fn Replica.make(edit self, take changes: List<Change>) -> Action {
+pub fn Replica.make(edit self, take changes: List<Change>, take words: Text) -> Action {
   claim result.gesture.author == @owner and result.gesture.time > old @clock
   claim @undo_stack == old @undo_stack + [result.gesture] and @redo_stack.is_empty()
   claim @made == old @made + [result.gesture]
-  claim result.step == :made(old changes) and does_just(result, old @canvas, @canvas)
+  claim result.step == :made(old changes, old words) and does_just(result, old @canvas, @canvas)
 
   // The gesture stands, and is later than all that its author has received.
   claim not @canvas.withdrawn.has(result.gesture)
@@ -91,7 +91,7 @@ pub fn Replica.make(edit self, take changes: List<Change>) -> Action {
   }
 
   gesture = GestureId { time: @clock + 1, author: @owner, number: @made.size + 1 }
-  action = Action { gesture, step: :made(changes) }
+  action = Action { gesture, step: :made(changes, words) }
   @apply(action)
   action
 }
@@ -196,12 +196,12 @@ pub fn Replica.apply(edit self, action: Action) {
   require action.gesture.author != @owner or @could_do_next(action)
 
   // The same goes for an undo or a redo that comes from another node.
-  claim action.step is :made(_) or keeps_later_work(old @canvas, @canvas, action.gesture)
+  claim action.step is :made(_, _) or keeps_later_work(old @canvas, @canvas, action.gesture)
 
   claim does_just(action, old @canvas, @canvas)
 
   // A gesture arrives whole. No part of it stands once it's undone, and all of it once it's redone.
-  claim if action.step is :made(changes) {
+  claim if action.step is :made(changes, _) {
     every change in changes {
       @canvas.holds(change.shape, change.value.property(), write_of(action.gesture, change))
     }
@@ -230,7 +230,7 @@ pub fn Replica.apply(edit self, action: Action) {
 
   id = action.gesture
   match action.step {
-    :made(changes) => @canvas.add(id, changes)
+    :made(changes, _) => @canvas.add(id, changes)
     :undone => @canvas.withdraw(id)
     :redone => @canvas.restore(id)
   }
@@ -239,7 +239,7 @@ pub fn Replica.apply(edit self, action: Action) {
   if id.author != @owner { return }
 
   match action.step {
-    :made(_) => {
+    :made(_, _) => {
       @made.push(id)
       @undo_stack.push(id)
       @redo_stack.clear()
@@ -275,7 +275,7 @@ pub fn Replica.after(self, action: Action) -> Replica? {
 fn Replica.could_do_next(self, action: Action) -> Bool {
   id = action.gesture
   match action.step {
-    :made(_) => id.time > @clock and id.number == @made.size + 1
+    :made(_, _) => id.time > @clock and id.number == @made.size + 1
     :undone => @to_undo() == id or @to_undo(id.number) == id
     :redone => @to_redo() == id or @to_redo(id.number) == id
   }

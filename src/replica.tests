@@ -1,5 +1,5 @@
 fn Replica.paint(edit self, color: Str) -> Action {
-  @make([Change { shape: "box", value: :color(color), origin: :initial }])
+  @make([Change { shape: "box", value: :color(color), origin: :initial }], "color box {color}")
 }
 
 fn Replica.color(self) -> Text? {

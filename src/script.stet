@@ -21,7 +21,7 @@ pub type Command =
   | show
 
 // An undo or a redo with no name is a plain one.
-pub type Request = gesture(Edit) | undo(GestureName?) | redo(GestureName?)
+pub type Request = gesture(Edit, words: Text) | undo(GestureName?) | redo(GestureName?)
 
 // A name such as ann#3, whose gesture may not have been made.
 pub data GestureName { author: Person, number: Int }
@@ -100,9 +100,15 @@ fn parse_request(words: [Str], people: [Text]) -> Request {
     ["redo"] => :redo(none)
     ["undo", name] => :undo(gesture_name(name, people))
     ["redo", name] => :redo(gesture_name(name, people))
+    else => :gesture(parse_edit(words), words.join(" "))
+  }
+}
+
+fn parse_edit(words: [Str]) -> Edit {
+  match words {
     ["add", name, "at", x, y, color] => {
       :shape(shape) = target(name) else fail Problem.bad_name
-      :gesture(:add(shape, point(x, y), color))
+      :add(shape, point(x, y), color)
     }
     ["move", _, .., "by", x, y] => change(words[1..words.size - 3], :move_by(point(x, y)))
     ["color", _, .., color] => change(words[1..words.size - 1], :color(color))
@@ -131,8 +137,8 @@ fn parse_conditions(words: [Str]) -> Conditions {
   conditions
 }
 
-fn change(targets: [Str], take operation: Operation) -> Request {
-  :gesture(:change(targets.map(word => target(word)), operation))
+fn change(targets: [Str], take operation: Operation) -> Edit {
+  :change(targets.map(word => target(word)), operation)
 }
 
 fn target(word: Str) -> Target {

@@ -1,29 +1,36 @@
 fn command(line: Str) -> Command { parse("people ann bo\n{line}").lines[0].command }
 
-fn by_bo(take request: Edit) -> Command { :act(1, :gesture(request)) }
+fn edit_in(line: Str) -> Edit? {
+  :act(1, :gesture(request, words)) = command(line) else return none
+  expect "bo: {words}" == line
+  request
+}
+
+test edit_in {
+  "bo: add box at 1 -2 #f00" => :add("box", Point { x: 1, y: -2 }, "#f00")
+  "bo: move by @as by 3 4"   => :change([:shape("by"), :group("as")], :move_by(Point { x: 3, y: 4 }))
+  "bo: color box dot blue"   => :change([:shape("box"), :shape("dot")], :color("blue"))
+  "bo: group box as @pair"   => :change([:shape("box")], :group("pair"))
+  "bo: ungroup @pair"        => :change([:group("pair")], :ungroup)
+  "bo: delete box"           => :change([:shape("box")], :delete)
+}
 
 test command {
-  "bo: add box at 1 -2 #f00" => by_bo(:add("box", Point { x: 1, y: -2 }, "#f00"))
-  "bo: move by @as by 3 4"   => by_bo(:change([:shape("by"), :group("as")], :move_by(Point { x: 3, y: 4 })))
-  "bo: color box dot blue"   => by_bo(:change([:shape("box"), :shape("dot")], :color("blue")))
-  "bo: group box as @pair"   => by_bo(:change([:shape("box")], :group("pair")))
-  "bo: ungroup @pair"        => by_bo(:change([:group("pair")], :ungroup))
-  "bo: delete box"           => by_bo(:change([:shape("box")], :delete))
-  "ann: undo"                => :act(0, :undo(none))
-  "ann: redo"                => :act(0, :redo(none))
-  "ann: undo ann#3"          => :act(0, :undo(GestureName { author: 0, number: 3 }))
-  "ann: redo bo#01"          => :act(0, :redo(GestureName { author: 1, number: 1 }))
-  "crash bo"                 => :crash(1)
-  "restart bo"               => :restart(1)
-  "split bo ann"             => :split([1, 0])
-  "heal"                     => :heal
-  "network"                  => :network(Conditions { loss: 0, repeat: 0, delay: 1 })
-  "network delay 3 loss 99"  => :network(Conditions { loss: 99, repeat: 0, delay: 3 })
-  "network repeat 100"       => :network(Conditions { loss: 0, repeat: 100, delay: 1 })
-  "seed -7"                  => :seed(-7)
-  "wait 0"                   => :wait(0)
-  "settle"                   => :settle
-  "show"                     => :show
+  "ann: undo"               => :act(0, :undo(none))
+  "ann: redo"               => :act(0, :redo(none))
+  "ann: undo ann#3"         => :act(0, :undo(GestureName { author: 0, number: 3 }))
+  "ann: redo bo#01"         => :act(0, :redo(GestureName { author: 1, number: 1 }))
+  "crash bo"                => :crash(1)
+  "restart bo"              => :restart(1)
+  "split bo ann"            => :split([1, 0])
+  "heal"                    => :heal
+  "network"                 => :network(Conditions { loss: 0, repeat: 0, delay: 1 })
+  "network delay 3 loss 99" => :network(Conditions { loss: 99, repeat: 0, delay: 3 })
+  "network repeat 100"      => :network(Conditions { loss: 0, repeat: 100, delay: 1 })
+  "seed -7"                 => :seed(-7)
+  "wait 0"                  => :wait(0)
+  "settle"                  => :settle
+  "show"                    => :show
 }
 
 fn problem_with(line: Str) -> Problem? {
@@ -82,4 +89,11 @@ test "a script's waits can't add up to more than 2^56 ticks" {
 test "a gesture's number comes after the last # of its name" {
   expect parse("people a a#1\na: undo a#1#2").lines[0].command
     == :act(0, :undo(GestureName { author: 1, number: 2 }))
+}
+
+test "a gesture keeps its words as they were written, without the comment or extra spaces" {
+  expect command("ann:  move\t@pair  by +1 02 // oops") == :act(
+    0,
+    :gesture(:change([:group("pair")], :move_by(Point { x: 1, y: 2 })), "move @pair by +1 02"),
+  )
 }

@@ -73,12 +73,12 @@ pub fn execute(edit cluster: Cluster, command: Command) -> Outcome {
 fn act(edit cluster: Cluster, person: Person, request: Request) -> Outcome {
   node = cluster.node(person) else return :refused(:is_down)
   match request {
-    :gesture(wanted) => {
+    :gesture(wanted, words) => {
       changes = edits.changes_for(wanted, node.replica.canvas) catch refusal {
         return :refused(:edit_refused(refusal))
       }
 
-      :acted(cluster.act(person, :made(changes)) else panic("the node is running"))
+      :acted(cluster.act(person, :made(changes, words)) else panic("the node is running"))
     }
     :undo(none) => :acted(cluster.act(person, :undone) else return :refused(:nothing_to_undo))
     :redo(none) => :acted(cluster.act(person, :redone) else return :refused(:nothing_to_redo))
@@ -118,7 +118,7 @@ fn outcome_text(outcome: Outcome, people: [Text]) -> Text {
     :acted(action) => {
       name = boards.gesture_name(action.gesture, people)
       match action.step {
-        :made(_) => " -> {name}"
+        :made(_, _) => " -> {name}"
         :undone => " -> undid {name}"
         :redone => " -> redid {name}"
       }

@@ -172,8 +172,8 @@ fn expect_undo_reverses_gestures(cluster: Cluster, people: [Text], edit rng: Rng
   var node = copy (cluster.node(0) else return), made = 0
   before = boards.show(node.replica.canvas, people)
   for _ in 0..6 {
-    :gesture(wanted) = rough_request(edit rng) else continue
-    _ = node.make(edits.changes_for(wanted, node.replica.canvas) catch _ { continue })
+    :gesture(wanted, words) = rough_request(edit rng) else continue
+    _ = node.make(edits.changes_for(wanted, node.replica.canvas) catch _ { continue }, words)
     made += 1
   }
 
@@ -231,7 +231,7 @@ fn take_detour(edit cluster: Cluster, person: Person, edit rng: Rng) {
   var made = 0
   for _ in 0..4 {
     request = rough_request(edit rng)
-    if request is :gesture(_) and act(edit cluster, person, request) is :acted(_) { made += 1 }
+    if request is :gesture(_, _) and act(edit cluster, person, request) is :acted(_) { made += 1 }
   }
 
   for _ in 0..made { expect act(edit cluster, person, :undo(none)) is :acted(_) }
