@@ -29,6 +29,7 @@ A script begins with `people ann bo ...`, and `//` starts a comment. A TARGET is
 | `ann: delete TARGET...` | Deletes them |
 | `ann: undo`, `ann: redo` | Withdraws Ann's latest standing gesture, or restores the one that she undid last since making one |
 | `ann: undo ann#3`, `ann: redo ann#3` | Withdraws or restores just that gesture of hers, however old it is |
+| `ann: history`, `ann: history SHAPE` | Lists Ann's gestures, or those that touched the shape, and how much of each shows |
 | `wait TICKS` | Lets time pass. Messages only move during this and `settle`. A script may wait 2^56 ticks in all |
 | `settle` | Waits until running nodes that can reach each other are in step |
 | `network loss 30 repeat 10 delay 4` | Loses 30% of messages (99 at most), repeats 10%, and takes 1 to 4 ticks. What's left out is perfect |
@@ -40,6 +41,18 @@ A script begins with `people ann bo ...`, and `//` starts a comment. A TARGET is
 A line that can't be carried out, such as moving a shape that hasn't arrived yet, is reported as
 refused, and the script goes on. The exit code is 1 for a mistake in the script, 2 for a wrong
 option or a file that can't be read, and 3 if the output couldn't all be written.
+
+## History
+    ann: history
+      ann#1 add box at 0 0 red -> shows 1 of 3, covered by ann#3 bo#1
+      ann#2 add dot at 5 5 red -> undone, but shows 2 of 3
+      ann#3 move box dot by 1 1 -> shows 2 of 2
+      ann#4 delete box -> undone
+
+An add makes three changes, and any other gesture makes one for each shape that it touched. A change
+shows if Ann's board names the gesture for that property, or for that deletion. `covered by` lists
+what her board names in place of the rest, earliest first. For a deleted shape that's its deletion,
+and for a delete whose shape is on the board, it's the latest gesture in the shape's row.
 
 ## How it works
 A gesture is a bundle of property changes with a Lamport time. Undo doesn't write old values back.

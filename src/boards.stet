@@ -1,9 +1,11 @@
-// Prints each person's board, with the gesture that is responsible for every property.
+// Prints each person's board, with the gesture that is responsible for every property, and their
+// history.
 import unicode
 import ./canvas { Canvas }
 import ./cluster { Cluster }
 import ./gestures { GestureId, Property, Value }
 import ./replica { Replica }
+import ./timeline { Entry }
 
 // `people` has each person's name, here and below.
 pub fn gesture_name(id: GestureId, people: [Text]) -> Text { "{people[id.author]}#{id.number}" }
@@ -13,7 +15,7 @@ pub fn show_all(cluster: Cluster, people: [Text]) -> Text {
   for person, name in people {
     if cluster.node(person) is some(node) {
       board = show(node.replica.canvas, people)
-      output.add("\n{name}'s board ({history(node.replica, people)})\n{board}")
+      output.add("\n{name}'s board ({next_steps(node.replica, people)})\n{board}")
       boards.add(board)
       running += 1
     } else {
@@ -28,7 +30,7 @@ pub fn show_all(cluster: Cluster, people: [Text]) -> Text {
   output
 }
 
-fn history(replica: Replica, people: [Text]) -> Text {
+fn next_steps(replica: Replica, people: [Text]) -> Text {
   undo = replica.to_undo().map(id => gesture_name(id, people)) else "nothing"
   redo = replica.to_redo().map(id => gesture_name(id, people)) else "nothing"
   "can undo {undo}, can redo {redo}"
@@ -72,4 +74,24 @@ fn value_text(value: Value) -> Text {
     :group(none) => "-"
     :deleted => "deleted"
   }
+}
+
+// Returns the lines that follow the request for a history, each with a line break before it.
+pub fn show_history(entries: [Entry], people: [Text]) -> Text {
+  if entries.is_empty() { return "\n  no gestures" }
+  entries
+    .map(
+      entry => "\n  {gesture_name(entry.gesture, people)} {entry.words} -> {status(entry, people)}"
+    )
+    .join("")
+}
+
+fn status(entry: Entry, people: [Text]) -> Text {
+  shows = "shows {entry.effect.shown} of {entry.changes}"
+  if entry.is_undone {
+    return if entry.effect.shown == 0 { "undone" } else { "undone, but {shows}" }
+  }
+
+  if entry.effect.shown == entry.changes { return shows }
+  "{shows}, covered by {entry.effect.covered_by.map(id => gesture_name(id, people)).join(" ")}"
 }

@@ -9,6 +9,7 @@ data Gesture {
   time: Int,
   author: Int,
   name: Text,
+  words: Text,
   verb: Text,
   sets: List<(Text, Text, Text)>,
   seen: Map<Text, Int>,
@@ -76,12 +77,13 @@ pub fn Model.act(edit self, person: Int, request: Request, arrived: [Size]) -> T
         history.standing.push(subject)
       }
     }
-    :gesture(wanted, _) => {
+    :history(shape) => return @history(person, shape, arrived)
+    :gesture(wanted, words) => {
       board = @board(arrived)
       (verb, sets) = try interpret(wanted, board)
       time = 1 + (@known(arrived).last().map(at => @gestures[at].time) else 0)
       name = "{@people[person]}#{history.made.size + 1}"
-      @gestures.push(Gesture { time, author: person, name, verb, sets, seen: board.adds })
+      @gestures.push(Gesture { time, author: person, name, words, verb, sets, seen: board.adds })
       history = History { made: history.made + [subject], standing: history.standing + [subject] }
     }
   }
@@ -92,8 +94,40 @@ pub fn Model.act(edit self, person: Int, request: Request, arrived: [Size]) -> T
   match request {
     :undo(_) => " -> undid {name}"
     :redo(_) => " -> redid {name}"
-    :gesture(_, _) => " -> {name}"
+    else => " -> {name}"
   }
+}
+
+// Reads the history off the board, as someone who had both in front of them would.
+fn Model.history(self, person: Int, only: Text?, arrived: [Size]) -> Text {
+  (board, past) = (@board(arrived), @pasts[person][arrived[person]])
+  names = @known(arrived).map(at => @gestures[at].name)
+  var text = ""
+  for at in past.made {
+    gesture = @gestures[at]
+    if only is some(shape) and not gesture.sets.any(set => set.0 == shape) { continue }
+
+    named = gesture.sets.map(((shape, property, _)) => board.named(shape, property, names))
+    (count, total) = (named.count(name => name == gesture.name), gesture.sets.size)
+    covering = names.filter(name => name != gesture.name and named.has(name))
+    text += "\n  {gesture.name} {gesture.words} -> " + match (past.standing.has(at), count) {
+      (false, 0) => "undone"
+      (false, _) => "undone, but shows {count} of {total}"
+      (true, _) if count == total => "shows {count} of {total}"
+      (true, _) => "shows {count} of {total}, covered by {covering.join(" ")}"
+    }
+  }
+
+  if text.is_empty() { "\n  no gestures" } else { text }
+}
+
+// A delete's property is "". `names` has every gesture's, earliest first.
+fn Board.named(self, shape: Text, property: Text, names: [Text]) -> Text? {
+  if not @present.has(shape) { return @deleted_by.get(shape) }
+  cells = ["position", "color", "group"]
+    .filter(each => property == "" or each == property)
+    .map(each => @cells[(shape, "{each}")].by.replace(", undone", ""))
+  names.last_where(name => cells.has(name))
 }
 
 // Returns the lines that `show` prints, with one space between columns and no blank lines. A node

@@ -20,8 +20,12 @@ pub type Command =
   | settle
   | show
 
-// An undo or a redo with no name is a plain one.
-pub type Request = gesture(Edit, words: Text) | undo(GestureName?) | redo(GestureName?)
+// An undo or a redo with no name is a plain one, and a history with no shape is the whole of it.
+pub type Request =
+  | gesture(Edit, words: Text)
+  | undo(GestureName?)
+  | redo(GestureName?)
+  | history(Text?)
 
 // A name such as ann#3, whose gesture may not have been made.
 pub data GestureName { author: Person, number: Int }
@@ -32,7 +36,7 @@ pub table Problem  | message: Str {
   unknown_person   | "that name isn't among the people"
   unprintable      | "the line has a control character"
   bad_command      | "expected `NAME: GESTURE`, `crash NAME`, `restart NAME`, `split NAME...`, `heal`, `network ...`, `seed N`, `wait TICKS`, `settle` or `show`"
-  bad_gesture      | "expected `add SHAPE at X Y COLOR`, `move TARGET... by X Y`, `color TARGET... COLOR`, `group TARGET... as @GROUP`, `ungroup TARGET...`, `delete TARGET...`, `undo [NAME#N]` or `redo [NAME#N]`"
+  bad_gesture      | "expected `add SHAPE at X Y COLOR`, `move TARGET... by X Y`, `color TARGET... COLOR`, `group TARGET... as @GROUP`, `ungroup TARGET...`, `delete TARGET...`, `undo [NAME#N]`, `redo [NAME#N]` or `history [SHAPE]`"
   bad_gesture_name | "a gesture's name is a person's, then # and a number from 1 up, as in `ann#3`"
   bad_name         | "a group's name is @ and a word, and a shape's name can't begin with @"
   bad_number       | "expected a whole number that fits in 64 bits"
@@ -100,16 +104,15 @@ fn parse_request(words: [Str], people: [Text]) -> Request {
     ["redo"] => :redo(none)
     ["undo", name] => :undo(gesture_name(name, people))
     ["redo", name] => :redo(gesture_name(name, people))
+    ["history"] => :history(none)
+    ["history", name] => :history(shape_name(name))
     else => :gesture(parse_edit(words), words.join(" "))
   }
 }
 
 fn parse_edit(words: [Str]) -> Edit {
   match words {
-    ["add", name, "at", x, y, color] => {
-      :shape(shape) = target(name) else fail Problem.bad_name
-      :add(shape, point(x, y), color)
-    }
+    ["add", name, "at", x, y, color] => :add(shape_name(name), point(x, y), color)
     ["move", _, .., "by", x, y] => change(words[1..words.size - 3], :move_by(point(x, y)))
     ["color", _, .., color] => change(words[1..words.size - 1], :color(color))
     ["group", _, .., "as", name] => {
@@ -145,6 +148,11 @@ fn target(word: Str) -> Target {
   group = word.strip_prefix("@") else return :shape(word)
   if group.is_empty() { fail Problem.bad_name }
   :group(group)
+}
+
+fn shape_name(word: Str) -> Text {
+  :shape(shape) = target(word) else fail Problem.bad_name
+  shape
 }
 
 fn person(name: Str, people: [Text]) -> Person {

@@ -20,6 +20,8 @@ test command {
   "ann: redo"               => :act(0, :redo(none))
   "ann: undo ann#3"         => :act(0, :undo(GestureName { author: 0, number: 3 }))
   "ann: redo bo#01"         => :act(0, :redo(GestureName { author: 1, number: 1 }))
+  "bo: history"             => :act(1, :history(none))
+  "bo: history box"         => :act(1, :history("box"))
   "crash bo"                => :crash(1)
   "restart bo"              => :restart(1)
   "split bo ann"            => :split([1, 0])
@@ -61,6 +63,8 @@ test problem_with {
   "ann: undo cy#1"                         => :unknown_person
   "ann: undo ann#"                         => :bad_number
   "ann: redo ann#9223372036854775808"      => :bad_number
+  "ann: history @pair"                     => :bad_name
+  "ann: history box dot"                   => :bad_gesture
   "wait -1"                                => :bad_wait
   "network loss 100"                       => :bad_network
   "network repeat 101"                     => :bad_network

@@ -5,6 +5,7 @@ import ./edits
 import ./gestures { Action, Person, Step }
 import ./replica { Replica }
 import ./script { Command, GestureName, Request, Script }
+import ./timeline { Entry }
 
 // A refusal isn't a mistake in the script, since it may depend on what the network delivered.
 pub type Refusal =
@@ -22,7 +23,7 @@ pub table NameProblem | message: Str {
   not_undone          | "isn't undone"
 }
 
-pub type Outcome = done | acted(Action) | refused(Refusal)
+pub type Outcome = done | acted(Action) | listed(List<Entry>) | refused(Refusal)
 
 pub fn run(script: Script) -> Text {
   var cluster = Cluster(script.people.size), output = ""
@@ -90,6 +91,7 @@ fn act(edit cluster: Cluster, person: Person, request: Request) -> Outcome {
 
       :acted(cluster.act(person, step, name.number) else panic("the gesture can be taken"))
     }
+    :history(shape) => :listed(timeline.entries(node, shape))
   }
 }
 
@@ -123,6 +125,7 @@ fn outcome_text(outcome: Outcome, people: [Text]) -> Text {
         :redone => " -> redid {name}"
       }
     }
+    :listed(entries) => boards.show_history(entries, people)
     :refused(refusal) => " -> refused: {refusal_text(refusal, people)}"
   }
 }

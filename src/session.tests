@@ -83,15 +83,27 @@ fn Trial.expect_everyone_has_everything(self) {
   for arrived in @arrived { expect arrived == @model.action_counts() }
 }
 
-fn expect_redo_reverses_undo(take node: Node, people: [Text]) {
-  before = boards.show(node.replica.canvas, people)
-  if node.undo() is not none { expect node.redo() is not none }
-  expect boards.show(node.replica.canvas, people) == before
+fn Trial.expect_same_history(edit self, person: Person, shape: Text?) {
+  before = copy @cluster.machines
+  @expect_same_answer(person, :history(shape))
+  expect @cluster.machines == before
+}
+
+fn board_and_history(node: Node, people: [Text]) -> Text {
+  boards.show(node.replica.canvas, people)
+    + boards.show_history(timeline.entries(node, none), people)
+}
+
+fn expect_redo_reverses_undo(take node: Node, people: [Text], number: Int? = none) {
+  before = board_and_history(node, people)
+  if node.undo(number) is not none { expect node.redo() is not none }
+  expect board_and_history(node, people) == before
 }
 
 fn expect_restart_loses_nothing(node: Node) {
   restarted = Node.recover(node.replica.owner, node.journal)
   expect restarted.replica == node.replica and restarted.progress() == node.progress()
+  expect timeline.entries(restarted, none) == timeline.entries(node, none)
 }
 
 // The network isn't the one that the script was made up for, so some of its gestures are refused.
@@ -103,6 +115,7 @@ fn check_against_model(seed: Int, headcount: invent.Headcount, steps: Size, netw
 
   // The script ends with every fault over.
   trial.expect_everyone_has_everything()
+  for person in 0..people.size { trial.expect_same_history(person, none) }
 }
 
 table Weather | conditions: Str {
@@ -204,7 +217,7 @@ fn line_by_name(edit rng: Rng, trial: Trial) -> Text {
   "{trial.people[person]}: {verb} {trial.people[author]}#{1 + rng.below(made + 1)}"
 }
 
-test "undo and redo by name match the model" (seed: Int, weather: Weather) {
+test "histories, and undo and redo by name, match the model" (seed: Int, weather: Weather) {
   set_time_limit(120s)
   var trial = Trial(["ann", "bo", "cy"][..each(1, 3)].map(name => "{name}"))
   var rng = random.stream(seed, 1)
@@ -219,6 +232,13 @@ test "undo and redo by name match the model" (seed: Int, weather: Weather) {
     }
 
     trial.follow_line(line)
+
+    person = rng.below(trial.people.size)
+    trial.expect_same_history(person, none)
+    trial.expect_same_history(person, ["box", "dot"][rng.below(2)])
+    if trial.cluster.node(person) is some(node) {
+      expect_redo_reverses_undo(node, trial.people, rng.below(node.replica.made.size + 1))
+    }
   }
 
   for name in copy trial.people { trial.follow_line("restart {name}") }

@@ -11,6 +11,7 @@ fn alone(lines: [Str]) -> Node {
       :gesture(wanted, words) => _ = node.make(changes_for(wanted, node.replica.canvas), words)
       :undo(name) => expect node.undo(name?.number) is not none
       :redo(name) => expect node.redo(name?.number) is not none
+      :history(_) => panic("it's an action")
     }
   }
 
