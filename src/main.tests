@@ -65,6 +65,17 @@ test "a mistake anywhere in a script stops it before it runs" with scenarios {
   })
 }
 
+test "a gesture's number starts at 1" with scenarios {
+  with_tool(() => {
+    input =
+      "people ann bo\nann: add box at 0 0 red\nann: undo ann#1\nann: history box\nann: redo ann#0\n"
+    expect run_command("run", input: input) == CommandResult {
+      exit_code: 1,
+      stderr: "whiteboard: line 5: a gesture's name is a person's, then # and a number from 1 up, as in `ann#3`\n",
+    }
+  })
+}
+
 test "a script that can't be read" with scenarios {
   with_tool(() => {
     expect run_command("run x")
