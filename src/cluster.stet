@@ -1,6 +1,6 @@
 // Runs one node for each person on the simulated network, and crashes and restarts them.
 import ./canvas { looks_the_same }
-import ./gestures { Action, Person, Step }
+import ./gestures { Person, Step }
 import ./history {
   allowed_follows_creations, is_sound, is_view_of, progress_decides_board, shapes_are_complete,
 }
@@ -65,7 +65,12 @@ pub fn Cluster.node(self, person: Person) -> read Node? {
 
 // Makes, undoes or redoes a gesture. An undo or a redo may give the `number` of the person's
 // gesture to take. Returns none if their node is down, or has no such gesture to undo or redo.
-pub fn Cluster.act(edit self, person: Person, take step: Step, number: Int? = none) -> Action? {
+pub fn Cluster.act(
+  edit self,
+  person: Person,
+  take step: Step,
+  number: Int? = none,
+) -> Frozen<Event>? {
   proved require if step is :made(changes, _) and @machines.get(person) is some(:up(node)) {
     node.replica.canvas.allows(changes)
   }
@@ -73,32 +78,31 @@ pub fn Cluster.act(edit self, person: Person, take step: Step, number: Int? = no
   claim only_adds_events(old @machines, @machines)
 
   // The action is the one that was asked for, and it's in the person's journal.
-  claim if result is some(action) {
-    action.step == old step
-      and action.gesture.author == person
-      and @machines[person].journal().events.last()?.action == action
+  claim if result is some(event) {
+    event.action.step == old step
+      and event.author() == person
+      and @machines[person].journal().events.last() == event
   }
 
   claim if (old @machines)[person] is :up(node) {
     match old step {
       :made(_, _) => result is not none
-      :undone => result?.gesture == node.replica.to_undo(number)
-      :redone => result?.gesture == node.replica.to_redo(number)
+      :undone => result?.action.gesture == node.replica.to_undo(number)
+      :redone => result?.action.gesture == node.replica.to_redo(number)
     }
   }
 
   :up(node) = edit @machines[person] else return none
   spec before = node
-  action = match take step {
+  event = match take step {
     :made(changes, words) => node.make(changes, words)
     :undone => try node.undo(number)
     :redone => try node.redo(number)
   }
 
-  spec event = node.journal.events[node.journal.events.size - 1]
   proof allowed_follows_creations(@history, before, event)
   @history = proof_only(@history + [event])
-  action
+  event
 }
 
 pub fn Cluster.split(edit self, people: [Person]) { @network.split(people) }
@@ -115,14 +119,22 @@ pub fn Cluster.set_conditions(edit self, conditions: Conditions) {
 pub fn Cluster.crash(edit self, person: Person) {
   claim keeps_journals(old @machines, @machines)
 
-  if @machines[person] is :up(node) { @machines[person] = :down(copy node.journal) }
+  @machines[person] = :down(take_journal(edit @machines[person]))
 }
 
 pub fn Cluster.restart(edit self, person: Person) {
   claim keeps_journals(old @machines, @machines)
 
-  if @machines[person] is :down(journal) {
-    @machines[person] = :up(Node.recover(person, copy journal))
+  if @machines[person] is :down(_) {
+    @machines[person] = :up(Node.recover(person, take_journal(edit @machines[person])))
+  }
+}
+
+// Moves the journal out of a machine that's about to be replaced, since a copy would be slow.
+fn take_journal(edit machine: Machine) -> Journal {
+  match replace(edit machine, :down(Journal(0))) {
+    :up(node) => node.into_journal()
+    :down(journal) => journal
   }
 }
 

@@ -91,9 +91,9 @@ pub fn Journal.add(edit self, event: Frozen<Event>) {
 }
 
 // Adds an action that was just taken here, and so comes after all that the journal has.
-pub fn Journal.add_own(edit self, action: Action) -> Frozen<Event> {
+pub fn Journal.add_own(edit self, take action: Action) -> Frozen<Event> {
   proved require action.gesture.author < @people()
-  claim result.action == action and result.after == (old self).progress()
+  claim result.action == old action and result.after == (old self).progress()
   claim @events == old @events + [result] and @people() == (old self).people()
 
   event = Frozen.of(Event { action, after: @progress() })

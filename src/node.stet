@@ -1,7 +1,7 @@
 // The rules by which a node keeps its replica in step with the others. A node sends each of its
 // owner's actions once, and repairs losses by gossip: now and then it tells its peers how much it
 // has, and they send what it lacks, whoever the author was.
-import ./gestures { Action, Change, Person }
+import ./gestures { Change, Person }
 import ./journal { Event, Journal, Progress }
 import ./replay { comes_from }
 import ./replica { Replica }
@@ -49,10 +49,8 @@ pub spec fn Node.invents_nothing(self, before: Node, arrival: Message?) -> Bool 
 }
 
 // The journal has gained one event, the owner's action, which comes after all that it had.
-pub spec fn Node.has_taken(self, before: Node, action: Action) -> Bool {
-  @journal.events.last() is some(event)
-    and @journal.events == before.journal.events + [event]
-    and event.action == action
+pub spec fn Node.has_taken(self, before: Node, event: Frozen<Event>) -> Bool {
+  @journal.events == before.journal.events + [event]
     and event.author() == @replica.owner
     and event.after == before.progress()
     and @invents_nothing(before, :event(event))
@@ -76,24 +74,27 @@ pub fn Node.recover(owner: Person, take journal: Journal) -> Node {
   Node { replica, journal }
 }
 
+pub fn Node.into_journal(take self) -> Journal { @journal }
+
 pub fn Node.progress(self) -> Progress { @journal.progress() }
 
 // Each of the owner's actions is in the journal before anyone can hear of it. Otherwise a node that
-// crashed could give the same index to two different actions.
-pub fn Node.make(edit self, take changes: List<Change>, take words: Text) -> Action {
-  claim result.step == :made(old changes, old words) and @has_taken(old self, result)
-  claim result.gesture.time > (old @replica).clock
+// crashed could give the same index to two different actions. These return the journal's event,
+// which is shared and needs no copy.
+pub fn Node.make(edit self, take changes: List<Change>, take words: Text) -> Frozen<Event> {
+  claim result.action.step == :made(old changes, old words) and @has_taken(old self, result)
+  claim result.action.gesture.time > (old @replica).clock
 
   action = @replica.make(changes, words)
   event = @journal.add_own(action)
   @broadcast(:event(event))
-  action
+  event
 }
 
-pub fn Node.undo(edit self, number: Int? = none) -> Action? {
-  claim result?.gesture == (old @replica).to_undo(number)
-  claim if result is some(action) {
-    action.step == :undone and @has_taken(old self, action)
+pub fn Node.undo(edit self, number: Int? = none) -> Frozen<Event>? {
+  claim result?.action.gesture == (old @replica).to_undo(number)
+  claim if result is some(event) {
+    event.action.step == :undone and @has_taken(old self, event)
   } else {
     identical(self, old self)
   }
@@ -101,13 +102,13 @@ pub fn Node.undo(edit self, number: Int? = none) -> Action? {
   action = try @replica.undo(number)
   event = @journal.add_own(action)
   @broadcast(:event(event))
-  action
+  event
 }
 
-pub fn Node.redo(edit self, number: Int? = none) -> Action? {
-  claim result?.gesture == (old @replica).to_redo(number)
-  claim if result is some(action) {
-    action.step == :redone and @has_taken(old self, action)
+pub fn Node.redo(edit self, number: Int? = none) -> Frozen<Event>? {
+  claim result?.action.gesture == (old @replica).to_redo(number)
+  claim if result is some(event) {
+    event.action.step == :redone and @has_taken(old self, event)
   } else {
     identical(self, old self)
   }
@@ -115,7 +116,7 @@ pub fn Node.redo(edit self, number: Int? = none) -> Action? {
   action = try @replica.redo(number)
   event = @journal.add_own(action)
   @broadcast(:event(event))
-  action
+  event
 }
 
 pub fn Node.gossip(edit self) {

@@ -255,14 +255,21 @@ pub fn Replica.apply(edit self, action: Action) {
   }
 }
 
-// This and the next search from the top of the stack, where most undos and redos find their place.
+// This and the next try the top of the stack first, where most undos and redos find their place.
 fn remove(edit stack: List<GestureId>, id: GestureId) {
-  if stack.find_last(id) is some(at) { stack.remove(at) }
+  if stack.last() == id {
+    _ = stack.pop()
+  } else if stack.find_last(id) is some(at) {
+    stack.remove(at)
+  }
 }
 
 fn insert_in_order(edit stack: List<GestureId>, id: GestureId) {
-  below = stack.find_last_where(each => each.time < id.time) else -1
-  stack.insert(below + 1, id)
+  if stack.last() is some(top) and top.time > id.time {
+    stack.insert(stack.partition_point(each => each.time < id.time), id)
+  } else {
+    stack.push(id)
+  }
 }
 
 // `apply` in a form that claims can call. To them, it's none if that call would panic.

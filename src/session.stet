@@ -2,7 +2,8 @@
 import ./boards
 import ./cluster { Cluster }
 import ./edits
-import ./gestures { Action, Person, Step }
+import ./gestures { Person, Step }
+import ./journal { Event }
 import ./replica { Replica }
 import ./script { Command, GestureName, Request, Script }
 import ./timeline { Entry }
@@ -23,7 +24,7 @@ pub table NameProblem | message: Str {
   not_undone          | "isn't undone"
 }
 
-pub type Outcome = done | acted(Action) | listed(List<Entry>) | refused(Refusal)
+pub type Outcome = done | acted(Frozen<Event>) | listed(List<Entry>) | refused(Refusal)
 
 pub fn run(script: Script) -> Text {
   var cluster = Cluster(script.people.size), output = ""
@@ -117,9 +118,9 @@ fn name_problem(replica: Replica, name: GestureName, step: Step) -> NameProblem?
 fn outcome_text(outcome: Outcome, people: [Text]) -> Text {
   match outcome {
     :done => ""
-    :acted(action) => {
-      name = boards.gesture_name(action.gesture, people)
-      match action.step {
+    :acted(event) => {
+      name = boards.gesture_name(event.action.gesture, people)
+      match event.action.step {
         :made(_, _) => " -> {name}"
         :undone => " -> undid {name}"
         :redone => " -> redid {name}"
