@@ -8,7 +8,15 @@ import ./replica { Replica }
 import ./timeline { Entry }
 
 // `people` has each person's name, here and below.
-pub fn gesture_name(id: GestureId, people: [Text]) -> Text { "{people[id.author]}#{id.number}" }
+pub fn gesture_name(id: GestureId, people: [Text]) -> Text {
+  var name = ""
+  add_gesture_name(edit name, id, people)
+  name
+}
+
+fn add_gesture_name(edit output: Text, id: GestureId, people: [Text]) {
+  output.add("{people[id.author]}#{id.number}")
+}
 
 pub fn show_all(cluster: Cluster, people: [Text]) -> Text {
   var output = "", boards = Set<Text>(), running = 0
@@ -76,22 +84,28 @@ fn value_text(value: Value) -> Text {
   }
 }
 
-// Returns the lines that follow the request for a history, each with a line break before it.
+// Returns the lines that follow the request for a history, each with a line break before it. They
+// may name millions of gestures, so they're all written straight into one text.
 pub fn show_history(entries: [Entry], people: [Text]) -> Text {
   if entries.is_empty() { return "\n  no gestures" }
-  entries
-    .map(
-      entry => "\n  {gesture_name(entry.gesture, people)} {entry.words} -> {status(entry, people)}"
-    )
-    .join("")
-}
 
-fn status(entry: Entry, people: [Text]) -> Text {
-  shows = "shows {entry.effect.shown} of {entry.changes}"
-  if entry.is_undone {
-    return if entry.effect.shown == 0 { "undone" } else { "undone, but {shows}" }
+  var output = ""
+  for entry in entries {
+    output.add("\n  {gesture_name(entry.gesture, people)} {entry.words} -> {status(entry)}")
+    if entry.effect.covered_by.is_empty() { continue }
+
+    output.add(", covered by")
+    for id in entry.effect.covered_by {
+      output.push(' ')
+      add_gesture_name(edit output, id, people)
+    }
   }
 
-  if entry.effect.shown == entry.changes { return shows }
-  "{shows}, covered by {entry.effect.covered_by.map(id => gesture_name(id, people)).join(" ")}"
+  output
+}
+
+fn status(entry: Entry) -> Text {
+  shows = "shows {entry.effect.shown} of {entry.changes}"
+  if not entry.is_undone { return shows }
+  if entry.effect.shown == 0 { "undone" } else { "undone, but {shows}" }
 }

@@ -6,7 +6,8 @@ import ./node { Node }
 
 pub data Entry { gesture: GestureId, words: Text, is_undone: Bool, changes: Size, effect: Effect }
 
-// How many of a gesture's changes show, and what the board names in place of the rest.
+// How many of a gesture's changes show and, if it stands, what the board names in place of the
+// rest.
 pub data Effect { shown: Size, covered_by: List<GestureId> }
 
 // Returns the owner's gestures, oldest first, or just those that touched one shape.
@@ -70,25 +71,31 @@ fn effect_of(
 
   claim result.shown == changes.count(change => shows(canvas, id, change))
   claim every other: GestureId {
-    result.covered_by.has(other) == any change in changes {
-      not shows(canvas, id, change) and takes_place_of(canvas, other, change)
-    }
+    result.covered_by.has(other)
+      == (not canvas.withdrawn.has(id) and any change in changes {
+        not shows(canvas, id, change) and takes_place_of(canvas, other, change)
+      })
   }
 
   claim every i in 1..result.covered_by.size { result.covered_by[i - 1] < result.covered_by[i] }
 
-  var shown = 0, covering = Set<GestureId>()
+  stands = not canvas.withdrawn.has(id)
+  var shown = 0, covered_by = List<GestureId>()
   for change in changes {
     mention = mentions.get_or_insert_by(change.shape, () => mention_of(canvas, change.shape))
     named = mention.gesture_for(change.value.property()) else continue
     if named == id and (mention is :deletion(_)) == (change.value is :deleted) {
       shown += 1
-    } else {
-      covering.add(named)
+    } else if stands and covered_by.last() != named {
+      covered_by.push(named)
     }
   }
 
-  Effect { shown, covered_by: covering.into_list().sorted() }
+  // Sorting by time is much quicker on a long list, and leaves only the ties for the full sort.
+  covered_by.sort_by_int(gesture => gesture.time)
+  covered_by.sort()
+  covered_by.dedup()
+  Effect { shown, covered_by }
 }
 
 // The gestures that a board names for one shape.

@@ -24,3 +24,29 @@ done
 } | "$PROGRAM" run > out
 [ "$(grep -c ' 0,0 (ann#' out)" = 39998 ]
 [ "$(grep -c '^  s7  *2,2 (bo#1)' out)" = 2 ]
+
+# A history looks through a shape's undone changes once, and not once for each of them.
+{
+  echo 'people ann'
+  echo 'ann: add box at 0 0 red'
+  seq -f 'ann: move box by %g 0' 10000
+  seq -f 'ann: undo ann#%g' 3 10001
+  echo 'crash ann'
+  echo 'restart ann'
+  yes 'ann: history' | head -20
+} > script
+timeout 20 "$PROGRAM" run script > out
+[ "$(grep -c ' -> undone$' out)" = 199980 ]
+[ "$(grep -cx '  ann#2 move box by 1 0 -> shows 1 of 1' out)" = 20 ]
+
+# Each of 19,799 recolorings of a group is covered by 100 gestures, one for each of its shapes.
+{
+  echo 'people ann'
+  seq -f 'ann: add s%g at 0 0 red' 100
+  echo "ann: group $(seq -f 's%g' -s ' ' 100) as @all"
+  yes 'ann: color @all blue' | head -19799
+  seq -f 'ann: color s%g tan' 100 -1 1
+  echo 'ann: history'
+} | "$PROGRAM" run > out
+covering=$(seq -f 'ann#%g' -s ' ' 19901 20000)
+[ "$(grep -cF "color @all blue -> shows 0 of 100, covered by $covering" out)" = 19799 ]
