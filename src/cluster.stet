@@ -275,6 +275,7 @@ pub proof fn same_progress_same_board(cluster: Cluster) {
 }
 
 // After a crash and a restart, the board, the gestures beneath it and both stacks are as they were.
+// So is the journal, which is all else that a history is worked out from.
 pub fn crash_loses_nothing(before: Cluster, person: Person) -> ProofOnly<Bool> {
   claim result
 
@@ -283,6 +284,8 @@ pub fn crash_loses_nothing(before: Cluster, person: Person) -> ProofOnly<Bool> {
   after.crash(person)
   after.restart(person)
   proof_only(
-    after.machines[person] is :up(restarted) and identical(restarted.replica, node.replica)
+    after.machines[person] is :up(restarted)
+      and identical(restarted.replica, node.replica)
+      and restarted.journal == node.journal
   )
 }
