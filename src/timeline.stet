@@ -207,7 +207,6 @@ proof fn something_takes_its_place(canvas: Canvas, id: GestureId, change: Change
   prove canvas.standing(change.shape, change.value.property()) is some(write) and write.by >= id
 
   mention = mention_of(canvas, change.shape)
-  mention_decides(mention, canvas, id, change)
   prove every property: Property {
     if property != :deletion
         and canvas.is_on_board(change.shape)
