@@ -1,7 +1,9 @@
 # Notes
 
 ## Open questions about the spec
-None.
+- May a history take over a second when its output is huge? In 20,000 steps, gestures on a group of
+  thousands can each be covered by thousands of others, and the ticket asks for every name. Today
+  they're all printed, which takes over a second from about 150 MB. README.md has the timings.
 
 ## Rules that must always hold
 1. My undo or redo, by name or not, never erases or hides a later change, mine included. On a shape
@@ -56,4 +58,5 @@ None.
 - The people are fixed for a run and follow the rules. A journal is never lost or damaged.
 - The people named in a `split` can reach each other, even if an earlier split had parted them.
 - Sessions of about 20,000 steps are the size to serve, and must not get slower. Longer ones may be
-  slow, and need no snapshots. In a session of that size, one history adds a second at most.
+  slow, and need no snapshots. In a session of that size, one history adds a second at most,
+  except as the open question says.

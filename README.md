@@ -60,7 +60,8 @@ It marks the bundle as withdrawn, redo clears the mark, and each property shows 
 that still stands (src/canvas.stet, src/replica.stet). The add that a shape's latest work was done
 on keeps its place even when it's withdrawn. A node journals each action before sending it, holds
 back any that arrives ahead of its causes, and repairs losses by gossip (src/node.stet,
-src/journal.stet). NOTES.md says what "later" means, and how creating and deleting shapes are
+src/journal.stet). A history is worked out from the journal and the board when it's asked for
+(src/timeline.stet). NOTES.md says what "later" means, and how creating and deleting shapes are
 undone.
 
 History is never compacted, and a restart replays the whole journal. So an invented session of
@@ -70,16 +71,25 @@ every shape, and a `wait` takes time for each round of gossip in it. Once a name
 again and edited, each edit of it looks through its latest undone changes, to find the add that it's
 made on. So recoloring such a shape and undoing that, 10,000 times over, takes nearly a second.
 
+`history` takes time for each change that the person has made, and for each name that it prints.
+That's about 0.01 s for 20,000 gestures on a few shapes each, and half a second if each is on a
+group of 1,000. It passes a second at about 150 MB of output, as when each of those shapes is then
+covered by a gesture of its own. An undo or a redo by name looks through the person's stacks, so
+13,000 of them add about 0.04 s to a session, and as much to each restart after them.
+
 ## What's proved, and what's tested
-These are proved of each person's replica (src/canvas.stet, src/replica.stet, src/edits.stet):
-- An undo or a redo, made here or elsewhere, leaves visible whatever a later standing gesture
-  showed, and leaves deleted whatever one deleted. If a later gesture changed a shape that's on the
-  board, the undo or redo alters only the properties of it that its own gesture set.
+These are proved of each person's replica (src/canvas.stet, src/replica.stet, src/edits.stet,
+src/timeline.stet):
+- An undo or a redo, by name or not, made here or elsewhere, leaves visible whatever anyone's later
+  standing gesture showed, and leaves deleted whatever one deleted. If a later gesture changed a
+  shape that's on the board, the undo or redo alters only the properties that its own gesture set.
 - Undoing or redoing the add that a shape's latest standing work was done on changes none of that
   shape's values, nor the gestures named for them.
-- Undo and redo only take the person's own gestures. Undo takes the latest that stands, and redo
-  takes them back in reverse order. A running node refuses neither while it has one to take. Other
-  people's actions never change that person's history.
+- Undo and redo only take the person's own gestures. By name, they take just that gesture, if it
+  stands or is undone as they need. A plain undo takes the latest that stands, and a plain redo the
+  most recently undone of those that were undone since the person's last gesture and still are. A
+  running node refuses none of these while it has one to take. Other people's actions never change
+  which gestures that person has made or undone, or what an undo or a redo would take.
 - An action, whether it's made here, received or replayed, adds, withdraws or restores all of its
   own gesture, and leaves every other gesture as it was.
 - An edit sets the values that were asked for, on just the shape that it adds, or those that its
@@ -87,12 +97,17 @@ These are proved of each person's replica (src/canvas.stet, src/replica.stet, sr
   wouldn't fit.
 - A new gesture carries the changes that it was given, and is later than all that its author had
   received.
-- Undo followed by redo restores the same shapes, values, responsible gestures and history.
+- Any undo followed by a plain redo restores the same shapes, values and responsible gestures, and
+  what an undo or a redo would take next.
 - Gestures that are later than all the rest, and are all withdrawn, leave no trace on the board.
 - A shape is on the board just when its latest standing gesture didn't delete it, and never when
   none stands. Each of its properties comes from the add that its latest standing work was done on,
   undone or not, unless a later change to it stands. Then it has the latest of those.
 - While a shape shows any value that an add gave it, a new edit of it is made on that add.
+- A history has each of the person's gestures in the journal, or just those that touched the shape,
+  in order and with their words. It says which are undone, and counts just the changes that the board
+  names them for. For one that stands, it lists just what the board names in place of the rest, once
+  each and earliest first.
 
 These are proved of the whole cluster, whatever is lost, repeated, reordered or restarted
 (src/journal.stet, src/cluster.stet, with the lemmas in src/replay.stet and src/history.stet):
@@ -101,8 +116,9 @@ These are proved of the whole cluster, whatever is lost, repeated, reordered or 
 - Two nodes that have applied as many of each person's actions have the same board, in whatever
   order those came. When `settle` ends, running nodes that can reach each other have all of each
   other's actions, and the same board.
-- A node's board and history are just what its journal gives. A crash, a restart and the passing of
-  time take nothing from a journal, so a node comes back with the board and history that it had.
+- A node's board and undo and redo stacks are just what its journal gives. A crash, a restart and
+  the passing of time take nothing from a journal, so a node comes back with the board, stacks and
+  journal that it had. Its history is worked out from those alone.
 - A `wait` lasts as long as it says, and time never jumps past a message that's on its way.
 - A split parts the people that it names from all the others, and `heal` joins everyone again.
 - Every shape on a board has a position, a color and a group, so printing or moving it finds them.
@@ -113,6 +129,7 @@ simulation's edge: a journal is never damaged, and no message is forged.
 
 The rest is only tested: that messages do get through, so that `settle` ends; that none crosses a
 split; that gestures undone before anyone saw them never show after later work; which add an edit is
-made on when none of an add's values still shows; reading scripts, and passing their commands on;
-and the printing. Most of that is tested by comparing random sessions with a plain model, on all
-that `show` prints, after every command and every tick of a `wait`.
+made on when none of an add's values still shows; that a history prints the same after an undo and a
+redo; which reason a refused name is given; reading scripts, and passing their commands on; and the
+printing. Most of that is tested by comparing random sessions with a plain model, on all that `show`
+prints, after every command and every tick of a `wait`, and on what `history` prints.
