@@ -40,9 +40,9 @@
 - A redo puts the gesture back in its old place in the order. So it doesn't cover what others did
   after receiving the gesture, and a redone delete spares a shape that they have worked on since. It
   may cover work by someone who hadn't received it, as the gesture would have without the undo.
-- A plain redo takes the gesture that I undid most recently, by name or not, among those that I undid
-  since my last new gesture and that are still undone. So my new gesture ends my chance of a plain
-  redo, but never of a redo by name. Other people's gestures end neither.
+- A plain redo takes the gesture that I undid most recently, by name or not, among those that I
+  undid since my last new gesture and that are still undone. So my new gesture ends my chance of a
+  plain redo, but never of a redo by name. Other people's gestures end neither.
 - The number in a gesture's name is read like any other in a script. So `ann#03` is `ann#3`, and one
   that doesn't fit in 64 bits is a mistake. A person's name may itself contain `#`.
 - In a history, `covered by` lists gestures in the Lamport order, whoever made them.

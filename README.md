@@ -105,9 +105,9 @@ src/timeline.stet):
   undone or not, unless a later change to it stands. Then it has the latest of those.
 - While a shape shows any value that an add gave it, a new edit of it is made on that add.
 - A history has each of the person's gestures in the journal, or just those that touched the shape,
-  in order and with their words. It says which are undone, and counts just the changes that the board
-  names them for. For one that stands, it lists just what the board names in place of the rest, once
-  each and earliest first.
+  in order and with their words. It says which are undone, and counts just the changes that the
+  board names them for. For one that stands, it lists just what the board names in place of the
+  rest, once each and earliest first.
 
 These are proved of the whole cluster, whatever is lost, repeated, reordered or restarted
 (src/journal.stet, src/cluster.stet, with the lemmas in src/replay.stet and src/history.stet):
