@@ -1,17 +1,20 @@
 # Notes
 
 ## Open questions about the spec
-- May a history take over a second when its output is huge? In 20,000 steps, gestures on a group of
-  thousands can each be covered by thousands of others, and the ticket asks for every name. Today
-  they're all printed, which takes over a second from about 150 MB. README.md has the timings.
+- What does a plain `redo` do after `undo 3`? The ticket for counts doesn't say, and a redo used to
+  take one gesture. But SPEC.md and rule 4 say that an undo and then a redo restore the same board.
+  So today it restores all three, as in `redid ann#3 ann#4 ann#6`, and the board's `can redo` names
+  all three. To get back just one, redo it by name.
 
 ## Rules that must always hold
-1. My undo or redo, by name or not, never erases or hides a later change, mine included. On a shape
-   that was changed later, it alters only what my gesture set.
-2. Undo and redo only ever apply to one of my own gestures, and leave every other standing or undone
-   as it was. A plain undo takes my latest that stands, by its number, whatever I last redid.
+1. Undoing or redoing a gesture of mine, in whatever way, never erases or hides a later change, mine
+   included. On a shape that was changed later, it alters only what my gesture set.
+2. Undo and redo only ever apply to my own gestures, and leave those that they don't take standing
+   or undone as they were. An undo with a count takes just that many of my latest that stand, by
+   their numbers, whatever I last redid, or it takes none. A plain undo has a count of 1.
 3. A gesture that touches several shapes arrives, is undone and is redone as a whole.
-4. Any undo followed by a plain redo, with nothing in between, gives me the same board and history.
+4. Any undo, with a count or not, followed by a plain redo, with nothing in between, gives me the
+   same board and history.
 5. Every property shows the latest gesture that set it and isn't undone, and names that gesture.
    The one exception is the add that a shape's latest standing work was done on, as that work's
    author saw it. Even when it's undone, it covers every earlier gesture on the shape, so a property
@@ -40,11 +43,17 @@
 - A redo puts the gesture back in its old place in the order. So it doesn't cover what others did
   after receiving the gesture, and a redone delete spares a shape that they have worked on since. It
   may cover work by someone who hadn't received it, as the gesture would have without the undo.
-- A plain redo takes the gesture that I undid most recently, by name or not, among those that I
-  undid since my last new gesture and that are still undone. So my new gesture ends my chance of a
-  plain redo, but never of a redo by name. Other people's gestures end neither.
-- The number in a gesture's name is read like any other in a script. So `ann#03` is `ann#3`, and one
-  that doesn't fit in 64 bits is a mistake. A person's name may itself contain `#`.
+- A plain redo reverses my most recent undo, of any kind, among those since my last new gesture that
+  have anything left to redo. It restores, earliest first, all that the undo took, except what I've
+  redone by name since. So my new gesture ends my chance of a plain redo, but never of a redo by
+  name. Other people's gestures end neither.
+- Each gesture that an undo or a redo takes travels in a message of its own. So others may for a
+  while see only the first few of them undone or redone, each whole.
+- An undo with a count is refused with the first that applies of `the node is down`, `nothing to
+  undo` and `only 2 to undo`, which gives how many of my gestures stand.
+- A count, and the number in a gesture's name, are read like any other number in a script. So
+  `ann#03` is `ann#3`, and one that's below 1 or doesn't fit in 64 bits is a mistake. So is a count
+  with a name, or on a redo. A person's name may itself contain `#`, or be a number.
 - In a history, `covered by` lists gestures in the Lamport order, whoever made them.
 - Undoing a gesture that others have completely covered still takes one step, and changes nothing
   visible until they undo theirs.
@@ -59,4 +68,4 @@
 - The people named in a `split` can reach each other, even if an earlier split had parted them.
 - Sessions of about 20,000 steps are the size to serve, and must not get slower. Longer ones may be
   slow, and need no snapshots. In a session of that size, one history adds a second at most,
-  except as the open question says.
+  unless its output passes 100 MB. It prints every name, however many there are.
