@@ -37,7 +37,7 @@ test "values that outlive their gesture are marked, and boards that differ are r
 
   cluster.perform(0, :add("box", Point { x: 0, y: 0 }, "red"))
   cluster.perform(1, :change([:shape("box")], :color("blue")))
-  _ = cluster.act(0, :undone)
+  _ = cluster.act(0, :undone(false))
   expect show_all(cluster, people) == """
 
     ann's board (can undo nothing, can redo ann#1)

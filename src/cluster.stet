@@ -87,7 +87,7 @@ pub fn Cluster.act(
   claim if (old @machines)[person] is :up(node) {
     match old step {
       :made(_, _) => result is not none
-      :undone => result?.action.gesture == node.replica.to_undo(number)
+      :undone(_) => result?.action.gesture == node.replica.to_undo(number)
       :redone => result?.action.gesture == node.replica.to_redo(number)
     }
   }
@@ -96,7 +96,7 @@ pub fn Cluster.act(
   spec before = node
   event = match take step {
     :made(changes, words) => node.make(changes, words)
-    :undone => try node.undo(number)
+    :undone(joins_last) => try node.undo(number, joins_last)
     :redone => try node.redo(number)
   }
 

@@ -32,7 +32,8 @@ pub type Origin = initial | edit_of(GestureId)
 pub data Change { shape: Text, value: Value, origin: Origin }
 
 // `words` is what the author asked for, such as "move @pair by 1 1", which the changes don't tell.
-pub type Step = made(changes: List<Change>, words: Text) | undone | redone
+// One undo may withdraw several gestures, a step for each. All but the first `joins_last`.
+pub type Step = made(changes: List<Change>, words: Text) | undone(joins_last: Bool) | redone
 
 // An action has no author apart from its gesture's, so it can't undo another person's gesture.
 pub data Action { gesture: GestureId, step: Step }

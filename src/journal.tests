@@ -2,7 +2,7 @@ import ./gestures { GestureId }
 
 fn event(author: Person, after: Progress) -> Frozen<Event> {
   gesture = GestureId { time: 1, author, number: 1 }
-  Frozen.of(Event { action: Action { gesture, step: :undone }, after })
+  Frozen.of(Event { action: Action { gesture, step: :undone(false) }, after })
 }
 
 // The journal has two of Ann's actions and one of Bo's.

@@ -91,15 +91,15 @@ pub fn Node.make(edit self, take changes: List<Change>, take words: Text) -> Fro
   event
 }
 
-pub fn Node.undo(edit self, number: Int? = none) -> Frozen<Event>? {
+pub fn Node.undo(edit self, number: Int? = none, joins_last: Bool = false) -> Frozen<Event>? {
   claim result?.action.gesture == (old @replica).to_undo(number)
   claim if result is some(event) {
-    event.action.step == :undone and @has_taken(old self, event)
+    event.action.step == :undone(joins_last) and @has_taken(old self, event)
   } else {
     identical(self, old self)
   }
 
-  action = try @replica.undo(number)
+  action = try @replica.undo(number, joins_last)
   event = @journal.add_own(action)
   @broadcast(:event(event))
   event

@@ -89,3 +89,11 @@ test "an undo or a redo by number travels, and comes back from the journal" {
   bo.receive_all(ann.take_outbox())
   expect bo.color() == "red" and Node.recover(0, ann.journal).replica == ann.replica
 }
+
+test "the journal remembers which gestures were undone together" {
+  var ann = Node.start(0, 2)
+  for color in ["red", "green", "blue"] { ann.paint(color) }
+  for joins_last in [false, false, true] { _ = ann.undo(none, joins_last) }
+  restarted = Node.recover(0, ann.journal)
+  expect restarted.replica.last_batch().map(each => each.gesture.number) == [2, 1]
+}

@@ -25,7 +25,7 @@ pub spec fn holds_just(canvas: Canvas, events: [Frozen<Event>]) -> Bool {
 }
 
 spec fn is_undo(event: Frozen<Event>, id: GestureId) -> Bool {
-  event.action.gesture == id and event.action.step is :undone
+  event.action.gesture == id and event.action.step is :undone(_)
 }
 
 spec fn is_redo(event: Frozen<Event>, id: GestureId) -> Bool {

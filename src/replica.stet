@@ -5,13 +5,16 @@ import ./canvas {
 import ./gestures { Action, Change, GestureId, Person, Property }
 import ./register { Write }
 
+// Gestures that one undo withdrew have the same `batch`, and those of a later undo a greater one.
+pub data Undone { gesture: GestureId, batch: Int }
+
 pub type Replica {
   pub readonly owner: Person,
   pub readonly canvas: Canvas = Canvas(),
   pub readonly made: List<GestureId> = [],        // All of the owner's gestures, oldest first.
   pub readonly undo_stack: List<GestureId> = [],  // Those that stand, oldest first.
   // Those that were undone since the latest was made, and still are, in the order of their undos.
-  pub readonly redo_stack: List<GestureId> = [],
+  pub readonly redo_stack: List<Undone> = [],
   pub readonly clock: Int = 0,  // The time of the latest gesture that this replica knows.
 }
   // A number names one of the owner's gestures, and every one of them has a number.
@@ -22,8 +25,10 @@ pub type Replica {
   claim every id in @canvas.withdrawn { id.author != @owner or @made.has(id) }
   // Only the owner's gestures can be undone or redone, and each step does change what stands.
   claim every id in @undo_stack { @made.has(id) and not @canvas.withdrawn.has(id) }
-  claim every id in @redo_stack { @made.has(id) and @canvas.withdrawn.has(id) }
-  claim has_no_repeats(@redo_stack)
+  claim every each in @redo_stack {
+    @made.has(each.gesture) and @canvas.withdrawn.has(each.gesture)
+  }
+  claim has_no_repeats(@redo_stack) and is_in_batches(@redo_stack)
   // The history is in the order of the gestures, and has all of the owner's that stand.
   claim is_in_order(@made) and is_in_order(@undo_stack)
   claim every id in @made { @canvas.withdrawn.has(id) or @undo_stack.has(id) }
@@ -39,15 +44,30 @@ spec fn is_in_order(ids: [GestureId]) -> Bool {
   }
 }
 
-spec fn has_no_repeats(ids: [GestureId]) -> Bool {
-  every j in 0..ids.size {
-    every i in 0..j { ids[i] != ids[j] }
+spec fn has_no_repeats(stack: [Undone]) -> Bool {
+  every j in 0..stack.size {
+    every i in 0..j { stack[i].gesture != stack[j].gesture }
+  }
+}
+
+spec fn is_in_batches(stack: [Undone]) -> Bool {
+  every j in 0..stack.size {
+    every i in 0..j { stack[i].batch <= stack[j].batch }
   }
 }
 
 // Whether `after` is `before` without this gesture, if it had it, and otherwise in the same order.
 spec fn leaves_out(id: GestureId, before: [GestureId], after: [GestureId]) -> Bool {
   if before.find_last(id) is some(at) {
+    after == before[..at] + before[at + 1..]
+  } else {
+    after == before
+  }
+}
+
+// The same, of two redo stacks.
+spec fn leaves_out_undone(id: GestureId, before: [Undone], after: [Undone]) -> Bool {
+  if before.find_last_where(each => each.gesture == id) is some(at) {
     after == before[..at] + before[at + 1..]
   } else {
     after == before
@@ -70,7 +90,7 @@ pub spec fn does_just(action: Action, before: Canvas, after: Canvas) -> Bool {
         == if id != action.gesture or action.step is :made(_, _) {
           before.withdrawn.has(id)
         } else {
-          action.step is :undone
+          action.step is :undone(_)
         }
     }
 }
@@ -121,26 +141,41 @@ pub fn Replica.to_undo(self, number: Int? = none) -> GestureId? {
 // Returns the gesture that a redo would take: the one of this number if it's undone, or with no
 // number the one that was undone most recently since the owner's latest gesture.
 pub fn Replica.to_redo(self, number: Int? = none) -> GestureId? {
-  claim if number is none { result == @redo_stack.last() }
+  claim if number is none { result == @redo_stack.last()?.gesture }
   claim if number is not none {
     every id: GestureId {
       (result == id) == (@made.has(id) and number == id.number and @canvas.withdrawn.has(id))
     }
   }
 
-  id = try @numbered(number else return @redo_stack.last())
+  id = try @numbered(number else return @redo_stack.last()?.gesture)
   if @canvas.withdrawn.has(id) { id } else { none }
 }
 
+// Returns the top of the redo stack, as far down as one undo put it there.
+pub fn Replica.last_batch(self) -> [Undone] {
+  var start = @redo_stack.size
+  while start > 0 and @redo_stack[start - 1].batch == @redo_stack[@redo_stack.size - 1].batch {
+    start -= 1
+  }
+
+  @redo_stack[start..]
+}
+
 // Withdraws the gesture that `to_undo` gives. Returns none if there isn't one.
-pub fn Replica.undo(edit self, number: Int? = none) -> Action? {
+pub fn Replica.undo(edit self, number: Int? = none, joins_last: Bool = false) -> Action? {
   claim result?.gesture == (old self).to_undo(number) and @made == old @made
   claim if result is some(action) {
     leaves_out(action.gesture, old @undo_stack, @undo_stack)
-      and @redo_stack == old @redo_stack + [action.gesture]
+      and @redo_stack
+        == old @redo_stack
+          + [Undone { gesture: action.gesture, batch: next_batch(old @redo_stack, joins_last) }]
   }
 
-  claim if result is some(action) { action.step == :undone and action.gesture.author == @owner }
+  claim if result is some(action) {
+    action.step == :undone(joins_last) and action.gesture.author == @owner
+  }
+
   claim if result is some(action) { keeps_later_work(old @canvas, @canvas, action.gesture) }
   claim every id: GestureId {
     @canvas.withdrawn.has(id) == ((old @canvas).withdrawn.has(id) or result?.gesture == id)
@@ -161,7 +196,7 @@ pub fn Replica.undo(edit self, number: Int? = none) -> Action? {
     }
   }
 
-  action = Action { gesture: try @to_undo(number), step: :undone }
+  action = Action { gesture: try @to_undo(number), step: :undone(joins_last) }
   @apply(action)
   action
 }
@@ -170,7 +205,7 @@ pub fn Replica.undo(edit self, number: Int? = none) -> Action? {
 pub fn Replica.redo(edit self, number: Int? = none) -> Action? {
   claim result?.gesture == (old self).to_redo(number) and @made == old @made
   claim if result is some(action) {
-    leaves_out(action.gesture, old @redo_stack, @redo_stack)
+    leaves_out_undone(action.gesture, old @redo_stack, @redo_stack)
       and leaves_out(action.gesture, @undo_stack, old @undo_stack)
   }
 
@@ -207,7 +242,7 @@ pub fn Replica.apply(edit self, action: Action) {
     }
   }
 
-  claim if action.step is :undone {
+  claim if action.step is :undone(_) {
     every shape: Text, property: Property {
       @canvas.standing(shape, property)?.by != action.gesture
     }
@@ -231,7 +266,7 @@ pub fn Replica.apply(edit self, action: Action) {
   id = action.gesture
   match action.step {
     :made(changes, _) => @canvas.add(id, changes)
-    :undone => @canvas.withdraw(id)
+    :undone(_) => @canvas.withdraw(id)
     :redone => @canvas.restore(id)
   }
 
@@ -244,15 +279,23 @@ pub fn Replica.apply(edit self, action: Action) {
       @undo_stack.push(id)
       @redo_stack.clear()
     }
-    :undone => {
+    :undone(joins_last) => {
       remove(edit @undo_stack, id)
-      @redo_stack.push(id)
+      @redo_stack.push(Undone { gesture: id, batch: next_batch(@redo_stack, joins_last) })
     }
     :redone => {
-      remove(edit @redo_stack, id)
+      if @redo_stack.find_last_where(each => each.gesture == id) is some(at) {
+        @redo_stack.remove(at)
+      }
+
       insert_in_order(edit @undo_stack, id)
     }
   }
+}
+
+fn next_batch(stack: [Undone], joins_last: Bool) -> Int {
+  last = stack.last() else return 0
+  if joins_last { last.batch } else { last.batch + 1 }
 }
 
 // This and the next try the top of the stack first, where most undos and redos find their place.
@@ -283,7 +326,7 @@ fn Replica.could_do_next(self, action: Action) -> Bool {
   id = action.gesture
   match action.step {
     :made(_, _) => id.time > @clock and id.number == @made.size + 1
-    :undone => @to_undo() == id or @to_undo(id.number) == id
+    :undone(_) => @to_undo() == id or @to_undo(id.number) == id
     :redone => @to_redo() == id or @to_redo(id.number) == id
   }
 }

@@ -82,10 +82,11 @@ fn act(edit cluster: Cluster, person: Person, request: Request) -> Outcome {
 
       :acted(cluster.act(person, :made(changes, words)) else panic("the node is running"))
     }
-    :undo(none) => :acted(cluster.act(person, :undone) else return :refused(:nothing_to_undo))
+    :undo(none) =>
+      :acted(cluster.act(person, :undone(false)) else return :refused(:nothing_to_undo))
     :redo(none) => :acted(cluster.act(person, :redone) else return :refused(:nothing_to_redo))
     :undo(some(name)) | :redo(some(name)) => {
-      step = if request is :undo(_) { Step.undone } else { Step.redone }
+      step = if request is :undo(_) { Step.undone(false) } else { Step.redone }
       if name_problem(node.replica, name, step) is some(problem) {
         return :refused(:name_refused(name, problem))
       }
@@ -98,7 +99,7 @@ fn act(edit cluster: Cluster, person: Person, request: Request) -> Outcome {
 
 // Returns the first reason why the replica's owner can't undo or redo the gesture of this name.
 fn name_problem(replica: Replica, name: GestureName, step: Step) -> NameProblem? {
-  claim if step is :undone {
+  claim if step is :undone(_) {
     (result is none) == (name.author == replica.owner and replica.to_undo(name.number) is not none)
   }
 
@@ -109,7 +110,7 @@ fn name_problem(replica: Replica, name: GestureName, step: Step) -> NameProblem?
   if name.author != replica.owner { return :someone_elses }
   id = replica.numbered(name.number) else return :not_made
   match (step, replica.canvas.withdrawn.has(id)) {
-    (:undone, true) => :already_undone
+    (:undone(_), true) => :already_undone
     (:redone, false) => :not_undone
     else => none
   }
@@ -122,7 +123,7 @@ fn outcome_text(outcome: Outcome, people: [Text]) -> Text {
       name = boards.gesture_name(event.action.gesture, people)
       match event.action.step {
         :made(_, _) => " -> {name}"
-        :undone => " -> undid {name}"
+        :undone(_) => " -> undid {name}"
         :redone => " -> redid {name}"
       }
     }
