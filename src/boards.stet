@@ -18,6 +18,16 @@ fn add_gesture_name(edit output: Text, id: GestureId, people: [Text]) {
   output.add("{people[id.author]}#{id.number}")
 }
 
+// Returns the text followed by each gesture's name, with a space before each.
+pub fn with_names(take text: Text, ids: [GestureId], people: [Text]) -> Text {
+  for id in ids {
+    text.push(' ')
+    add_gesture_name(edit text, id, people)
+  }
+
+  text
+}
+
 pub fn show_all(cluster: Cluster, people: [Text]) -> Text {
   var output = "", boards = Set<Text>(), running = 0
   for person, name in people {
@@ -40,8 +50,9 @@ pub fn show_all(cluster: Cluster, people: [Text]) -> Text {
 
 fn next_steps(replica: Replica, people: [Text]) -> Text {
   undo = replica.to_undo().map(id => gesture_name(id, people)) else "nothing"
-  redo = replica.to_redo().map(id => gesture_name(id, people)) else "nothing"
-  "can undo {undo}, can redo {redo}"
+  redo = replica.last_batch().reversed().map(each => each.gesture)
+  text = "can undo {undo}, can redo"
+  if redo.is_empty() { "{text} nothing" } else { with_names(text, redo, people) }
 }
 
 const columns: List<Property> = [:position, :color, :group]

@@ -76,6 +76,20 @@ test "a gesture's number starts at 1" with scenarios {
   })
 }
 
+test "a count starts at 1, and doesn't go with a name" with scenarios {
+  with_tool(() => {
+    start = "people ann bo\nann: add box at 0 0 red\nann: undo 1\n"
+    expect run_command("run", input: start + "ann: undo 0\n") == CommandResult {
+      exit_code: 1,
+      stderr: "whiteboard: line 4: an undo's count is a number from 1 up\n",
+    }
+
+    result = run_command("run", input: start + "ann: add dot at 5 5 red\nann: undo 1 ann#2\n")
+    expect result.exit_code == 1 and result.stdout == ""
+    expect result.stderr.starts_with("whiteboard: line 5: expected ")
+  })
+}
+
 test "a script that can't be read" with scenarios {
   with_tool(() => {
     expect run_command("run x")

@@ -26,12 +26,14 @@ data Board {
 }
 
 // What one person had done after some number of actions. Each Int is a position in `gestures`.
-// `undos` has every undo since their last new gesture.
-data History { made: List<Int> = [], standing: List<Int> = [], undos: List<Int> = [] }
+// `undos` has what each undo since their last new gesture took, less what has been redone.
+data History { made: List<Int> = [], standing: List<Int> = [], undos: List<List<Int>> = [] }
 
 fn History.next_undo(self) -> Int? { @made.last_where(at => @standing.has(at)) }
 
-fn History.next_redo(self) -> Int? { @undos.last_where(at => not @standing.has(at)) }
+fn History.next_redo(self) -> List<Int> {
+  @undos.last_where(undo => undo.size > 0)?.sorted() else []
+}
 
 pub type Model {
   people: List<Text>,
@@ -54,48 +56,71 @@ pub fn covers_all(arrived: [Size], needed: [Size]) -> Bool {
 
 pub fn Model.action_counts(self) -> List<Size> { @pasts.map(past => Size(past.size - 1)) }
 
-// Returns what the command reports, or none for a refusal that doesn't name a gesture.
+// Returns what the command reports, or none for a refusal that gives no gesture's name or count.
 pub fn Model.act(edit self, person: Int, request: Request, arrived: [Size]) -> Text? {
-  var history = copy @pasts[person][@pasts[person].size - 1], subject = @gestures.size
+  history = @present(person)
   match request {
-    :undo(named) | :redo(named) => {
-      is_undo = request is :undo(_)
-      if named is some(name) {
-        refused = " -> refused: {@people[name.author]}#{name.number}"
-        if name.author != person { return "{refused} is someone else's" }
-        subject = history.made.get(name.number - 1) else return "{refused} hasn't been made"
-        if is_undo and not history.standing.has(subject) { return "{refused} is already undone" }
-        if not is_undo and history.standing.has(subject) { return "{refused} isn't undone" }
-      } else {
-        subject = try if is_undo { history.next_undo() } else { history.next_redo() }
-      }
-
-      if is_undo {
-        history.standing.retain(at => at != subject)
-        history.undos.push(subject)
-      } else {
-        history.standing.push(subject)
-      }
+    :undo_latest(count) => {
+      standing = history.made.filter(at => history.standing.has(at)).reversed()
+      if standing.is_empty() { return none }
+      if standing.size < count { return " -> refused: only {standing.size} to undo" }
+      @undo(person, standing[..count], arrived)
     }
-    :history(shape) => return @history(person, shape, arrived)
+    :redo_latest => {
+      if history.next_redo().is_empty() { return none }
+      @redo(person, history.next_redo(), arrived)
+    }
+    :undo(name) | :redo(name) => {
+      is_undo = request is :undo(_)
+      refused = " -> refused: {@people[name.author]}#{name.number}"
+      if name.author != person { return "{refused} is someone else's" }
+      subject = history.made.get(name.number - 1) else return "{refused} hasn't been made"
+      if is_undo and not history.standing.has(subject) { return "{refused} is already undone" }
+      if not is_undo and history.standing.has(subject) { return "{refused} isn't undone" }
+      if is_undo { @undo(person, [subject], arrived) } else { @redo(person, [subject], arrived) }
+    }
+    :history(shape) => @history(person, shape, arrived)
     :gesture(wanted, words) => {
-      board = @board(arrived)
+      (board, subject) = (@board(arrived), @gestures.size)
       (verb, sets) = try interpret(wanted, board)
       time = 1 + (@known(arrived).last().map(at => @gestures[at].time) else 0)
       name = "{@people[person]}#{history.made.size + 1}"
       @gestures.push(Gesture { time, author: person, name, words, verb, sets, seen: board.adds })
-      history = History { made: history.made + [subject], standing: history.standing + [subject] }
+      next = History { made: history.made + [subject], standing: history.standing + [subject] }
+      @record(person, next, arrived)
+      " -> {name}"
     }
   }
+}
 
+fn Model.present(self, person: Int) -> History { @pasts[person][@pasts[person].size - 1] }
+
+fn Model.record(edit self, person: Int, history: History, arrived: [Size]) {
   @causes[(person, @pasts[person].size)] = copy arrived
   @pasts[person].push(history)
-  name = @gestures[subject].name
-  match request {
-    :undo(_) => " -> undid {name}"
-    :redo(_) => " -> redid {name}"
-    else => " -> {name}"
+}
+
+// Here and in `redo`, each gesture takes an action of its own.
+fn Model.undo(edit self, person: Int, subjects: [Int], arrived: [Size]) -> Text {
+  var history = @present(person)
+  history.undos.push(copy subjects)
+  for subject in subjects {
+    history.standing.retain(at => at != subject)
+    @record(person, history, arrived)
   }
+
+  " -> undid {@names_of(subjects)}"
+}
+
+fn Model.redo(edit self, person: Int, subjects: [Int], arrived: [Size]) -> Text {
+  var history = @present(person)
+  for subject in subjects {
+    history.standing.push(subject)
+    for edit undo in history.undos { undo.retain(at => at != subject) }
+    @record(person, history, arrived)
+  }
+
+  " -> redid {@names_of(subjects)}"
 }
 
 // Reads the history off the board, as someone who had both in front of them would.
@@ -136,8 +161,8 @@ pub fn Model.show(self, nodes: [List<Size>?]) -> List<Text> {
   var lines = List<Text>(), boards = List<List<Text>>()
   for person, name in @people {
     if nodes[person] is some(arrived) {
-      history = @pasts[person][@pasts[person].size - 1]
-      (undo, redo) = (@name_of(history.next_undo()), @name_of(history.next_redo()))
+      history = @present(person)
+      (undo, redo) = (@name_of(history.next_undo()), @names_of(history.next_redo()))
       board = @lines(arrived)
       lines += ["{name}'s board (can undo {undo}, can redo {redo})"] + board
       boards.push(board)
@@ -156,6 +181,10 @@ pub fn Model.show(self, nodes: [List<Size>?]) -> List<Text> {
 
 fn Model.name_of(self, gesture: Int?) -> Text {
   if gesture is some(at) { @gestures[at].name } else { "nothing" }
+}
+
+fn Model.names_of(self, gestures: [Int]) -> Text {
+  if gestures.is_empty() { "nothing" } else { gestures.map(at => @gestures[at].name).join(" ") }
 }
 
 fn Model.lines(self, arrived: [Size]) -> List<Text> {

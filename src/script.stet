@@ -1,4 +1,5 @@
 // Reads the scripts that drive the simulation. README.md describes their language.
+import ./batches { Count }
 import ./edits { Edit, Operation, Target }
 import ./gestures { Person, Point }
 import ./network { Conditions, Delay, Loss, Percent }
@@ -20,11 +21,13 @@ pub type Command =
   | settle
   | show
 
-// An undo or a redo with no name is a plain one, and a history with no shape is the whole of it.
+// A plain undo has a count of 1, and a history with no shape is the whole of it.
 pub type Request =
   | gesture(Edit, words: Text)
-  | undo(GestureName?)
-  | redo(GestureName?)
+  | undo_latest(Count)
+  | redo_latest
+  | undo(GestureName)
+  | redo(GestureName)
   | history(Text?)
 
 // A name such as ann#3, whose gesture may not have been made.
@@ -36,8 +39,9 @@ pub table Problem  | message: Str {
   unknown_person   | "that name isn't among the people"
   unprintable      | "the line has a control character"
   bad_command      | "expected `NAME: GESTURE`, `crash NAME`, `restart NAME`, `split NAME...`, `heal`, `network ...`, `seed N`, `wait TICKS`, `settle` or `show`"
-  bad_gesture      | "expected `add SHAPE at X Y COLOR`, `move TARGET... by X Y`, `color TARGET... COLOR`, `group TARGET... as @GROUP`, `ungroup TARGET...`, `delete TARGET...`, `undo [NAME#N]`, `redo [NAME#N]` or `history [SHAPE]`"
+  bad_gesture      | "expected `add SHAPE at X Y COLOR`, `move TARGET... by X Y`, `color TARGET... COLOR`, `group TARGET... as @GROUP`, `ungroup TARGET...`, `delete TARGET...`, `undo [COUNT]`, `undo NAME#N`, `redo [NAME#N]` or `history [SHAPE]`"
   bad_gesture_name | "a gesture's name is a person's, then # and a number from 1 up, as in `ann#3`"
+  bad_count        | "an undo's count is a number from 1 up"
   bad_name         | "a group's name is @ and a word, and a shape's name can't begin with @"
   bad_number       | "expected a whole number that fits in 64 bits"
   bad_wait         | "expected a number of ticks from 0 to 2^56, and no more than that in all"
@@ -100,8 +104,11 @@ pub fn parse_command(words: [Str], people: [Text]) -> Command {
 
 fn parse_request(words: [Str], people: [Text]) -> Request {
   match words {
-    ["undo"] => :undo(none)
-    ["redo"] => :redo(none)
+    ["undo"] => :undo_latest(1)
+    ["redo"] => :redo_latest
+    ["undo", count] if is_numeral(count) => {
+      :undo_latest(Count.of(number(count)) else fail Problem.bad_count)
+    }
     ["undo", name] => :undo(gesture_name(name, people))
     ["redo", name] => :redo(gesture_name(name, people))
     ["history"] => :history(none)
@@ -166,6 +173,9 @@ fn gesture_name(word: Str, people: [Text]) -> GestureName {
   if name.number < 1 { fail Problem.bad_gesture_name }
   name
 }
+
+// Whether the word is meant as a number, even if it's too large to be one.
+fn is_numeral(word: Str) -> Bool { word.bytes.all(c => c is '0'..='9' | '+' | '-') }
 
 fn point(x: Str, y: Str) -> Point { Point { x: number(x), y: number(y) } }
 

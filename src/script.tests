@@ -16,8 +16,10 @@ test edit_in {
 }
 
 test command {
-  "ann: undo"               => :act(0, :undo(none))
-  "ann: redo"               => :act(0, :redo(none))
+  "ann: undo"               => :act(0, :undo_latest(1))
+  "ann: undo 1"             => :act(0, :undo_latest(1))
+  "ann: undo +03"           => :act(0, :undo_latest(3))
+  "ann: redo"               => :act(0, :redo_latest)
   "ann: undo ann#3"         => :act(0, :undo(GestureName { author: 0, number: 3 }))
   "ann: redo bo#01"         => :act(0, :redo(GestureName { author: 1, number: 1 }))
   "bo: history"             => :act(1, :history(none))
@@ -55,7 +57,12 @@ test problem_with {
   "ann: move box by 9223372036854775808 0" => :bad_number
   "ann: color box \u{1b}[31m"              => :unprintable
   "ann: undo ann#1 ann#2"                  => :bad_gesture
-  "ann: undo 3"                            => :bad_gesture_name
+  "ann: undo 1 ann#2"                      => :bad_gesture
+  "ann: undo ann#2 1"                      => :bad_gesture
+  "ann: undo 0"                            => :bad_count
+  "ann: undo -1"                           => :bad_count
+  "ann: undo 9223372036854775808"          => :bad_number
+  "ann: redo 3"                            => :bad_gesture_name
   "ann: undo ann"                          => :bad_gesture_name
   "ann: redo ann#0"                        => :bad_gesture_name
   "ann: undo ann#-1"                       => :bad_gesture_name
@@ -75,7 +82,7 @@ test problem_with {
 test "comments, blank lines and extra spaces are ignored" {
   expect parse("// Two people.\n\npeople ann bo\r\n \tann:   undo  // nothing yet\n") == Script {
     people: ["ann", "bo"],
-    lines: [Line { text: "ann: undo", command: :act(0, :undo(none)) }],
+    lines: [Line { text: "ann: undo", command: :act(0, :undo_latest(1)) }],
   }
 }
 
@@ -93,6 +100,11 @@ test "a script's waits can't add up to more than 2^56 ticks" {
 test "a gesture's number comes after the last # of its name" {
   expect parse("people a a#1\na: undo a#1#2").lines[0].command
     == :act(0, :undo(GestureName { author: 1, number: 2 }))
+}
+
+test "a person whose name is a number isn't taken for a count" {
+  expect parse("people 2\n2: undo 2\n2: undo 2#1").lines.map(line => line.command)
+    == [:act(0, :undo_latest(2)), :act(0, :undo(GestureName { author: 0, number: 1 }))]
 }
 
 test "a gesture keeps its words as they were written, without the comment or extra spaces" {

@@ -1,8 +1,9 @@
 // Carries out a script's commands on a cluster, and reports what came of each.
+import ./batches
 import ./boards
 import ./cluster { Cluster }
 import ./edits
-import ./gestures { Person, Step }
+import ./gestures { GestureId, Person, Step }
 import ./journal { Event }
 import ./replica { Replica }
 import ./script { Command, GestureName, Request, Script }
@@ -13,6 +14,7 @@ pub type Refusal =
   | edit_refused(edits.Refusal)
   | name_refused(GestureName, NameProblem)
   | nothing_to_undo
+  | too_few_to_undo(standing: Size)
   | nothing_to_redo
   | is_down
   | is_up
@@ -24,7 +26,13 @@ pub table NameProblem | message: Str {
   not_undone          | "isn't undone"
 }
 
-pub type Outcome = done | acted(Frozen<Event>) | listed(List<Entry>) | refused(Refusal)
+pub type Outcome =
+  | done
+  | acted(Frozen<Event>)
+  | undid(List<GestureId>)
+  | redid(List<GestureId>)
+  | listed(List<Entry>)
+  | refused(Refusal)
 
 pub fn run(script: Script) -> Text {
   var cluster = Cluster(script.people.size), output = ""
@@ -82,10 +90,18 @@ fn act(edit cluster: Cluster, person: Person, request: Request) -> Outcome {
 
       :acted(cluster.act(person, :made(changes, words)) else panic("the node is running"))
     }
-    :undo(none) =>
-      :acted(cluster.act(person, :undone(false)) else return :refused(:nothing_to_undo))
-    :redo(none) => :acted(cluster.act(person, :redone) else return :refused(:nothing_to_redo))
-    :undo(some(name)) | :redo(some(name)) => {
+    :undo_latest(count) => {
+      standing = node.replica.undo_stack.size
+      :undid(
+        batches.undo_latest(edit cluster, person, count) else return :refused(
+          if standing == 0 { :nothing_to_undo } else { :too_few_to_undo(standing) }
+        )
+      )
+    }
+    :redo_latest => {
+      :redid(batches.redo_latest(edit cluster, person) else return :refused(:nothing_to_redo))
+    }
+    :undo(name) | :redo(name) => {
       step = if request is :undo(_) { Step.undone(false) } else { Step.redone }
       if name_problem(node.replica, name, step) is some(problem) {
         return :refused(:name_refused(name, problem))
@@ -127,6 +143,8 @@ fn outcome_text(outcome: Outcome, people: [Text]) -> Text {
         :redone => " -> redid {name}"
       }
     }
+    :undid(ids) => boards.with_names(" -> undid", ids, people)
+    :redid(ids) => boards.with_names(" -> redid", ids, people)
     :listed(entries) => boards.show_history(entries, people)
     :refused(refusal) => " -> refused: {refusal_text(refusal, people)}"
   }
@@ -140,6 +158,7 @@ fn refusal_text(refusal: Refusal, people: [Text]) -> Text {
     :edit_refused(:too_far(shape)) => "{shape}'s position wouldn't fit in 64 bits"
     :name_refused(name, problem) => "{people[name.author]}#{name.number} {problem.message}"
     :nothing_to_undo => "nothing to undo"
+    :too_few_to_undo(standing) => "only {standing} to undo"
     :nothing_to_redo => "nothing to redo"
     :is_down => "the node is down"
     :is_up => "the node is already running"

@@ -254,7 +254,9 @@ fn take_detour(edit cluster: Cluster, person: Person, edit rng: Rng) {
     if request is :gesture(_, _) and act(edit cluster, person, request) is :acted(_) { made += 1 }
   }
 
-  for _ in 0..made { expect act(edit cluster, person, :undo(none)) is :acted(_) }
+  for _ in 0..made {
+    expect act(edit cluster, person, :undo_latest(1)) is :undid(_)
+  }
 }
 
 // The others do the same in two sessions, and Di only takes part in one. Nor does this ask the
@@ -309,7 +311,7 @@ test "undoing an add that someone has worked on changes only the marks" (seed: I
 
     cluster.settle()
     before = unmarked_box(cluster, 1, people)
-    expect play(edit cluster, "bo: undo", people) is :acted(_)
+    expect play(edit cluster, "bo: undo", people) is :undid(_)
     cluster.settle()
     for person in 0..3 { expect unmarked_box(cluster, person, people) == before }
   }

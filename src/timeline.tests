@@ -9,9 +9,11 @@ fn alone(lines: [Str]) -> Node {
       script.parse_command("ann: {line}".words().list(), ["ann"]) else panic("it's a request")
     match request {
       :gesture(wanted, words) => _ = node.make(changes_for(wanted, node.replica.canvas), words)
-      :undo(name) => expect node.undo(name?.number) is not none
-      :redo(name) => expect node.redo(name?.number) is not none
-      :history(_) => panic("it's an action")
+      :undo_latest(1) => expect node.undo() is not none
+      :redo_latest => expect node.redo() is not none
+      :undo(name) => expect node.undo(name.number) is not none
+      :redo(name) => expect node.redo(name.number) is not none
+      :undo_latest(_) | :history(_) => panic("it's a single action")
     }
   }
 
