@@ -1,4 +1,5 @@
 import random { Rng }
+import ./gestures { Property }
 import ./invent
 import ./journal { Progress }
 import ./model { Model, covers_all }
@@ -239,6 +240,54 @@ test "histories, and undo and redo by name, match the model" (seed: Int, weather
     if trial.cluster.node(person) is some(node) {
       expect_redo_reverses_undo(node, trial.people, rng.below(node.replica.made.size + 1))
     }
+  }
+
+  for name in copy trial.people { trial.follow_line("restart {name}") }
+  for line in ["heal", "settle"] { trial.follow_line(line) }
+  trial.expect_everyone_has_everything()
+}
+
+// An undo of any size leaves every change that's later than all it took, and a redo reverses it
+// even across a crash. Neither check asks the model.
+fn expect_harmless_undo(take cluster: Cluster, person: Person, count: Int, people: [Text]) {
+  before = copy (cluster.node(person) else return)
+  :undid(taken) = act(edit cluster, person, :undo_latest(count)) else return
+  canvas = copy (cluster.node(person) else panic("it's running")).replica.canvas
+  for shape in canvas.names() {
+    for property in Property.all {
+      write = before.replica.canvas.visible(shape, property) else continue
+      if taken.all(id => id < write.by) and not canvas.withdrawn.has(write.by) {
+        expect canvas.visible(shape, property) == write
+      }
+    }
+  }
+
+  cluster.crash(person)
+  cluster.restart(person)
+  expect act(edit cluster, person, :redo_latest) is :redid(_)
+  after = cluster.node(person) else panic("it has restarted")
+  expect board_and_history(after, people) == board_and_history(before, people)
+  expect after.replica.redo_stack == before.replica.redo_stack
+}
+
+test "undos with counts match the model, and do no harm" (seed: Int, weather: Weather) {
+  set_time_limit(120s)
+  var trial = Trial(["ann", "bo", "cy"][..each(1, 3)].map(name => "{name}"))
+  var rng = random.stream(seed, 1)
+  trial.follow_line("seed {seed}")
+  trial.follow_line("network {weather.conditions}")
+  for _ in 0..120 {
+    person = rng.below(trial.people.size)
+    trial.follow_line(match rng.below(12) {
+      0 => "{trial.people[person]}: undo {2 + rng.below(3)}"
+      1 => "{trial.people[person]}: redo"
+      2..=3 => line_by_name(edit rng, trial)
+      4..=5 => "{trial.people[person]}: add s{rng.below(20)} at 0 0 red"
+      else => rough_line(edit rng, trial.people)
+    })
+
+    trial.expect_same_history(person, none)
+    expect_harmless_undo(trial.cluster, person, 1 + rng.below(4), trial.people)
   }
 
   for name in copy trial.people { trial.follow_line("restart {name}") }

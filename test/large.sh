@@ -50,3 +50,19 @@ timeout 20 "$PROGRAM" run script > out
 } | "$PROGRAM" run > out
 covering=$(seq -f 'ann#%g' -s ' ' 19901 20000)
 [ "$(grep -cF "color @all blue -> shows 0 of 100, covered by $covering" out)" = 19799 ]
+
+# One undo takes back 20,000 gestures over a bad network, and one redo restores them after a crash.
+{
+  echo 'people ann bo'
+  echo 'network loss 30 repeat 10 delay 5'
+  echo 'ann: add box at 0 0 red'
+  yes 'ann: move box by 1 0' | head -20000
+  printf '%s\n' 'ann: undo 20002' 'ann: undo 20000' settle show
+  printf '%s\n' 'crash ann' 'restart ann' 'ann: redo' settle
+} > script
+timeout 20 "$PROGRAM" run script > out
+grep -qx 'ann: undo 20002 -> refused: only 20001 to undo' out
+[ "$(grep '^ann: undo 20000' out)" = "ann: undo 20000 -> undid $(seq -f 'ann#%g' -s ' ' 20001 -1 2)" ]
+[ "$(grep '^ann: redo' out)" = "ann: redo -> redid $(seq -f 'ann#%g' -s ' ' 2 20001)" ]
+[ "$(grep -c '^  box  *0,0 (ann#1)' out)" = 2 ]
+[ "$(grep -c '^  box  *20000,0 (ann#20001)' out)" = 2 ]
