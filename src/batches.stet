@@ -22,14 +22,9 @@ pub fn undo_latest(edit cluster: Cluster, person: Person, count: Count) -> List<
 // Restores what's left of the person's last undo, and returns those gestures earliest first. If
 // their node is down or has nothing to redo, it does nothing and returns none.
 pub fn redo_latest(edit cluster: Cluster, person: Person) -> List<GestureId>? {
-  count = (try cluster.node(person)).replica.last_batch().size
-  if count == 0 { return none }
+  batch = (try cluster.node(person)).replica.last_batch()
+  if batch.is_empty() { return none }
 
-  var taken = List<GestureId>()
-  for _ in 0..count {
-    event = cluster.act(person, :redone) else panic("the batch is on the redo stack")
-    taken.push(event.action.gesture)
-  }
-
-  taken
+  for _ in batch { _ = cluster.act(person, :redone) }
+  batch
 }

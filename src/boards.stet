@@ -18,14 +18,12 @@ fn add_gesture_name(edit output: Text, id: GestureId, people: [Text]) {
   output.add("{people[id.author]}#{id.number}")
 }
 
-// Returns the text followed by each gesture's name, with a space before each.
-pub fn with_names(take text: Text, ids: [GestureId], people: [Text]) -> Text {
+// Adds each gesture's name, with a space before it.
+pub fn add_names(edit output: Text, ids: [GestureId], people: [Text]) {
   for id in ids {
-    text.push(' ')
-    add_gesture_name(edit text, id, people)
+    output.push(' ')
+    add_gesture_name(edit output, id, people)
   }
-
-  text
 }
 
 pub fn show_all(cluster: Cluster, people: [Text]) -> Text {
@@ -50,9 +48,10 @@ pub fn show_all(cluster: Cluster, people: [Text]) -> Text {
 
 fn next_steps(replica: Replica, people: [Text]) -> Text {
   undo = replica.to_undo().map(id => gesture_name(id, people)) else "nothing"
-  redo = replica.last_batch().reversed().map(each => each.gesture)
-  text = "can undo {undo}, can redo"
-  if redo.is_empty() { "{text} nothing" } else { with_names(text, redo, people) }
+  redo = replica.last_batch()
+  var text = "can undo {undo}, can redo"
+  if redo.is_empty() { text.add(" nothing") } else { add_names(edit text, redo, people) }
+  text
 }
 
 const columns: List<Property> = [:position, :color, :group]
@@ -106,10 +105,7 @@ pub fn show_history(entries: [Entry], people: [Text]) -> Text {
     if entry.effect.covered_by.is_empty() { continue }
 
     output.add(", covered by")
-    for id in entry.effect.covered_by {
-      output.push(' ')
-      add_gesture_name(edit output, id, people)
-    }
+    add_names(edit output, entry.effect.covered_by, people)
   }
 
   output

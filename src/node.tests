@@ -95,5 +95,5 @@ test "the journal remembers which gestures were undone together" {
   for color in ["red", "green", "blue"] { ann.paint(color) }
   for joins_last in [false, false, true] { _ = ann.undo(none, joins_last) }
   restarted = Node.recover(0, ann.journal)
-  expect restarted.replica.last_batch().map(each => each.gesture.number) == [2, 1]
+  expect restarted.replica.last_batch().map(id => id.number) == [1, 2]
 }

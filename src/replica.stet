@@ -5,8 +5,9 @@ import ./canvas {
 import ./gestures { Action, Change, GestureId, Person, Property }
 import ./register { Write }
 
-// Gestures that one undo withdrew have the same `batch`, and those of a later undo a greater one.
-pub data Undone { gesture: GestureId, batch: Int }
+// One of the owner's gestures, by its number. Those that one undo withdrew have the same `batch`,
+// and those of a later undo a greater one.
+pub data Undone { number: Int, batch: Int }
 
 pub type Replica {
   pub readonly owner: Person,
@@ -26,7 +27,7 @@ pub type Replica {
   // Only the owner's gestures can be undone or redone, and each step does change what stands.
   claim every id in @undo_stack { @made.has(id) and not @canvas.withdrawn.has(id) }
   claim every each in @redo_stack {
-    @made.has(each.gesture) and @canvas.withdrawn.has(each.gesture)
+    @made.get(each.number - 1) is some(id) and @canvas.withdrawn.has(id)
   }
   claim has_no_repeats(@redo_stack) and is_in_batches(@redo_stack)
   // The history is in the order of the gestures, and has all of the owner's that stand.
@@ -46,7 +47,7 @@ spec fn is_in_order(ids: [GestureId]) -> Bool {
 
 spec fn has_no_repeats(stack: [Undone]) -> Bool {
   every j in 0..stack.size {
-    every i in 0..j { stack[i].gesture != stack[j].gesture }
+    every i in 0..j { stack[i].number != stack[j].number }
   }
 }
 
@@ -67,7 +68,7 @@ spec fn leaves_out(id: GestureId, before: [GestureId], after: [GestureId]) -> Bo
 
 // The same, of two redo stacks.
 spec fn leaves_out_undone(id: GestureId, before: [Undone], after: [Undone]) -> Bool {
-  if before.find_last_where(each => each.gesture == id) is some(at) {
+  if before.find_last_where(each => each.number == id.number) is some(at) {
     after == before[..at] + before[at + 1..]
   } else {
     after == before
@@ -141,25 +142,29 @@ pub fn Replica.to_undo(self, number: Int? = none) -> GestureId? {
 // Returns the gesture that a redo would take: the one of this number if it's undone, or with no
 // number the one that was undone most recently since the owner's latest gesture.
 pub fn Replica.to_redo(self, number: Int? = none) -> GestureId? {
-  claim if number is none { result == @redo_stack.last()?.gesture }
+  claim if number is none { result?.number == @redo_stack.last()?.number }
+  claim if result is some(id) { @made.has(id) and @canvas.withdrawn.has(id) }
   claim if number is not none {
     every id: GestureId {
       (result == id) == (@made.has(id) and number == id.number and @canvas.withdrawn.has(id))
     }
   }
 
-  id = try @numbered(number else return @redo_stack.last()?.gesture)
+  id = try @numbered(number else return @numbered(try @redo_stack.last()?.number))
   if @canvas.withdrawn.has(id) { id } else { none }
 }
 
-// Returns the top of the redo stack, as far down as one undo put it there.
-pub fn Replica.last_batch(self) -> [Undone] {
-  var start = @redo_stack.size
-  while start > 0 and @redo_stack[start - 1].batch == @redo_stack[@redo_stack.size - 1].batch {
-    start -= 1
+// Returns all that a plain redo would take, in the order that it would: the top of the redo stack,
+// as far down as one undo put it there.
+pub fn Replica.last_batch(self) -> List<GestureId> {
+  top = @redo_stack.last() else return []
+  var ids = List<GestureId>()
+  for each in reverse @redo_stack {
+    if each.batch != top.batch { break }
+    ids.push(@made[each.number - 1])
   }
 
-  @redo_stack[start..]
+  ids
 }
 
 // Withdraws the gesture that `to_undo` gives. Returns none if there isn't one.
@@ -168,8 +173,9 @@ pub fn Replica.undo(edit self, number: Int? = none, joins_last: Bool = false) ->
   claim if result is some(action) {
     leaves_out(action.gesture, old @undo_stack, @undo_stack)
       and @redo_stack
-        == old @redo_stack
-          + [Undone { gesture: action.gesture, batch: next_batch(old @redo_stack, joins_last) }]
+        == old @redo_stack + [
+          Undone { number: action.gesture.number, batch: next_batch(old @redo_stack, joins_last) },
+        ]
   }
 
   claim if result is some(action) {
@@ -281,10 +287,10 @@ pub fn Replica.apply(edit self, action: Action) {
     }
     :undone(joins_last) => {
       remove(edit @undo_stack, id)
-      @redo_stack.push(Undone { gesture: id, batch: next_batch(@redo_stack, joins_last) })
+      @redo_stack.push(Undone { number: id.number, batch: next_batch(@redo_stack, joins_last) })
     }
     :redone => {
-      if @redo_stack.find_last_where(each => each.gesture == id) is some(at) {
+      if @redo_stack.find_last_where(each => each.number == id.number) is some(at) {
         @redo_stack.remove(at)
       }
 

@@ -75,22 +75,22 @@ test "a plain redo takes the most recently undone of those that still are" {
   expect ann.redo() is none and ann.undo()?.gesture.number == 4
 }
 
-fn Replica.last_numbers(self) -> List<Int> { @last_batch().map(each => each.gesture.number) }
+fn Replica.last_numbers(self) -> List<Int> { @last_batch().map(id => id.number) }
 
 test "a batch is what one undo took, less what has been redone" {
   var ann = painted(["red", "green", "blue", "pink", "teal"])
   expect ann.last_batch().is_empty()
 
   for joins_last in [false, true, false, true, true] { _ = ann.undo(none, joins_last) }
-  expect ann.last_numbers() == [3, 2, 1]
+  expect ann.last_numbers() == [1, 2, 3]
 
   // With its first gesture gone, the batch still doesn't run into the one beneath.
   _ = ann.redo(3)
-  expect ann.last_numbers() == [2, 1]
+  expect ann.last_numbers() == [1, 2]
 
   _ = ann.undo(3)
   expect ann.last_numbers() == [3]
 
   for number in [3, 2, 1] { _ = ann.redo(number) }
-  expect ann.last_numbers() == [5, 4]
+  expect ann.last_numbers() == [4, 5]
 }

@@ -41,7 +41,9 @@ pub fn run(script: Script) -> Text {
     if line.command is :show {
       output.add("{boards.show_all(cluster, script.people)}\n")
     } else {
-      output.add("{line.text}{outcome_text(outcome, script.people)}\n")
+      output.add(line.text)
+      add_outcome(edit output, outcome, script.people)
+      output.push('\n')
     }
   }
 
@@ -132,21 +134,24 @@ fn name_problem(replica: Replica, name: GestureName, step: Step) -> NameProblem?
   }
 }
 
-fn outcome_text(outcome: Outcome, people: [Text]) -> Text {
+fn add_outcome(edit output: Text, outcome: Outcome, people: [Text]) {
   match outcome {
-    :done => ""
+    :done => {}
     :acted(event) => {
-      name = boards.gesture_name(event.action.gesture, people)
-      match event.action.step {
-        :made(_, _) => " -> {name}"
-        :undone(_) => " -> undid {name}"
-        :redone => " -> redid {name}"
-      }
+      output.add(match event.action.step {
+        :made(_, _) => " ->"
+        :undone(_) => " -> undid"
+        :redone => " -> redid"
+      })
+
+      boards.add_names(edit output, [event.action.gesture], people)
     }
-    :undid(ids) => boards.with_names(" -> undid", ids, people)
-    :redid(ids) => boards.with_names(" -> redid", ids, people)
-    :listed(entries) => boards.show_history(entries, people)
-    :refused(refusal) => " -> refused: {refusal_text(refusal, people)}"
+    :undid(ids) | :redid(ids) => {
+      output.add(if outcome is :undid(_) { " -> undid" } else { " -> redid" })
+      boards.add_names(edit output, ids, people)
+    }
+    :listed(entries) => output.add(boards.show_history(entries, people))
+    :refused(refusal) => output.add(" -> refused: {refusal_text(refusal, people)}")
   }
 }
 

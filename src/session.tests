@@ -67,7 +67,9 @@ fn Trial.expect_same_answer(edit self, person: Person, request: Request) {
   if expected is none {
     expect outcome is :refused(_)
   } else {
-    expect outcome_text(outcome, @people) == expected
+    var answer = ""
+    add_outcome(edit answer, outcome, @people)
+    expect answer == expected
   }
 }
 
