@@ -210,6 +210,71 @@ proof fn one_mark_keeps_later_work(before: Canvas, after: Canvas, id: GestureId)
   }
 }
 
+// A standing change that showed still does, and a deleted shape stays deleted, if that change or
+// deletion is later than those of `ids` that touched its shape. The rest may be later still.
+pub spec fn keeps_work_after(before: Canvas, after: Canvas, ids: [GestureId]) -> Bool {
+  (every shape: Text, property: Property {
+    if before.visible(shape, property) is some(write)
+        and not before.withdrawn.has(write.by)
+        and before.is_later_on(shape, write.by, ids) {
+      after.visible(shape, property) == write
+    }
+  })
+    and every shape: Text {
+      if before.standing(shape, :deletion) is some(deletion)
+          and before.is_later_on(shape, deletion.by, ids)
+          and not before.is_on_board(shape) {
+        not after.is_on_board(shape)
+      }
+    }
+}
+
+// Whether the gesture is later than each of the others that touched the shape.
+spec fn Canvas.is_later_on(self, shape: Text, id: GestureId, others: [GestureId]) -> Bool {
+  every property: Property, write: Write {
+    if @holds(shape, property, write) and others.has(write.by) { write.by < id }
+  }
+}
+
+pub spec fn withdraws_just(before: Canvas, after: Canvas, ids: [GestureId]) -> Bool {
+  has_same_writes(before, after) and every id: GestureId {
+    after.withdrawn.has(id) == (before.withdrawn.has(id) or ids.has(id))
+  }
+}
+
+pub proof fn many_marks_keep_later_work(before: Canvas, after: Canvas, ids: [GestureId]) {
+  require withdraws_just(before, after, ids)
+  claim keeps_work_after(before, after, ids)
+
+  prove every shape: Text, property: Property {
+    if before.standing(shape, property) is some(write)
+        and before.is_later_on(shape, write.by, ids) {
+      after.standing(shape, property) == write
+    }
+  }
+
+  prove every shape: Text {
+    if before.latest_work(shape) is some(work) and before.is_later_on(shape, work.by, ids) {
+      after.latest_work(shape) == work
+    }
+  }
+
+  prove every shape: Text, property: Property {
+    if before.visible(shape, property) is some(write) and not before.withdrawn.has(write.by) {
+      before.standing(shape, property) == write
+    }
+  }
+
+  prove every shape: Text, property: Property {
+    if before.is_on_board(shape)
+        and property != :deletion
+        and before.standing(shape, property) is some(write)
+        and before.is_later_on(shape, write.by, ids) {
+      after.is_on_board(shape) and after.latest_work(shape) == before.latest_work(shape)
+    }
+  }
+}
+
 // Returns the latest write to the property that isn't withdrawn, even if the shape is deleted.
 pub fn Canvas.standing(self, shape: Text, property: Property) -> Write? {
   claim if result is some(winner) { @stands(shape, property, winner) }
@@ -512,10 +577,12 @@ pub proof fn same_gestures_look_the_same(a: Canvas, b: Canvas) {
   prove every shape: Text { a.latest_work(shape) == b.latest_work(shape) }
 }
 
+// No write has been added or lost, whatever has been withdrawn or restored.
+pub spec fn has_same_writes(a: Canvas, b: Canvas) -> Bool { identical(a.registers, b.registers) }
+
 // The two have the very same writes, and have withdrawn the same gestures in whatever order.
 spec fn is_same_state(a: Canvas, b: Canvas) -> Bool {
-  identical(a.registers, b.registers)
-    and every id: GestureId { a.withdrawn.has(id) == b.withdrawn.has(id) }
+  has_same_writes(a, b) and every id: GestureId { a.withdrawn.has(id) == b.withdrawn.has(id) }
 }
 
 pub proof fn same_state_looks_the_same(a: Canvas, b: Canvas) {

@@ -7,6 +7,7 @@ import ./history {
 import ./journal { Event, Journal }
 import ./network { Conditions, Network }
 import ./node { Message, Node }
+import ./replica { Replica }
 
 pub type Machine = up(Node) | down(Journal)
 
@@ -63,6 +64,10 @@ pub fn Cluster.node(self, person: Person) -> read Node? {
   node
 }
 
+pub spec fn Cluster.replica(self, person: Person) -> Replica? {
+  if @machines.get(person) is some(:up(node)) { node.replica } else { none }
+}
+
 // Makes, undoes or redoes a gesture. An undo or a redo may give the `number` of the person's
 // gesture to take. Returns none if their node is down, or has no such gesture to undo or redo.
 pub fn Cluster.act(
@@ -90,6 +95,12 @@ pub fn Cluster.act(
       :undone(_) => result?.action.gesture == node.replica.to_undo(number)
       :redone => result?.action.gesture == node.replica.to_redo(number)
     }
+  }
+
+  claim if result is some(event) {
+    (old self).replica(person) is some(before)
+      and @replica(person) is some(after)
+      and identical(before.after(event.action), some(after))
   }
 
   :up(node) = edit @machines[person] else return none

@@ -32,7 +32,7 @@ pub type Origin = initial | edit_of(GestureId)
 pub data Change { shape: Text, value: Value, origin: Origin }
 
 // `words` is what the author asked for, such as "move @pair by 1 1", which the changes don't tell.
-// One undo may withdraw several gestures, a step for each. All but the first `joins_last`.
+// One undo may withdraw several gestures, a step for each. `joins_last` marks all but the first.
 pub type Step = made(changes: List<Change>, words: Text) | undone(joins_last: Bool) | redone
 
 // An action has no author apart from its gesture's, so it can't undo another person's gesture.

@@ -157,6 +157,15 @@ pub fn Replica.to_redo(self, number: Int? = none) -> GestureId? {
 // Returns all that a plain redo would take, in the order that it would: the top of the redo stack,
 // as far down as one undo put it there.
 pub fn Replica.last_batch(self) -> List<GestureId> {
+  claim result.size <= @redo_stack.size
+  claim every at, id in result {
+    @made.has(id) and id.number == @redo_stack[@redo_stack.size - 1 - at].number
+  }
+
+  claim every at, each in @redo_stack {
+    (each.batch == @redo_stack.last()?.batch) == (at >= @redo_stack.size - result.size)
+  }
+
   top = @redo_stack.last() else return []
   var ids = List<GestureId>()
   for each in reverse @redo_stack {
@@ -167,7 +176,8 @@ pub fn Replica.last_batch(self) -> List<GestureId> {
   ids
 }
 
-// Withdraws the gesture that `to_undo` gives. Returns none if there isn't one.
+// Withdraws the gesture that `to_undo` gives, in a new batch unless it `joins_last`. Returns none
+// if there isn't one.
 pub fn Replica.undo(edit self, number: Int? = none, joins_last: Bool = false) -> Action? {
   claim result?.gesture == (old self).to_undo(number) and @made == old @made
   claim if result is some(action) {
@@ -337,9 +347,32 @@ fn Replica.could_do_next(self, action: Action) -> Bool {
   }
 }
 
-// Any undo followed by a plain redo restores every shape, every property and the gesture
-// responsible for it, and the history as well. This is stated as a function so that it can make
-// both calls.
+pub proof fn standing_decides_undo_stack(a: Replica, b: Replica) {
+  require a.made == b.made
+  require every id: GestureId { a.canvas.withdrawn.has(id) == b.canvas.withdrawn.has(id) }
+  claim a.undo_stack == b.undo_stack
+
+  members_decide_order(a.undo_stack, b.undo_stack)
+}
+
+proof fn members_decide_order(a: [GestureId], b: [GestureId]) {
+  require is_in_order(a) and is_in_order(b) and every id: GestureId { a.has(id) == b.has(id) }
+  claim a == b
+  decreases a.size
+
+  last = a.last() else {
+    prove b.is_empty() or a.has(b[0])
+    return
+  }
+
+  prove b.has(last) and a.has(b[b.size - 1])
+  prove b[b.size - 1] == last
+  members_decide_order(a[..a.size - 1], b[..b.size - 1])
+}
+
+// Undoing any one gesture and then redoing the last restores every shape, every property and the
+// gesture responsible for it, and the history as well. This is stated as a function so that it can
+// make both calls. batches.stet says the same of whole commands.
 pub fn redo_reverses_undo(before: Replica, number: Int?) -> ProofOnly<Bool> {
   claim result
 
