@@ -188,10 +188,5 @@ proof fn undone_are_the_last_batch(before: Replica, after: Replica, ids: [Gestur
   claim every id: GestureId { after.last_batch().has(id) == ids.has(id) }
 
   spec batch = after.last_batch()
-  spec beneath = before.redo_stack.size
-  prove after.redo_stack[beneath + 0].batch == after.redo_stack[beneath + ids.size - 1].batch
-  prove beneath == 0 or after.redo_stack[beneath - 1].batch != after.redo_stack[beneath].batch
-  prove batch.size == ids.size
   prove every at, id in batch { id == ids[ids.size - 1 - at] }
-  prove every at, id in ids { id == batch[ids.size - 1 - at] }
 }

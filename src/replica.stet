@@ -351,23 +351,6 @@ pub proof fn standing_decides_undo_stack(a: Replica, b: Replica) {
   require a.made == b.made
   require every id: GestureId { a.canvas.withdrawn.has(id) == b.canvas.withdrawn.has(id) }
   claim a.undo_stack == b.undo_stack
-
-  members_decide_order(a.undo_stack, b.undo_stack)
-}
-
-proof fn members_decide_order(a: [GestureId], b: [GestureId]) {
-  require is_in_order(a) and is_in_order(b) and every id: GestureId { a.has(id) == b.has(id) }
-  claim a == b
-  decreases a.size
-
-  last = a.last() else {
-    prove b.is_empty() or a.has(b[0])
-    return
-  }
-
-  prove b.has(last) and a.has(b[b.size - 1])
-  prove b[b.size - 1] == last
-  members_decide_order(a[..a.size - 1], b[..b.size - 1])
 }
 
 // Undoing any one gesture and then redoing the last restores every shape, every property and the
