@@ -27,7 +27,8 @@ A script begins with `people ann bo ...`, and `//` starts a comment. A TARGET is
 | `ann: color TARGET... COLOR` | Recolors them. A color is any word |
 | `ann: group TARGET... as @GROUP`, `ann: ungroup TARGET...` | Puts them in a group, or in none |
 | `ann: delete TARGET...` | Deletes them |
-| `ann: undo`, `ann: redo` | Withdraws Ann's latest standing gesture, or restores the one that she undid last since making one |
+| `ann: undo`, `ann: redo` | Withdraws Ann's latest standing gesture, or restores what her last undo took, if she has made none since |
+| `ann: undo 3` | Withdraws her three latest standing gestures, or none if fewer stand. One `redo` restores all three |
 | `ann: undo ann#3`, `ann: redo ann#3` | Withdraws or restores just that gesture of hers, however old it is |
 | `ann: history`, `ann: history SHAPE` | Lists Ann's gestures, or those that touched the shape, and how much of each shows |
 | `wait TICKS` | Lets time pass. Messages only move during this and `settle`. A script may wait 2^56 ticks in all |
@@ -58,11 +59,12 @@ and for a delete whose shape is on the board, it's the latest gesture in the sha
 A gesture is a bundle of property changes with a Lamport time. Undo doesn't write old values back.
 It marks the bundle as withdrawn, redo clears the mark, and each property shows the latest bundle
 that still stands (src/canvas.stet, src/replica.stet). The add that a shape's latest work was done
-on keeps its place even when it's withdrawn. A node journals each action before sending it, holds
-back any that arrives ahead of its causes, and repairs losses by gossip (src/node.stet,
-src/journal.stet). A history is worked out from the journal and the board when it's asked for
-(src/timeline.stet). NOTES.md says what "later" means, and how creating and deleting shapes are
-undone.
+on keeps its place even when it's withdrawn. An undo with a count takes an action for each gesture,
+and marks them as a batch, which a plain redo restores together (src/batches.stet). A node journals
+each action before sending it, holds back any that arrives ahead of its causes, and repairs losses
+by gossip (src/node.stet, src/journal.stet). A history is worked out from the journal and the board
+when it's asked for (src/timeline.stet). NOTES.md says what "later" means, and how creating and
+deleting shapes are undone.
 
 History is never compacted, and a restart replays the whole journal. So an invented session of
 20,000 steps takes about a second, and one of 100,000 about a minute. It takes as long to make and
@@ -77,19 +79,27 @@ group of 1,000. It passes a second at about 150 MB of output, as when each of th
 covered by a gesture of its own. An undo or a redo by name looks through the person's stacks, so
 13,000 of them add about 0.04 s to a session, and as much to each restart after them.
 
+An undo with a count costs what that many single undos do, and so does its redo. Making 20,000
+gestures, undoing them at once and redoing them takes 0.1 s among three people. Undoing and redoing
+10,000 a hundred times over journals two million actions, which takes 300 MB on one node.
+
 ## What's proved, and what's tested
 These are proved of each person's replica (src/canvas.stet, src/replica.stet, src/edits.stet,
-src/timeline.stet):
+src/batches.stet, src/timeline.stet):
 - An undo or a redo, by name or not, made here or elsewhere, leaves visible whatever anyone's later
   standing gesture showed, and leaves deleted whatever one deleted. If a later gesture changed a
   shape that's on the board, the undo or redo alters only the properties that its own gesture set.
 - Undoing or redoing the add that a shape's latest standing work was done on changes none of that
   shape's values, nor the gestures named for them.
 - Undo and redo only take the person's own gestures. By name, they take just that gesture, if it
-  stands or is undone as they need. A plain undo takes the latest that stands, and a plain redo the
-  most recently undone of those that were undone since the person's last gesture and still are. A
-  running node refuses none of these while it has one to take. Other people's actions never change
-  which gestures that person has made or undone, or what an undo or a redo would take.
+  stands or is undone as they need. A plain redo takes all that's left of the most recent undo that
+  has any left, since the person's last gesture. A running node refuses none of these while it has
+  one to take. Other people's actions never change which gestures that person has made or undone,
+  or what an undo or a redo would take.
+- An undo with a count, which for a plain undo is 1, withdraws just that many of the person's latest
+  standing gestures, latest first and each whole. If fewer stand or the node is down, it changes
+  nothing. A standing change that showed still shows, and a deleted shape stays deleted, if that
+  change or deletion is later than all that the undo took on that shape.
 - An action, whether it's made here, received or replayed, adds, withdraws or restores all of its
   own gesture, and leaves every other gesture as it was.
 - An edit sets the values that were asked for, on just the shape that it adds, or those that its
@@ -97,8 +107,8 @@ src/timeline.stet):
   wouldn't fit.
 - A new gesture carries the changes that it was given, and is later than all that its author had
   received.
-- Any undo followed by a plain redo restores the same shapes, values and responsible gestures, and
-  what an undo or a redo would take next.
+- Any undo, with a count, a name or neither, followed by a plain redo, restores the same shapes,
+  values and responsible gestures, and what an undo or a redo would take next.
 - Gestures that are later than all the rest, and are all withdrawn, leave no trace on the board.
 - A shape is on the board just when its latest standing gesture didn't delete it, and never when
   none stands. Each of its properties comes from the add that its latest standing work was done on,
@@ -130,6 +140,7 @@ simulation's edge: a journal is never damaged, and no message is forged.
 The rest is only tested: that messages do get through, so that `settle` ends; that none crosses a
 split; that gestures undone before anyone saw them never show after later work; which add an edit is
 made on when none of an add's values still shows; that a history prints the same after an undo and a
-redo; which reason a refused name is given; reading scripts, and passing their commands on; and the
-printing. Most of that is tested by comparing random sessions with a plain model, on all that `show`
-prints, after every command and every tick of a `wait`, and on what `history` prints.
+redo; that each gesture of an undo with a count has a message of its own; which reason a refused
+name or count is given; reading scripts, and passing their commands on; and the printing. Most of
+that is tested by comparing random sessions with a plain model, on all that `show` prints, after
+every command and every tick of a `wait`, and on what `history` prints.
