@@ -84,63 +84,71 @@ gestures, undoing them at once and redoing them takes 0.1 s among three people. 
 10,000 a hundred times over journals two million actions, which takes 300 MB on one node.
 
 ## What's proved, and what's tested
-These are proved of each person's replica (src/canvas.stet, src/replica.stet, src/edits.stet,
-src/batches.stet, src/timeline.stet):
-- An undo or a redo, by name or not, made here or elsewhere, leaves visible whatever anyone's later
-  standing gesture showed, and leaves deleted whatever one deleted. If a later gesture changed a
-  shape that's on the board, the undo or redo alters only the properties that its own gesture set.
-- Undoing or redoing the add that a shape's latest standing work was done on changes none of that
-  shape's values, nor the gestures named for them.
-- Undo and redo only take the person's own gestures. By name, they take just that gesture, if it
-  stands or is undone as they need. A plain redo takes all that's left of the most recent undo that
-  has any left, since the person's last gesture. A running node refuses none of these while it has
-  one to take. Other people's actions never change which gestures that person has made or undone,
-  or what an undo or a redo would take.
-- An undo with a count, which for a plain undo is 1, withdraws just that many of the person's latest
-  standing gestures, latest first and each whole. If fewer stand or the node is down, it changes
-  nothing. A standing change that showed still shows, and a deleted shape stays deleted, if that
-  change or deletion is later than all that the undo took on that shape.
-- An action, whether it's made here, received or replayed, adds, withdraws or restores all of its
-  own gesture, and leaves every other gesture as it was.
-- An edit sets the values that were asked for, on just the shape that it adds, or those that its
-  targets cover. It's refused just when the name is in use, a target is missing or a position
-  wouldn't fit.
-- A new gesture carries the changes that it was given, and is later than all that its author had
-  received.
-- Any undo, with a count, a name or neither, followed by a plain redo, restores the same shapes,
-  values and responsible gestures, and what an undo or a redo would take next.
-- Gestures that are later than all the rest, and are all withdrawn, leave no trace on the board.
-- A shape is on the board just when its latest standing gesture didn't delete it, and never when
-  none stands. Each of its properties comes from the add that its latest standing work was done on,
-  undone or not, unless a later change to it stands. Then it has the latest of those.
-- While a shape shows any value that an add gave it, a new edit of it is made on that add.
-- A history has each of the person's gestures in the journal, or just those that touched the shape,
-  in order and with their words. It says which are undone, and counts just the changes that the
-  board names them for. For one that stands, it lists just what the board names in place of the
-  rest, once each and earliest first.
+A gesture *stands* if it isn't undone, and "later" is the order that NOTES.md gives, not the wall
+clock. A name can be added more than once, so each edit records which add it was made on. A shape's
+*base* is the add that its latest standing work was done on.
 
-These are proved of the whole cluster, whatever is lost, repeated, reordered or restarted
-(src/journal.stet, src/cluster.stet, with the lemmas in src/replay.stet and src/history.stet):
-- A node applies only actions that their authors really took, each whole, at most once, and after
-  all that its author had applied.
+Proved of undo and redo (src/canvas.stet, src/replica.stet, src/batches.stet):
+- Undoing or redoing a gesture never hides what a later standing gesture shows, or brings back what
+  one deleted, on anyone's board. On a shape that's on the board and has later standing work, it
+  alters only the properties that it set itself.
+- An undo with a count withdraws just that many of my latest standing gestures, latest first. If
+  fewer stand or my node is down, it changes nothing. A plain undo has a count of 1.
+- That undo spares a standing change or deletion that's later than all that it took on that shape.
+  A change that came between those gestures can be hidden, as REVIEWS.md shows.
+- An undo or a redo by name takes just that gesture. A plain redo takes all that's left of my most
+  recent undo that has any left, unless I've made a gesture since. A running node refuses none of
+  these while it has one to take.
+- I can undo and redo only my own gestures. What others do never changes which I've made or undone,
+  or what my undo or redo would take.
+- Any undo followed by a plain redo gives me the same shapes, values and responsible gestures, and
+  the same next undo and redo.
+- Undoing or redoing a shape's base, under later work, changes none of the shape's values, nor the
+  gestures named for them.
+- Gestures that are later than all the rest, and are all undone, leave no trace on the board.
+
+Proved of edits, boards and histories (src/edits.stet, src/canvas.stet, src/timeline.stet):
+- An edit sets the values that were asked for, on just the shapes that were asked for. It's refused
+  just when the name is in use, a target is missing or a position wouldn't fit.
+- A new gesture carries those changes, and is later than all that its author had received.
+- A gesture arrives, is undone and is redone as a whole, and leaves every other gesture as it was.
+- A shape is on the board just when some gesture on it stands, and the latest of those isn't a
+  delete. It then has a position, a color and a group.
+- Each property shows the latest standing change to it, if that's later than the shape's base.
+  Otherwise it shows the base's own value, even if the base is undone.
+- While a shape shows any value that an add gave it, a new edit is made on that add.
+- A history lists all my gestures, or just those that touched the shape, in order and with their
+  words. It says which are undone, and counts just the changes that my board names them for. For one
+  that stands, it lists just what the board names in place of the rest, once each and earliest
+  first.
+
+Proved of the whole cluster, whatever is lost, repeated, reordered or restarted (src/journal.stet,
+src/cluster.stet, src/network.stet, with the lemmas in src/replay.stet and src/history.stet). An
+*action* is the making, undoing or redoing of one gesture.
+- A node applies only actions that their authors really took, each at most once, and after all that
+  its author had applied.
 - Two nodes that have applied as many of each person's actions have the same board, in whatever
-  order those came. When `settle` ends, running nodes that can reach each other have all of each
-  other's actions, and the same board.
-- A node's board and undo and redo stacks are just what its journal gives. A crash, a restart and
-  the passing of time take nothing from a journal, so a node comes back with the board, stacks and
-  journal that it had. Its history is worked out from those alone.
+  order those came.
+- If `settle` ends, running nodes that can reach each other have all of each other's actions, and
+  the same board.
+- A journal never loses an action. After a crash, a node comes back with the same board and journal,
+  and the same next undo and redo. Its history is worked out from those alone.
 - A `wait` lasts as long as it says, and time never jumps past a message that's on its way.
-- A split parts the people that it names from all the others, and `heal` joins everyone again.
-- Every shape on a board has a position, a color and a group, so printing or moving it finds them.
+- A split marks the people that it names as cut off from all the others, and `heal` clears that.
 
-The proofs are about calls that return, and don't rule out every panic. That a node's own actions
-come back from its journal in a possible order is also checked on every restart. They stop at the
-simulation's edge: a journal is never damaged, and no message is forged.
+The proofs don't say how long a command takes, and don't rule out every panic. They assume that no
+journal is damaged and no message is forged. Each restart also checks, as it runs, that the node's
+own actions come back from its journal in a possible order.
 
-The rest is only tested: that messages do get through, so that `settle` ends; that none crosses a
-split; that gestures undone before anyone saw them never show after later work; which add an edit is
-made on when none of an add's values still shows; that a history prints the same after an undo and a
-redo; that each gesture of an undo with a count has a message of its own; which reason a refused
-name or count is given; reading scripts, and passing their commands on; and the printing. Most of
-that is tested by comparing random sessions with a plain model, on all that `show` prints, after
-every command and every tick of a `wait`, and on what `history` prints.
+The rest is only tested:
+- Reading a script, handing each command to the proved code, and all of the printing.
+- That messages do get through, so that `settle` ends, and that none crosses a split.
+- That each gesture of an undo with a count travels in a message of its own.
+- Which reason is given for a refusal.
+- That a history prints the same after an undo and a redo.
+- That gestures undone before anyone saw them never show after later work.
+- Which add an edit is made on when none of an add's values still shows. That decides the shape's
+  base, so the rules on bases may then protect an older add than you'd expect (REVIEWS.md).
+
+Most of that is tested by comparing random sessions with a plain model, on all that `show` prints,
+after every command and every tick of a `wait`, and on what `history` prints.
