@@ -1,22 +1,24 @@
 // Works out what is visible from the gestures that a node knows, some of which are withdrawn.
 // The answer doesn't depend on the order in which the gestures arrived.
 import ./gestures { Change, GestureId, Property, creates, sets_each_property_once }
-import ./register { Register, Write, outlasts }
+import ./ledger { Ledger, Write, makes }
+
+// This many withdrawn gestures may stay unshelved, so that going back and forth over a few large
+// ones costs nothing.
+const max_lingering = 8
 
 pub type Canvas {
-  registers: Map<(Text, Property), Register> = Map(),
+  ledger: Ledger = Ledger(),
   pub readonly withdrawn: Set<GestureId> = Set(),
+  lingering: Set<GestureId> = Set(),  // Those that are withdrawn, and not yet shelved.
   // For each shape, the latest add that any edit was made on, even an edit that's withdrawn.
   latest_edited: Map<Text, GestureId> = Map(),
 }
-  claim every key, register in @registers {
-    every write in register.writes { write.value.property() == key.1 }
-  }
-  claim every key, register in @registers {
-    every write in register.writes {
-      if write.origin is :edit_of(creation) {
-        @latest_edited.get(key.0) is some(latest) and creation <= latest
-      }
+  claim every id in @ledger.shelved { @withdrawn.has(id) }
+  claim every id in @lingering { @withdrawn.has(id) }
+  claim every shape: Text, property: Property, write: Write {
+    if @ledger.holds(shape, property, write) and write.origin is :edit_of(creation) {
+      @latest_edited.get(shape) is some(latest) and creation <= latest
     }
   }
 
@@ -24,7 +26,7 @@ pub fn Canvas.new() -> Canvas { Canvas {} }
 
 // Whether any gesture, withdrawn or not, has made this write.
 pub spec fn Canvas.holds(self, shape: Text, property: Property, write: Write) -> Bool {
-  @registers.get((shape, property)) is some(register) and register.writes.has(write)
+  @ledger.holds(shape, property, write)
 }
 
 // Whether a gesture that isn't withdrawn has made this write.
@@ -32,24 +34,7 @@ pub spec fn Canvas.stands(self, shape: Text, property: Property, write: Write) -
   @holds(shape, property, write) and not @withdrawn.has(write.by)
 }
 
-pub fn write_of(id: GestureId, change: Change) -> Write {
-  Write { by: id, value: change.value, origin: change.origin }
-}
-
-// Whether a gesture that makes these changes makes this write.
-pub spec fn makes(
-  id: GestureId,
-  changes: [Change],
-  shape: Text,
-  property: Property,
-  write: Write,
-) -> Bool {
-  any change in changes {
-    change.shape == shape and change.value.property() == property and write == write_of(id, change)
-  }
-}
-
-pub fn Canvas.add(edit self, id: GestureId, changes: [Change]) {
+pub fn Canvas.add(edit self, id: GestureId, changes: Frozen<List<Change>>) {
   // All of a gesture's changes are added, and no other write is added or lost.
   claim every shape: Text, property: Property, write: Write {
     @holds(shape, property, write)
@@ -58,16 +43,16 @@ pub fn Canvas.add(edit self, id: GestureId, changes: [Change]) {
 
   claim identical(@withdrawn, old @withdrawn)
 
-  for change in changes {
-    edit register = @registers.get_or_insert((change.shape, change.value.property()), Register())
-    is_new_origin = register.writes.last()?.origin != change.origin
-    register.add(write_of(id, change))
+  // Shelving takes time for each change, so it waits for a new gesture. A redo may come first.
+  if @lingering.size > max_lingering {
+    for undone in replace(edit @lingering, Set()) { @ledger.shelve(undone) }
+  }
 
-    // Most edits are made on the same add as the one before, and needn't pay for this lookup.
-    if is_new_origin and change.origin is :edit_of(creation) {
-      edit latest = @latest_edited.get_or_insert(change.shape, creation)
-      latest = max(latest, creation)
-    }
+  @ledger.add(id, changes)
+  for change in changes {
+    :edit_of(creation) = change.origin else continue
+    edit latest = @latest_edited.get_or_insert(change.shape, creation)
+    latest = max(latest, creation)
   }
 }
 
@@ -80,6 +65,7 @@ pub fn Canvas.withdraw(edit self, id: GestureId) {
   }
 
   @withdrawn.add(id)
+  @lingering.add(id)
   proof one_mark_keeps_later_work(old self, self, id)
 }
 
@@ -87,6 +73,8 @@ pub fn Canvas.restore(edit self, id: GestureId) {
   claim keeps_later_work(old self, self, id)
 
   _ = @withdrawn.swap_remove(id)
+  _ = @lingering.swap_remove(id)
+  @ledger.unshelve(id)
   proof one_mark_keeps_later_work(old self, self, id)
 }
 
@@ -147,7 +135,7 @@ spec fn Canvas.was_set_by(self, shape: Text, property: Property, id: GestureId) 
 }
 
 proof fn one_mark_keeps_later_work(before: Canvas, after: Canvas, id: GestureId) {
-  require identical(before.registers, after.registers)
+  require has_same_writes(before, after)
   require every other: GestureId {
     other == id or before.withdrawn.has(other) == after.withdrawn.has(other)
   }
@@ -282,7 +270,7 @@ pub fn Canvas.standing(self, shape: Text, property: Property) -> Write? {
     if @stands(shape, property, write) { result is some(winner) and write.by <= winner.by }
   }
 
-  (try @registers.get((shape, property))).standing(@withdrawn)
+  @ledger.standing(shape, property, @withdrawn)
 }
 
 // A shape is on the board if the latest standing gesture that touched it didn't delete it. So
@@ -331,6 +319,10 @@ fn Canvas.latest_work(self, shape: Text) -> Write? {
     @standing(shape, :position),
     later_of(@standing(shape, :color), @standing(shape, :group)),
   )
+}
+
+fn outlasts(write: Write, deletion: Write?) -> Bool {
+  if deletion is some(deleted) { write.by > deleted.by } else { true }
 }
 
 fn later_of(take a: Write?, take b: Write?) -> Write? {
@@ -484,8 +476,7 @@ pub fn Canvas.visible(self, shape: Text, property: Property) -> Write? {
   }
 
   if property == :deletion { return none }
-  register = try @registers.get((shape, property))
-  (standing, deletion) = (register.standing(@withdrawn), @standing(shape, :deletion))
+  (standing, deletion) = (@standing(shape, property), @standing(shape, :deletion))
 
   if standing is some(write) and outlasts(write, deletion) and not @may_be_covered(shape, write) {
     // This step and the next spare the prover a long search.
@@ -496,13 +487,13 @@ pub fn Canvas.visible(self, shape: Text, property: Property) -> Write? {
   work = try @latest_work(shape)
   if not outlasts(work, deletion) { return none }
 
-  prove @value_as_created(shape, property) == register.initial(work.creation())
+  prove @value_as_created(shape, property) == @ledger.initial(shape, property, work.creation())
   if standing is some(write) and write.by >= work.creation() { return write }
-  register.initial(work.creation()) else standing
+  @ledger.initial(shape, property, work.creation()) else standing
 }
 
 spec fn Canvas.value_as_created(self, shape: Text, property: Property) -> Write? {
-  (try @registers.get((shape, property))).initial(try @latest_work(shape)?.creation())
+  @ledger.initial(shape, property, try @latest_work(shape)?.creation())
 }
 
 // Returns the name of every shape that has ever been created, in order.
@@ -511,7 +502,7 @@ pub fn Canvas.names(self) -> List<Text> {
     if @holds(shape, :position, write) { result.has(shape) }
   }
 
-  @registers.keys().filter(key => key.1 == :position).map(key => key.0).sorted()
+  @ledger.names()
 }
 
 // The creation that each write was made to is here, with all of its properties.
@@ -578,7 +569,9 @@ pub proof fn same_gestures_look_the_same(a: Canvas, b: Canvas) {
 }
 
 // No write has been added or lost, whatever has been withdrawn or restored.
-pub spec fn has_same_writes(a: Canvas, b: Canvas) -> Bool { identical(a.registers, b.registers) }
+pub spec fn has_same_writes(a: Canvas, b: Canvas) -> Bool {
+  identical(a.ledger.gestures, b.ledger.gestures)
+}
 
 // The two have the very same writes, and have withdrawn the same gestures in whatever order.
 spec fn is_same_state(a: Canvas, b: Canvas) -> Bool {

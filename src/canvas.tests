@@ -14,10 +14,14 @@ fn paint(shape: Str, color: Str) -> Change { change(shape, :color(color)) }
 
 fn delete(shape: Str) -> Change { change(shape, :deleted) }
 
+fn Canvas.take_in(edit self, gesture: GestureId, take changes: List<Change>) {
+  @add(gesture, Frozen.of(changes))
+}
+
 // Ann has created a red box and a red dot, at time 1.
 fn two_shapes() -> Canvas {
   var canvas = Canvas()
-  canvas.add(
+  canvas.take_in(
     id(1, ann),
     ["dot", "box"].flat_map(shape => [
       Change { shape, value: :position(Point { x: 0, y: 0 }), origin: :initial },
@@ -34,8 +38,8 @@ fn Canvas.color(self, shape: Str) -> Text? {
 
 test "withdrawing a gesture spares a later change, and reverses the rest" {
   var canvas = two_shapes()
-  canvas.add(id(2, ann), [paint("box", "green"), paint("dot", "green")])
-  canvas.add(id(3, bo), [paint("box", "blue")])
+  canvas.take_in(id(2, ann), [paint("box", "green"), paint("dot", "green")])
+  canvas.take_in(id(3, bo), [paint("box", "blue")])
   canvas.withdraw(id(2, ann))
   expect canvas.color("box") == "blue" and canvas.color("dot") == "red"
 
@@ -46,16 +50,16 @@ test "withdrawing a gesture spares a later change, and reverses the rest" {
 
 test "a restored gesture goes back beneath later ones" {
   var canvas = two_shapes()
-  canvas.add(id(2, ann), [paint("box", "green"), paint("dot", "green")])
+  canvas.take_in(id(2, ann), [paint("box", "green"), paint("dot", "green")])
   canvas.withdraw(id(2, ann))
-  canvas.add(id(3, bo), [paint("box", "blue")])
+  canvas.take_in(id(3, bo), [paint("box", "blue")])
   canvas.restore(id(2, ann))
   expect canvas.color("box") == "blue" and canvas.color("dot") == "green"
 }
 
 test "a shape outlives its creation for as long as someone's work on it stands" {
   var canvas = two_shapes()
-  canvas.add(id(2, bo), [paint("box", "blue")])
+  canvas.take_in(id(2, bo), [paint("box", "blue")])
   canvas.withdraw(id(1, ann))
   expect canvas.color("box") == "blue" and not canvas.is_on_board("dot")
   expect canvas.visible("box", :position)?.by == id(1, ann)
@@ -66,13 +70,13 @@ test "a shape outlives its creation for as long as someone's work on it stands" 
 
 test "a deletion hides earlier work until it's withdrawn, and gives way to later work" {
   var canvas = two_shapes()
-  canvas.add(id(2, ann), [delete("box"), delete("dot")])
+  canvas.take_in(id(2, ann), [delete("box"), delete("dot")])
   expect canvas.color("box") is none and canvas.color("dot") is none
 
   canvas.withdraw(id(2, ann))
   expect canvas.color("box") == "red" and canvas.color("dot") == "red"
 
-  canvas.add(id(3, bo), [paint("box", "blue")])
+  canvas.take_in(id(3, bo), [paint("box", "blue")])
   canvas.restore(id(2, ann))
   expect canvas.color("box") == "blue" and canvas.color("dot") is none
 }
@@ -81,8 +85,8 @@ test "shapes are named in order" { expect two_shapes().names() == ["box", "dot"]
 
 test "a shape that has outlived two creations shows the one that was worked on" {
   var canvas = two_shapes()
-  canvas.add(id(2, bo), [Change { shape: "box", value: :color("teal"), origin: :initial }])
-  canvas.add(id(3, bo), [
+  canvas.take_in(id(2, bo), [Change { shape: "box", value: :color("teal"), origin: :initial }])
+  canvas.take_in(id(3, bo), [
     Change { shape: "box", value: :group("pair"), origin: :edit_of(id(2, bo)) },
   ])
   canvas.withdraw(id(2, bo))
@@ -94,16 +98,16 @@ test "a shape that has outlived two creations shows the one that was worked on" 
 
 test "deleting a shape, adding its name again and undoing both leaves it as it was" {
   var canvas = two_shapes()
-  canvas.add(id(2, bo), [change("box", :group("pair"))])
+  canvas.take_in(id(2, bo), [change("box", :group("pair"))])
   canvas.withdraw(id(1, ann))
-  canvas.add(id(3, bo), [delete("box")])
-  canvas.add(id(4, bo), [Change { shape: "box", value: :color("teal"), origin: :initial }])
+  canvas.take_in(id(3, bo), [delete("box")])
+  canvas.take_in(id(4, bo), [Change { shape: "box", value: :color("teal"), origin: :initial }])
   canvas.withdraw(id(4, bo))
   canvas.withdraw(id(3, bo))
   expect canvas.color("box") == "red"
 
   // Nor does more work on the shape bring the undone color back.
   expect canvas.creation("box") == id(1, ann)
-  canvas.add(id(5, bo), [change("box", :group(none))])
+  canvas.take_in(id(5, bo), [change("box", :group(none))])
   expect canvas.color("box") == "red"
 }

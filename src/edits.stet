@@ -12,7 +12,7 @@ pub type Edit = add(shape: Text, at: Point, color: Text) | change(List<Target>, 
 pub type Refusal = name_in_use(Text) | no_such_shape(Text) | no_such_group(Text) | too_far(Text)
 
 // An edit that can't be made to all of its targets is refused as a whole.
-pub fn changes_for(request: Edit, canvas: Canvas) -> List<Change> {
+pub fn changes_for(request: Edit, canvas: Canvas) -> Frozen<List<Change>> {
   proved require canvas.is_complete()
   claim if succeeds { canvas.allows(result) }
 
@@ -35,7 +35,7 @@ pub fn changes_for(request: Edit, canvas: Canvas) -> List<Change> {
 
   claim succeeds == is_possible(request, canvas)
 
-  match request {
+  changes = match request {
     :add(shape, at, color) => {
       if canvas.is_on_board(shape) { fail Refusal.name_in_use(shape) }
       values: List<Value> = [:position(at), :color(color), :group(none)]
@@ -46,6 +46,8 @@ pub fn changes_for(request: Edit, canvas: Canvas) -> List<Change> {
       Change { shape, value: new_value(shape, operation, canvas), origin: :edit_of(creation) }
     })
   }
+
+  Frozen.of(changes)
 }
 
 spec fn asks_for(request: Edit, change: Change, canvas: Canvas) -> Bool {

@@ -17,7 +17,7 @@ fn three_shapes() -> Replica {
 
 test "moving a group moves each member once, from where it is" {
   request = Edit.change([:group("pair"), :shape("dot")], :move_by(point(10, -1)))
-  expect changes_for(request, three_shapes().canvas) == [
+  expect changes_for(request, three_shapes().canvas).value == [
     Change { shape: "box", value: :position(point(10, -1)), origin: edit_of(1) },
     Change { shape: "dot", value: :position(point(11, -1)), origin: edit_of(2) },
   ]
@@ -26,7 +26,7 @@ test "moving a group moves each member once, from where it is" {
 test "a group leaves out shapes that were deleted or ungrouped" {
   var ann = three_shapes()
   ann.perform(:change([:shape("box")], each(Operation.delete, Operation.ungroup)))
-  expect changes_for(:change([:group("pair")], :color("blue")), ann.canvas)
+  expect changes_for(:change([:group("pair")], :color("blue")), ann.canvas).value
     == [Change { shape: "dot", value: :color("blue"), origin: edit_of(2) }]
 }
 

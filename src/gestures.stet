@@ -33,7 +33,7 @@ pub data Change { shape: Text, value: Value, origin: Origin }
 
 // `words` is what the author asked for, such as "move @pair by 1 1", which the changes don't tell.
 // One undo may withdraw several gestures, a step for each. `joins_last` marks all but the first.
-pub type Step = made(changes: List<Change>, words: Text) | undone(joins_last: Bool) | redone
+pub type Step = made(changes: Frozen<List<Change>>, words: Text) | undone(joins_last: Bool) | redone
 
 // An action has no author apart from its gesture's, so it can't undo another person's gesture.
 pub data Action { gesture: GestureId, step: Step }

@@ -1,10 +1,10 @@
 // A history is every action that anyone has taken, on any node. No node knows it, so it's only
 // there for proofs, which compare each journal with it.
-import ./canvas { looks_the_same, same_gestures_look_the_same, write_of }
+import ./canvas { looks_the_same, same_gestures_look_the_same }
 import ./gestures { GestureId, Property, creates, sets_each_property_once }
 import ./journal { Event, Journal }
+import ./ledger { Write, write_of }
 import ./node { Node }
-import ./register { Write }
 import ./replay { order_does_not_matter, replay_holds_its_writes }
 import ./replica { writes }
 

@@ -81,7 +81,7 @@ pub fn Node.progress(self) -> Progress { @journal.progress() }
 // Each of the owner's actions is in the journal before anyone can hear of it. Otherwise a node that
 // crashed could give the same index to two different actions. These return the journal's event,
 // which is shared and needs no copy.
-pub fn Node.make(edit self, take changes: List<Change>, take words: Text) -> Frozen<Event> {
+pub fn Node.make(edit self, take changes: Frozen<List<Change>>, take words: Text) -> Frozen<Event> {
   claim result.action.step == :made(old changes, old words) and @has_taken(old self, result)
   claim result.action.gesture.time > (old @replica).clock
 

@@ -1,6 +1,6 @@
 fn Node.paint(edit self, color: Str) {
   changes = ["box", "dot"].map(shape => Change { shape, value: :color(color), origin: :initial })
-  _ = @make(changes, "color box dot {color}")
+  _ = @make(Frozen.of(changes), "color box dot {color}")
 }
 
 // Returns the color of both shapes, which are always painted together.

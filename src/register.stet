@@ -1,61 +1,62 @@
-// One property of one shape. It keeps every value that it was ever given, since withdrawing a
-// gesture uncovers whatever lies beneath.
-import ./gestures { GestureId, Origin, Value }
+// The gestures that have set one property of one shape. It keeps them all in order, since
+// withdrawing one uncovers whatever lies beneath.
+import ./gestures { GestureId }
 
-pub data Write { by: GestureId, value: Value, origin: Origin }
+// A gesture, and the position of one of its changes.
+pub data Source { by: GestureId, at: Size }
 
-pub fn Write.is_initial(self) -> Bool { @origin == :initial }
-
-// Returns the gesture that created the shape that this write was made to.
-pub fn Write.creation(self) -> GestureId {
-  if @origin is :edit_of(creation) { creation } else { @by }
-}
-
-pub type Register { pub readonly writes: List<Write> = [] }
-  // The writes are in the order of their gestures, whatever order they arrived in.
-  claim every j in 0..@writes.size {
-    every i in 0..j { @writes[i].by <= @writes[j].by }
+pub type Register { sources: List<Source> = [] }
+  // They're in the order of their gestures, whatever order they arrived in.
+  claim every j in 0..@sources.size {
+    every i in 0..j { @sources[i].by < @sources[j].by }
   }
 
 pub fn Register.new() -> Register { Register {} }
 
-pub fn Register.add(edit self, take write: Write) {
-  claim every each: Write {
-    @writes.has(each) == (each == old write or (old @writes).has(each))
+// Returns the position of the gesture's change to this property, if the gesture is here.
+pub spec fn Register.position(self, id: GestureId) -> Size? {
+  @sources.first_where(source => source.by == id)?.at
+}
+
+// Returns false if the gesture was here already.
+pub fn Register.add(edit self, source: Source) -> Bool {
+  claim result == ((old self).position(source.by) is none)
+  claim every id: GestureId {
+    @position(id) == if result and id == source.by { source.at } else { (old self).position(id) }
   }
 
-  // Most writes arrive in order, and need no search.
-  if @writes.last() is some(last) and last.by > write.by {
-    at = @writes.partition_point(each => each.by <= write.by)
-    @writes.insert(at, write)
+  // Most gestures arrive in order, and need no search.
+  if @sources.last() is some(last) and last.by >= source.by {
+    at = @sources.partition_point(each => each.by < source.by)
+    if @sources[at].by == source.by { return false }
+    @sources.insert(at, source)
   } else {
-    @writes.push(write)
+    @sources.push(source)
   }
+
+  true
 }
 
-// Returns the latest write whose gesture hasn't been withdrawn.
-pub fn Register.standing(self, withdrawn: Set<GestureId>) -> Write? {
-  claim if result is some(winner) { @writes.has(winner) and not withdrawn.has(winner.by) }
-  claim every write in @writes {
-    withdrawn.has(write.by) or (result is some(winner) and write.by <= winner.by)
+pub fn Register.remove(edit self, id: GestureId) {
+  claim every other: GestureId {
+    @position(other) == if other == id { none } else { (old self).position(other) }
   }
 
-  @writes.last_where(write => not withdrawn.has(write.by))
+  at = @sources.partition_point(each => each.by < id)
+  if @sources.get(at)?.by == id { @sources.remove(at) }
 }
 
-pub fn outlasts(write: Write, deletion: Write?) -> Bool {
-  if deletion is some(deleted) { write.by > deleted.by } else { true }
-}
-
-// Returns the value that this gesture created the shape with, even if it's withdrawn.
-pub fn Register.initial(self, creation: GestureId) -> Write? {
-  claim if result is some(found) {
-    @writes.has(found) and found.is_initial() and found.by == creation
+// Returns the latest that hasn't been withdrawn.
+pub fn Register.standing(self, withdrawn: Set<GestureId>) -> Source? {
+  claim if result is some(winner) {
+    @position(winner.by) == winner.at and not withdrawn.has(winner.by)
   }
 
-  claim every write in @writes {
-    if write.is_initial() and write.by == creation { result is not none }
+  claim every id: GestureId {
+    if @position(id) is not none and not withdrawn.has(id) {
+      result is some(winner) and id <= winner.by
+    }
   }
 
-  @writes.last_where(write => write.is_initial() and write.by == creation)
+  @sources.last_where(source => not withdrawn.has(source.by))
 }

@@ -3,7 +3,7 @@
 import ./canvas { Canvas, has_same_gestures }
 import ./gestures { GestureId, Person, Property }
 import ./journal { Event, Journal }
-import ./register { Write }
+import ./ledger { Write }
 import ./replica { Replica, writes }
 
 // The replica is what comes of applying these events to an empty one.

@@ -1,9 +1,7 @@
 // One person's copy of the whiteboard, with their private undo and redo history.
-import ./canvas {
-  Canvas, keeps_later_work, looks_the_same, makes, same_state_looks_the_same, write_of,
-}
+import ./canvas { Canvas, keeps_later_work, looks_the_same, same_state_looks_the_same }
 import ./gestures { Action, Change, GestureId, Person, Property }
-import ./register { Write }
+import ./ledger { Write, makes, write_of }
 
 // One of the owner's gestures, by its number. Those that one undo withdrew have the same `batch`,
 // and those of a later undo a greater one.
@@ -99,7 +97,7 @@ pub spec fn does_just(action: Action, before: Canvas, after: Canvas) -> Bool {
 pub fn Replica.new(owner: Person) -> Replica { Replica { owner } }
 
 // Makes a gesture, and returns the action to tell the others.
-pub fn Replica.make(edit self, take changes: List<Change>, take words: Text) -> Action {
+pub fn Replica.make(edit self, take changes: Frozen<List<Change>>, take words: Text) -> Action {
   claim result.gesture.author == @owner and result.gesture.time > old @clock
   claim @undo_stack == old @undo_stack + [result.gesture] and @redo_stack.is_empty()
   claim @made == old @made + [result.gesture]

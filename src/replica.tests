@@ -1,5 +1,6 @@
 fn Replica.paint(edit self, color: Str) -> Action {
-  @make([Change { shape: "box", value: :color(color), origin: :initial }], "color box {color}")
+  change = Change { shape: "box", value: :color(color), origin: :initial }
+  @make(Frozen.of([change]), "color box {color}")
 }
 
 fn Replica.color(self) -> Text? {

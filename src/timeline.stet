@@ -1,8 +1,9 @@
 // Lists the gestures that a person has made, and says how much of each their board shows. It's all
 // worked out when it's asked for, from the journal and the canvas, so it can't go stale.
-import ./canvas { Canvas, write_of }
+import ./canvas { Canvas }
 import ./gestures { Change, GestureId, Property }
 import ./journal { Event }
+import ./ledger { write_of }
 import ./node { Node }
 
 pub data Entry { gesture: GestureId, words: Text, is_undone: Bool, changes: Size, effect: Effect }
