@@ -1,39 +1,39 @@
 // The gestures that have set one property of one shape. It keeps them all in order, since
 // withdrawing one uncovers whatever lies beneath.
+import sorted { SortedMap }
 import ./gestures { GestureId }
 
 // A gesture, and the position of one of its changes.
 pub data Source { by: GestureId, at: Size }
 
-pub type Register { sources: List<Source> = [] }
-  // They're in the order of their gestures, whatever order they arrived in.
-  claim every j in 0..@sources.size {
-    every i in 0..j { @sources[i].by < @sources[j].by }
+// Most registers only ever have one gesture, which needs no memory beyond `latest`.
+pub type Register { latest: Source? = none, earlier: SortedMap<GestureId, Size> = SortedMap() }
+  claim @earlier.is_valid()
+  claim every id: GestureId {
+    if @earlier.has(id) { @latest is some(last) and id < last.by }
   }
 
 pub fn Register.new() -> Register { Register {} }
 
 // Returns the position of the gesture's change to this property, if the gesture is here.
 pub spec fn Register.position(self, id: GestureId) -> Size? {
-  @sources.first_where(source => source.by == id)?.at
+  if @latest is some(last) and last.by == id { last.at } else { @earlier.get(id) }
 }
 
 // Returns false if the gesture was here already.
 pub fn Register.add(edit self, source: Source) -> Bool {
   claim result == ((old self).position(source.by) is none)
   claim every id: GestureId {
-    @position(id) == if result and id == source.by { source.at } else { (old self).position(id) }
+    @position(id) == if id == source.by { source.at } else { (old self).position(id) }
   }
 
-  // Most gestures arrive in order, and need no search.
-  if @sources.last() is some(last) and last.by >= source.by {
-    at = @sources.partition_point(each => each.by < source.by)
-    if @sources[at].by == source.by { return false }
-    @sources.insert(at, source)
-  } else {
-    @sources.push(source)
+  if @latest is some(last) and source.by < last.by {
+    return @earlier.put(source.by, source.at) is none
   }
 
+  last = replace(edit @latest, source) else return true
+  if last.by == source.by { return false }
+  _ = @earlier.put(last.by, last.at)
   true
 }
 
@@ -42,8 +42,11 @@ pub fn Register.remove(edit self, id: GestureId) {
     @position(other) == if other == id { none } else { (old self).position(other) }
   }
 
-  at = @sources.partition_point(each => each.by < id)
-  if @sources.get(at)?.by == id { @sources.remove(at) }
+  if @latest?.by == id {
+    @latest = @earlier.pop_last().map(entry => Source { by: entry.key, at: entry.value })
+  } else {
+    _ = @earlier.remove(id)
+  }
 }
 
 // Returns the latest that hasn't been withdrawn.
@@ -58,5 +61,11 @@ pub fn Register.standing(self, withdrawn: Set<GestureId>) -> Source? {
     }
   }
 
-  @sources.last_where(source => not withdrawn.has(source.by))
+  last = try @latest
+  if not withdrawn.has(last.by) { return last }
+  for entry in @earlier.iter().descending() {
+    if not withdrawn.has(entry.key) { return Source { by: entry.key, at: entry.value } }
+  }
+
+  none
 }
