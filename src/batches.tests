@@ -1,4 +1,3 @@
-import ./edits { changes_for }
 import ./gestures { Point }
 import ./node { Node }
 
@@ -10,8 +9,7 @@ fn running(cluster: Cluster, person: Person) -> read Node {
 fn five_shapes() -> Cluster {
   var cluster = Cluster(2)
   for number in 1..=5 {
-    canvas = running(cluster, 0).replica.canvas
-    changes = changes_for(:add("s{number}", Point { x: 0, y: 0 }, "red"), canvas)
+    changes = cluster.changes_for(0, :add("s{number}", Point { x: 0, y: 0 }, "red"))
     _ = cluster.act(0, :made(changes, "add s{number} at 0 0 red"))
   }
 

@@ -1,11 +1,11 @@
-import ./edits { Edit, changes_for }
+import ./edits { Edit }
 import ./gestures { Point }
 
 const people: List<Text> = ["ann", "bo"]
 
 fn Cluster.perform(edit self, person: Size, request: Edit) {
-  node = @node(person) else panic("the node is down")
-  _ = @act(person, :made(changes_for(request, node.replica.canvas), ""))
+  changes = @changes_for(person, request)
+  _ = @act(person, :made(changes, ""))
   @settle()
 }
 

@@ -505,6 +505,18 @@ pub fn Canvas.names(self) -> List<Text> {
   @ledger.names()
 }
 
+// How many properties have ever been set, over all the shapes.
+pub fn Canvas.size(self) -> Size { @ledger.size() }
+
+// Returns no changes for a gesture that hasn't arrived.
+pub fn Canvas.changes_of(self, id: GestureId) -> [Change] {
+  (@ledger.gestures.get(id) else return []).value
+}
+
+pub spec fn Canvas.touches(self, id: GestureId, shape: Text) -> Bool {
+  any change in @changes_of(id) { change.shape == shape }
+}
+
 // The creation that each write was made to is here, with all of its properties.
 pub spec fn Canvas.is_complete(self) -> Bool {
   every shape: Text, property: Property, write: Write {

@@ -1,6 +1,7 @@
 // Runs one node for each person on the simulated network, and crashes and restarts them.
 import ./canvas { looks_the_same }
-import ./gestures { Person, Step }
+import ./edits { Edit }
+import ./gestures { Change, Person, Step }
 import ./history {
   allowed_follows_creations, is_sound, is_view_of, progress_decides_board, shapes_are_complete,
 }
@@ -66,6 +67,20 @@ pub fn Cluster.node(self, person: Person) -> read Node? {
 
 pub spec fn Cluster.replica(self, person: Person) -> Replica? {
   if @machines.get(person) is some(:up(node)) { node.replica } else { none }
+}
+
+// Returns the changes that the person's edit would make, or fails with the reason that it's
+// refused.
+pub fn Cluster.changes_for(edit self, person: Person, request: Edit) -> Frozen<List<Change>> {
+  proved require @replica(person) is not none  // This rules out the panic.
+  claim keeps_journals(old @machines, @machines)
+  claim if succeeds {
+    @replica(person) is some(replica) and replica.canvas.allows(result)
+  }
+
+  :up(node) = edit @machines[person] else panic("the node is running")
+  proof shapes_are_complete(@history, node)
+  node.changes_for(request)
 }
 
 // Makes, undoes or redoes a gesture. An undo or a redo may give the `number` of the person's

@@ -2,6 +2,7 @@
 // changes name each shape and its new value, so they mean the same on every node.
 import ./canvas { Canvas }
 import ./gestures { Change, Point, Value, creates }
+import ./groups { Groups }
 
 pub type Target = shape(Text) | group(Text)
 
@@ -11,9 +12,14 @@ pub type Edit = add(shape: Text, at: Point, color: Text) | change(List<Target>, 
 
 pub type Refusal = name_in_use(Text) | no_such_shape(Text) | no_such_group(Text) | too_far(Text)
 
+pub fn Edit.names_a_group(self) -> Bool {
+  self is :change(targets, _) and targets.any(target => target is :group(_))
+}
+
 // An edit that can't be made to all of its targets is refused as a whole.
-pub fn changes_for(request: Edit, canvas: Canvas) -> Frozen<List<Change>> {
+pub fn changes_for(request: Edit, canvas: Canvas, groups: Groups) -> Frozen<List<Change>> {
   proved require canvas.is_complete()
+  proved require if request.names_a_group() { groups.is_true_to(canvas) }
   claim if succeeds { canvas.allows(result) }
 
   claim if succeeds and request is :add(shape, _, _) {
@@ -41,7 +47,7 @@ pub fn changes_for(request: Edit, canvas: Canvas) -> Frozen<List<Change>> {
       values: List<Value> = [:position(at), :color(color), :group(none)]
       values.map(value => Change { shape, value, origin: :initial })
     }
-    :change(targets, operation) => selection(targets, canvas).map(shape => {
+    :change(targets, operation) => selection(targets, canvas, groups).map(shape => {
       creation = canvas.creation(shape) else panic("a selected shape is on the board")
       Change { shape, value: new_value(shape, operation, canvas), origin: :edit_of(creation) }
     })
@@ -89,17 +95,16 @@ spec fn stays_in_range(shape: Text, operation: Operation, canvas: Canvas) -> Boo
   }
 }
 
-// `names` lists the shapes that have ever had a position, which every created shape has.
 spec fn covers(target: Target, shape: Text, canvas: Canvas) -> Bool {
   canvas.is_on_board(shape) and match target {
     :shape(name) => name == shape
-    :group(name) =>
-      canvas.names().has(shape) and canvas.visible(shape, :group)?.value == :group(name)
+    :group(name) => canvas.visible(shape, :group)?.value == :group(name)
   }
 }
 
 // A shape is selected once, however many of the targets cover it.
-fn selection(targets: [Target], canvas: Canvas) -> Set<Text> {
+fn selection(targets: [Target], canvas: Canvas, groups: Groups) -> Set<Text> {
+  proved require every target in targets { target is :shape(_) or groups.is_true_to(canvas) }
   claim if succeeds {
     every shape: Text {
       result.has(shape) == any target in targets { covers(target, shape, canvas) }
@@ -116,8 +121,7 @@ fn selection(targets: [Target], canvas: Canvas) -> Set<Text> {
         shapes.add(name)
       }
       :group(name) => {
-        members =
-          canvas.names().filter(shape => canvas.visible(shape, :group)?.value == :group(name))
+        members = groups.members(name)
         if members.is_empty() { fail Refusal.no_such_group(name) }
         shapes.extend(members)
       }

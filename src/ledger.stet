@@ -113,6 +113,9 @@ pub fn Ledger.initial(self, shape: Text, property: Property, creation: GestureId
   write_of(creation, change)
 }
 
+// How many properties have ever been set, over all the shapes.
+pub fn Ledger.size(self) -> Size { @registers.size }
+
 // Returns the name of every shape that has ever been created, in order.
 pub fn Ledger.names(self) -> List<Text> {
   claim every shape: Text, write: Write {

@@ -1,7 +1,9 @@
 // The rules by which a node keeps its replica in step with the others. A node sends each of its
 // owner's actions once, and repairs losses by gossip: now and then it tells its peers how much it
 // has, and they send what it lacks, whoever the author was.
+import ./edits { Edit }
 import ./gestures { Change, Person }
+import ./groups { Groups }
 import ./journal { Event, Journal, Progress }
 import ./replay { comes_from }
 import ./replica { Replica }
@@ -20,6 +22,7 @@ const batch_size = 64
 pub type Node {
   pub readonly replica: Replica,
   pub readonly journal: Journal,
+  groups: Groups = Groups(),
   // Events that arrived ahead of something that they depend on, by author and index.
   early: Map<(Person, Size), Frozen<Event>> = Map(),
   outbox: List<Envelope> = [],
@@ -29,6 +32,7 @@ pub type Node {
   claim every event in @journal.events { event.action.gesture.time <= @replica.clock }
   // The board and the history are just what the journal gives, so a crash can't lose any of them.
   claim comes_from(@replica, @journal.events)
+  claim @groups.follows(@replica.canvas, @journal.events)
 
 // Whether the event is waiting here, to be applied or to be sent.
 pub spec fn Node.has_waiting(self, event: Frozen<Event>) -> Bool {
@@ -77,6 +81,16 @@ pub fn Node.recover(owner: Person, take journal: Journal) -> Node {
 pub fn Node.into_journal(take self) -> Journal { @journal }
 
 pub fn Node.progress(self) -> Progress { @journal.progress() }
+
+// Returns the changes that this edit would make, or fails with the reason that it's refused.
+pub fn Node.changes_for(edit self, request: Edit) -> Frozen<List<Change>> {
+  proved require @replica.canvas.is_complete()
+  claim identical(self, Node { ..old self, groups: @groups })
+  claim if succeeds { @replica.canvas.allows(result) }
+
+  if request.names_a_group() { @groups.catch_up(@replica.canvas, @journal.events) }
+  edits.changes_for(request, @replica.canvas, @groups)
+}
 
 // Each of the owner's actions is in the journal before anyone can hear of it. Otherwise a node that
 // crashed could give the same index to two different actions. These return the journal's event,

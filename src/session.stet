@@ -86,7 +86,7 @@ fn act(edit cluster: Cluster, person: Person, request: Request) -> Outcome {
   node = cluster.node(person) else return :refused(:is_down)
   match request {
     :gesture(wanted, words) => {
-      changes = edits.changes_for(wanted, node.replica.canvas) catch refusal {
+      changes = cluster.changes_for(person, wanted) catch refusal {
         return :refused(:edit_refused(refusal))
       }
 

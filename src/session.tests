@@ -189,7 +189,8 @@ fn expect_undo_reverses_gestures(cluster: Cluster, people: [Text], edit rng: Rng
   before = boards.show(node.replica.canvas, people)
   for _ in 0..6 {
     :gesture(wanted, words) = rough_request(edit rng) else continue
-    _ = node.make(edits.changes_for(wanted, node.replica.canvas) catch _ { continue }, words)
+    changes = node.changes_for(wanted) catch _ { continue }
+    _ = node.make(changes, words)
     made += 1
   }
 
@@ -295,6 +296,29 @@ test "undos with counts match the model, and do no harm" (seed: Int, weather: We
   for name in copy trial.people { trial.follow_line("restart {name}") }
   for line in ["heal", "settle"] { trial.follow_line(line) }
   trial.expect_everyone_has_everything()
+}
+
+// Returns the shapes that a gesture on the group would change.
+fn meant_by(edit cluster: Cluster, person: Person, group: Text) -> List<Text> {
+  changes = cluster.changes_for(person, :change([:group(group)], :ungroup)) catch _ { return [] }
+  changes.map(change => change.shape)
+}
+
+// This reads the printed board, and doesn't ask the model.
+test "a group means just the shapes that the board shows in it" (seed: Int, weather: Weather) {
+  people: List<Text> = ["ann", "bo", "cy"]
+  var cluster = Cluster(3), rng = random.stream(seed, 1)
+  for line in ["seed {seed}", "network {weather.conditions}"] {
+    _ = play(edit cluster, line, people)
+  }
+
+  for _ in 0..300 {
+    _ = play(edit cluster, rough_line(edit rng, people), people)
+    (person, group) = (rng.below(3), ["pair", "solo"][rng.below(2)])
+    board = boards.show((cluster.node(person) else continue).replica.canvas, people)
+    rows = board.lines().filter(line => line.contains(" @{group} ("))
+    expect meant_by(edit cluster, person, group) == rows.map(row => "{row.words().list()[0]}")
+  }
 }
 
 // Makes some gestures, and undoes them all before anyone else can see them.

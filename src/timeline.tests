@@ -1,4 +1,3 @@
-import ./edits { changes_for }
 import ./script
 
 // Carries out these lines on a node that works alone.
@@ -8,7 +7,7 @@ fn alone(lines: [Str]) -> Node {
     :act(_, request) =
       script.parse_command("ann: {line}".words().list(), ["ann"]) else panic("it's a request")
     match request {
-      :gesture(wanted, words) => _ = node.make(changes_for(wanted, node.replica.canvas), words)
+      :gesture(wanted, words) => _ = node.make(node.changes_for(wanted), words)
       :undo_latest(1) => expect node.undo() is not none
       :redo_latest => expect node.redo() is not none
       :undo(name) => expect node.undo(name.number) is not none
