@@ -1,3 +1,4 @@
+import random
 import ./gestures { Change, Point, Value }
 import ./network { Conditions }
 
@@ -85,4 +86,41 @@ test "skipping quiet ticks changes nothing" (seed: Int, delay: ShortDelay, waits
     expect skipping.machines == stepping.machines and skipping.network.now == stepping.network.now
     expect skipping.network.traffic == stepping.network.traffic
   }
+}
+
+// Lets one round of gossip pass, and returns how many messages were sent in it.
+fn Cluster.gossip_once(edit self) -> Int {
+  before = @network.traffic.sent
+  @wait(2 * @network.conditions.delay)
+  @network.traffic.sent - before
+}
+
+// Messages that are waiting or on their way are what fills memory.
+test "what a node sends in a round doesn't grow with how many people are behind" {
+  set_time_limit(120s)
+  var rng = random.new(each(0..8))
+  (people, actions) = (Size(80 + rng.below(40)), 600)
+  var cluster = Cluster(people)
+  cluster.set_conditions(Conditions {
+    loss: 30 * rng.below(2),
+    repeat: 20 * rng.below(2),
+    delay: 1 + rng.below(3),
+  })
+
+  // Some fall behind across a split, some while they're down, and all while messages travel.
+  cluster.wait(rng.below(3))
+  cluster.split(List.filled_by(rng.below(people), _ => rng.below(people)))
+  for _ in 0..actions { cluster.paint(rng.below(people), "red") }
+  for _ in 0..rng.below(people) { cluster.crash(rng.below(people)) }
+  for round in 0..6 {
+    if round == 2 { cluster.heal() }
+    if round == 3 {
+      for person in 0..people { cluster.restart(person) }
+    }
+
+    expect cluster.gossip_once() <= people * 10 * actions
+  }
+
+  cluster.settle()
+  expect cluster.machines.all(machine => machine is :up(node) and node.progress().sum() == actions)
 }
