@@ -7,8 +7,11 @@ import ./history {
 }
 import ./journal { Event, Journal }
 import ./network { Conditions, Network }
-import ./node { Message, Node }
+import ./node { Answering, Message, Node }
 import ./replica { Replica }
+
+// More people than this are a crowd, whose nodes ration their answers to gossip.
+const small_meeting = 8
 
 pub type Machine = up(Node) | down(Journal)
 
@@ -22,6 +25,7 @@ pub spec fn Machine.journal(self) -> Journal {
 pub type Cluster {
   pub readonly machines: List<Machine>,
   pub readonly network: Network,
+  pub answering: Answering,
   history: ProofOnly<List<Frozen<Event>>> = proof_only([]),
 }
   // Every event, wherever it is, really happened, and is safe in its author's journal.
@@ -53,6 +57,7 @@ pub fn Cluster.new(people: Size) -> Cluster {
   Cluster {
     machines: List.filled_by(people, person => :up(Node.start(person, people))),
     network: Network(people),
+    answering: if people <= small_meeting { :in_full } else { :rationed },
   }
 }
 
@@ -193,7 +198,9 @@ pub fn Cluster.tick(edit self) {
   for envelope in @network.tick() {
     invariant are_true_to(@machines, @history) and only_adds_events(old @machines, @machines)
 
-    if edit @machines[envelope.to] is :up(node) { node.receive(envelope.from, envelope.message) }
+    if edit @machines[envelope.to] is :up(node) {
+      node.receive(envelope.from, envelope.message, @answering)
+    }
   }
 }
 

@@ -19,6 +19,10 @@ const colors: List<Text> = ["red", "orange", "green", "teal", "blue", "purple"]
 pub fn script_text(seed: Int, headcount: Headcount, steps: Size) -> Text {
   people = List.filled_by(headcount, index => person_name(index))
   var draft = Draft { people, cluster: Cluster(headcount), text: "people {people.join(" ")}\n" }
+
+  // Rationing would change what has arrived, and so which script a seed gives.
+  draft.cluster.answering = :in_full
+
   var rng = random.stream(seed, 1), added = 0
   _ = draft.try_line("seed {seed}")
   _ = draft.try_line("network loss 25 repeat 10 delay 4")

@@ -17,3 +17,8 @@ test "the seed decides the script" {
   expect script_text(1, 3, 20) == script_text(1, 3, 20)
   expect script_text(1, 3, 20).lines()[2..] != script_text(2, 3, 20).lines()[2..]
 }
+
+test "a crowd's script runs with no refusals too" {
+  output = session.run(script.parse(script_text(each(1, 2), 30, 200)))
+  expect not output.contains("refused") and output.contains("The boards agree.")
+}

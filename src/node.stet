@@ -19,6 +19,15 @@ pub data Envelope { from: Person, to: Person, message: Message }
 // The most events by one author that are sent in answer to a summary. The next summary gets more.
 const batch_size = 64
 
+// In a crowd, everyone would send the same events to all who are behind. So once a node has sent
+// this many in a round of gossip, it answers only the peer whose turn it is.
+const ration = 1024
+
+// A prime, so that every peer gets a turn, and a large one, so that news spreads far each round.
+const turn_stride = 1_000_003
+
+pub type Answering = in_full | rationed
+
 pub type Node {
   pub readonly replica: Replica,
   pub readonly journal: Journal,
@@ -26,6 +35,8 @@ pub type Node {
   // Events that arrived ahead of something that they depend on, by author and index.
   early: Map<(Person, Size), Frozen<Event>> = Map(),
   outbox: List<Envelope> = [],
+  rounds: Size = 0,    // How often this node has gossiped since it started.
+  answered: Size = 0,  // How many events it has sent in answers since it last did.
 }
   claim @replica.owner < @journal.people()
   claim every key, event in @early { key.0 == event.author() }
@@ -136,10 +147,12 @@ pub fn Node.redo(edit self, number: Int? = none) -> Frozen<Event>? {
 pub fn Node.gossip(edit self) {
   claim @invents_nothing(old self, none)
 
+  @rounds += 1
+  @answered = 0
   @broadcast(:summary(Frozen.of(@progress())))
 }
 
-pub fn Node.receive(edit self, from: Person, message: Message) {
+pub fn Node.receive(edit self, from: Person, message: Message, answering: Answering = :in_full) {
   claim @invents_nothing(old self, message)
 
   match message {
@@ -147,11 +160,20 @@ pub fn Node.receive(edit self, from: Person, message: Message) {
       @early[(event.author(), event.index())] = event
       while @take_ready() is some(ready) { @accept(ready) }
     }
-    :summary(theirs) => for author, events in @journal.by_author {
-      if theirs[author] >= events.size { continue }
-      for event in events[theirs[author]..].first_items(batch_size) {
-        @outbox.push(Envelope { from: @replica.owner, to: from, message: :event(event) })
-      }
+    :summary(theirs) => if answering is :in_full or @answered < ration or from == @whose_turn() {
+      @answer(from, theirs)
+    }
+  }
+}
+
+fn Node.whose_turn(self) -> Person { (@replica.owner + @rounds * turn_stride) % @journal.people() }
+
+fn Node.answer(edit self, peer: Person, theirs: [Size]) {
+  for author, events in @journal.by_author {
+    if theirs[author] >= events.size { continue }
+    for event in events[theirs[author]..].first_items(batch_size) {
+      @outbox.push(Envelope { from: @replica.owner, to: peer, message: :event(event) })
+      @answered += 1
     }
   }
 }

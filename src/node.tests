@@ -68,6 +68,22 @@ test "a long backlog arrives a batch at a time" {
   expect bo.color() == "gray{batch_size}"
 }
 
+test "a node that has used its ration answers one peer a round, and each in turn" {
+  var ann = Node.start(0, 40), lucky = Set<Person>()
+  for shade in 0..batch_size { ann.paint("gray{shade}") }
+  nothing = Message.summary(Frozen.of(List.filled(40, Size(0))))
+  for _ in 0..40 {
+    ann.gossip()
+    _ = ann.take_outbox()
+    for peer in 1..40 { ann.receive(peer, nothing, :rationed) }
+    answers = ann.take_outbox()
+    expect ration <= answers.size <= ration + batch_size
+    lucky.extend(answers.map(envelope => envelope.to))
+  }
+
+  expect lucky.size == 39
+}
+
 test "the journal brings back the board and both histories" {
   var ann = Node.start(0, 2), bo = Node.start(1, 2)
   bo.paint("white")

@@ -20,3 +20,7 @@ expect_agreement_within() {
 
 # It takes a million messages to tell everyone once. The last settle sends what the first left.
 { crowd 100 99; printf '%s\n' settle 'p1: undo' settle; } | expect_agreement_within 3000000
+
+# The largest of these needs about 1 GB.
+{ crowd 200 99; printf '%s\n' settle 'p1: undo' settle; } | expect_agreement_within 8000000
+{ crowd 1000 0; printf '%s\n' settle 'p1: undo' settle; } | expect_agreement_within 6000000
