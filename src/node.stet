@@ -157,8 +157,12 @@ pub fn Node.receive(edit self, from: Person, message: Message, answering: Answer
 
   match message {
     :event(event) => if event.index() >= @journal.by_author[event.author()].size {
-      @early[(event.author(), event.index())] = event
-      while @take_ready() is some(ready) { @accept(ready) }
+      if @journal.is_ready_for(event.value) {
+        @accept(event)
+        while @take_ready() is some(ready) { @accept(ready) }
+      } else {
+        @early[(event.author(), event.index())] = event
+      }
     }
     :summary(theirs) => if answering is :in_full or @answered < ration or from == @whose_turn() {
       @answer(from, theirs)
@@ -191,6 +195,8 @@ pub fn Node.take_outbox(edit self) -> List<Envelope> {
 }
 
 fn Node.take_ready(edit self) -> Frozen<Event>? {
+  if @early.is_empty() { return none }
+
   for author, events in @journal.by_author {
     next = (author, events.size)
     if @early.get(next) is some(event) and @journal.is_ready_for(event.value) {
