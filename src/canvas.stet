@@ -11,16 +11,9 @@ pub type Canvas {
   ledger: Ledger = Ledger(),
   pub readonly withdrawn: Set<GestureId> = Set(),
   lingering: Set<GestureId> = Set(),  // Those that are withdrawn, and not yet shelved.
-  // For each shape, the latest add that any edit was made on, even an edit that's withdrawn.
-  latest_edited: Map<Text, GestureId> = Map(),
 }
   claim every id in @ledger.shelved { @withdrawn.has(id) }
   claim every id in @lingering { @withdrawn.has(id) }
-  claim every shape: Text, property: Property, write: Write {
-    if @ledger.holds(shape, property, write) and write.origin is :edit_of(creation) {
-      @latest_edited.get(shape) is some(latest) and creation <= latest
-    }
-  }
 
 pub fn Canvas.new() -> Canvas { Canvas {} }
 
@@ -49,11 +42,6 @@ pub fn Canvas.add(edit self, id: GestureId, changes: Frozen<List<Change>>) {
   }
 
   @ledger.add(id, changes)
-  for change in changes {
-    :edit_of(creation) = change.origin else continue
-    edit latest = @latest_edited.get_or_insert(change.shape, creation)
-    latest = max(latest, creation)
-  }
 }
 
 pub fn Canvas.withdraw(edit self, id: GestureId) {
@@ -434,7 +422,7 @@ spec fn Canvas.is_covered(self, shape: Text, write: Write) -> Bool {
 
 // A quick test that rules out `is_covered` for most writes, without searching for the latest work.
 fn Canvas.may_be_covered(self, shape: Text, write: Write) -> Bool {
-  @latest_edited.get(shape) is some(creation) and creation > write.by
+  @ledger.latest_edited(shape) is some(creation) and creation > write.by
 }
 
 // Returns the write that the board shows for a property. That's the latest that stands, except that
@@ -505,8 +493,7 @@ pub fn Canvas.names(self) -> List<Text> {
   @ledger.names()
 }
 
-// How many properties have ever been set, over all the shapes.
-pub fn Canvas.size(self) -> Size { @ledger.size() }
+pub fn Canvas.name_count(self) -> Size { @ledger.name_count() }
 
 // Returns no changes for a gesture that hasn't arrived.
 pub fn Canvas.changes_of(self, id: GestureId) -> [Change] {

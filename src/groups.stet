@@ -45,7 +45,7 @@ pub fn Groups.catch_up(edit self, canvas: Canvas, events: [Frozen<Event>]) {
 
   // After many changes, it's quicker to look at each shape once.
   unread = events[@events_read..]
-  if unread.sum(event => canvas.changes_of(event.action.gesture).size) > canvas.size() {
+  if unread.sum(event => canvas.changes_of(event.action.gesture).size) > canvas.name_count() {
     for shape in canvas.names() { @look_at(shape, canvas) }
   } else {
     for event in unread {

@@ -30,10 +30,17 @@ pub spec fn makes(
   }
 }
 
+// What's kept for each name, to search by.
+type Shape {
+  registers: [Register; 4] = [Register(), Register(), Register(), Register()],  // By property.
+  // The latest add that any edit was made on, even an edit that's withdrawn.
+  latest_edited: GestureId? = none,
+}
+
 pub type Ledger {
   pub readonly gestures: Map<GestureId, Frozen<List<Change>>> = Map(),
   pub readonly shelved: Set<GestureId> = Set(),
-  registers: Map<(Text, Property), Register> = Map(),
+  shapes: Map<Text, Shape> = Map(),
 }
 
 pub fn Ledger.new() -> Ledger { Ledger {} }
@@ -52,15 +59,20 @@ pub fn Ledger.add(edit self, id: GestureId, changes: Frozen<List<Change>>) {
   claim identical(@shelved, old @shelved)
 
   if @gestures.put(id, changes) is not none { panic("a gesture arrives once") }
-  enter(edit @registers, id, changes)
+  enter(edit @shapes, id, changes)
 }
 
-fn enter(edit registers: Map<(Text, Property), Register>, id: GestureId, changes: [Change]) {
+fn enter(edit shapes: Map<Text, Shape>, id: GestureId, changes: [Change]) {
   claim sets_each_property_once(changes)
 
   for at, change in changes {
-    edit register = registers.get_or_insert((change.shape, change.value.property()), Register())
-    if not register.add(Source { by: id, at }) { panic("a gesture sets each property once") }
+    edit shape = shapes.get_or_insert_by(change.shape, () => Shape {})
+    is_new = shape.registers[Int(change.value.property())].add(Source { by: id, at })
+    if not is_new { panic("a gesture sets each property once") }
+
+    if change.origin is :edit_of(creation) {
+      shape.latest_edited = max(creation, shape.latest_edited else creation)
+    }
   }
 }
 
@@ -70,7 +82,7 @@ pub fn Ledger.shelve(edit self, id: GestureId) {
 
   changes = @gestures.get(id) else return
   for change in changes {
-    @registers[(change.shape, change.value.property())].remove(id)
+    @shapes[change.shape].registers[Int(change.value.property())].remove(id)
   }
 
   @shelved.add(id)
@@ -80,7 +92,7 @@ pub fn Ledger.unshelve(edit self, id: GestureId) {
   claim identical(@gestures, old @gestures)
   claim every other in @shelved { other != id and (old @shelved).has(other) }
 
-  if @shelved.swap_remove(id) { enter(edit @registers, id, @gestures[id]) }
+  if @shelved.swap_remove(id) { enter(edit @shapes, id, @gestures[id]) }
 }
 
 // Returns the latest write to the property whose gesture hasn't been withdrawn.
@@ -96,7 +108,7 @@ pub fn Ledger.standing(self, shape: Text, property: Property, withdrawn: Set<Ges
     }
   }
 
-  source = try (try @registers.get((shape, property))).standing(withdrawn)
+  source = try (try @shapes.get(shape)).registers[Int(property)].standing(withdrawn)
   write_of(source.by, @gestures[source.by][source.at])
 }
 
@@ -113,8 +125,18 @@ pub fn Ledger.initial(self, shape: Text, property: Property, creation: GestureId
   write_of(creation, change)
 }
 
-// How many properties have ever been set, over all the shapes.
-pub fn Ledger.size(self) -> Size { @registers.size }
+// Returns the latest add that any edit of the shape was made on, even an edit that's withdrawn.
+pub fn Ledger.latest_edited(self, shape: Text) -> GestureId? {
+  claim every property: Property, write: Write {
+    if @holds(shape, property, write) and write.origin is :edit_of(creation) {
+      result is some(latest) and creation <= latest
+    }
+  }
+
+  (try @shapes.get(shape)).latest_edited
+}
+
+pub fn Ledger.name_count(self) -> Size { @shapes.size }
 
 // Returns the name of every shape that has ever been created, in order.
 pub fn Ledger.names(self) -> List<Text> {
@@ -122,5 +144,5 @@ pub fn Ledger.names(self) -> List<Text> {
     if @holds(shape, :position, write) { result.has(shape) }
   }
 
-  @registers.keys().filter(key => key.1 == :position).map(key => key.0).sorted()
+  @shapes.keys().sorted()
 }
