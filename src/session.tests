@@ -595,3 +595,15 @@ test "a delete that's redone by name spares my own later work" {
     "ann: redo ann#2",
   ]) == "box 0,0 (ann#1) blue (ann#3) - (ann#1)"
 }
+
+test "undoing my add doesn't give the shape an older add's color" {
+  expect box_after([
+    "people ann bo",
+    [
+      "bo: add box at 0 0 red\nbo: move box by 1 1\nbo: color box blue\nbo: ungroup box",
+      "ann: add dot at 0 0 tan\nann: add box at 50 50 green\nann: move box by 1 1",
+    ].join("\n"),
+    "ann: move box by 1 1\nbo: undo bo#3",
+    "ann: undo ann#2",
+  ]) == "box 52,52 (ann#4) green (ann#2, undone) - (bo#4)"
+}
