@@ -323,6 +323,17 @@ pub fn Canvas.creation(self, shape: Text) -> GestureId? {
     result is some(creation) and @was_created(shape, creation)
   }
 
+  // It's the later of the latest standing add and the one that the latest work was done on.
+  claim every add: GestureId {
+    if @has_standing_add(shape, add) { result is some(creation) and add <= creation }
+  }
+
+  claim if @is_complete() and @latest_work(shape) is some(work) {
+    result is some(creation)
+      and work.creation() <= creation
+      and (creation == work.creation() or @has_standing_add(shape, creation))
+  }
+
   // If the board still shows any value that an add gave the shape, it's that add.
   claim every property: Property {
     if @is_complete() and @visible(shape, property) is some(write) and write.is_initial() {
@@ -367,6 +378,12 @@ pub fn Canvas.creation(self, shape: Text) -> GestureId? {
   // The later of the two covers the other.
   worked_on = try work?.creation()
   max(worked_on, standing_add else worked_on)
+}
+
+spec fn Canvas.has_standing_add(self, shape: Text, add: GestureId) -> Bool {
+  any write: Write {
+    @stands(shape, :position, write) and write.is_initial() and write.by == add
+  }
 }
 
 // An add sets every property, so no shape shows the values of two.

@@ -214,7 +214,7 @@ fn Model.known(self, arrived: [Size]) -> List<Int> {
 fn Model.rank(self, at: Int) -> (Int, Int) { (@gestures[at].time, @gestures[at].author) }
 
 fn Model.board(self, arrived: [Size]) -> Board {
-  var board = Board {}, painters = Map<(Text, Text), Int>()
+  var board = Board {}, painters = Map<(Text, Text), Int>(), standing_adds = Map<Text, Int>()
   for at in @known(arrived) {
     gesture = @gestures[at]
     if not @pasts[gesture.author][arrived[gesture.author]].standing.has(at) { continue }
@@ -227,6 +227,7 @@ fn Model.board(self, arrived: [Size]) -> Board {
         board.cells[(shape, property)] = Cell { value, by: gesture.name }
         board.adds[shape] = if gesture.verb == "add" { at } else { gesture.seen[shape] }
         painters[(shape, property)] = at
+        if gesture.verb == "add" { standing_adds[shape] = at }
       }
     }
   }
@@ -243,9 +244,9 @@ fn Model.board(self, arrived: [Size]) -> Board {
     }
   }
 
-  // A shape comes from the add that still shows on it, if there is one.
-  for (shape, _), at in painters {
-    if @gestures[at].verb == "add" { board.adds[shape] = at }
+  // An edit is made on that add, or on the name's latest standing add if that's later.
+  for shape, at in standing_adds {
+    if @rank(at) > @rank(board.adds[shape]) { board.adds[shape] = at }
   }
 
   board

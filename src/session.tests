@@ -392,6 +392,49 @@ test "undoing an add that someone has worked on changes only the marks" (seed: I
   }
 }
 
+const box_requests: List<Text> = [
+  "add box at 0 0 red",
+  "add box at 50 50 green",
+  "move box by 1 1",
+  "color box blue",
+  "group box as @pair",
+  "add dot at 0 0 tan",
+  "move dot by 1 1",
+  "delete box",
+  "undo",
+]
+
+// Ann, Bo and Cy each make boxes of their own, unseen. Di then edits what comes of that, and the
+// others take everything back in any order.
+test "once a shape is edited, undoing an add that the editor had changes only the marks" (
+  seed: Int,
+) {
+  people: List<Text> = ["ann", "bo", "cy", "di"]
+  var trial = Trial(people), rng = random.stream(seed, 1)
+  for _ in 0..40 {
+    trial.follow_line("{people[rng.below(3)]}: {box_requests[rng.below(box_requests.size)]}")
+  }
+
+  trial.follow_line("settle")
+  if unmarked_box(trial.cluster, 3, people) == "no box" { return }
+  for line in ["di: {box_requests[2 + rng.below(3)]}", "settle"] { trial.follow_line(line) }
+
+  var made = List<Entry>()
+  for person in 0..3 {
+    made += timeline.entries(trial.cluster.node(person) else panic("nobody crashes"), "box")
+  }
+
+  rng.shuffle(edit made)
+  for entry in made {
+    before = unmarked_box(trial.cluster, 3, people)
+    trial.follow_line(
+      "{people[entry.gesture.author]}: undo {boards.gesture_name(entry.gesture, people)}"
+    )
+    trial.follow_line("settle")
+    if entry.words.starts_with("add") { expect unmarked_box(trial.cluster, 3, people) == before }
+  }
+}
+
 // Returns what a script prints if everyone gets everything after each of these lines.
 fn settled_output(lines: [Str]) -> Text { run(script.parse(lines.join("\nsettle\n") + "\nsettle")) }
 
