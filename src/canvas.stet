@@ -343,40 +343,11 @@ pub fn Canvas.creation(self, shape: Text) -> GestureId? {
 
   proof one_add_shows(self, shape)
 
-  // This finds the latest work as it goes, so that no property is searched twice.
-  var work: Write? = none, standing_add: GestureId? = none
-  for at, property in [Property.position, :color, :group] {
-    invariant work == match at {
-      0 => none
-      1 => @standing(shape, :position)
-      2 => later_of(@standing(shape, :position), @standing(shape, :color))
-      else => @latest_work(shape)
-    }
+  // Most shapes were never edited on any later add, and need no search for their latest work.
+  standing_add = @ledger.standing_add(shape, @withdrawn)
+  if standing_add is some(add) and not @may_be_covered(shape, add) { return add }
 
-    invariant if standing_add is some(add) {
-      any each: Property {
-        each != :deletion
-          and @standing(shape, each) is some(write)
-          and write.is_initial()
-          and write.by == add
-      }
-    }
-
-    invariant every each in [Property.position, :color, :group][..at] {
-      if @standing(shape, each) is some(write) and write.is_initial() { standing_add is not none }
-    }
-
-    write = @standing(shape, property) else continue
-    if write.is_initial() {
-      if not @may_be_covered(shape, write) { return write.by }
-      standing_add = write.by
-    }
-
-    work = later_of(work, write)
-  }
-
-  // The later of the two covers the other.
-  worked_on = try work?.creation()
+  worked_on = try @latest_work(shape)?.creation()
   max(worked_on, standing_add else worked_on)
 }
 
@@ -393,7 +364,7 @@ proof fn one_add_shows(canvas: Canvas, shape: Text) {
         and canvas.is_complete()
         and canvas.standing(shape, property) is some(add)
         and add.is_initial()
-        and not canvas.may_be_covered(shape, add)
+        and not canvas.may_be_covered(shape, add.by)
         and canvas.latest_work(shape) is some(work) {
       work.creation() <= add.by
     }
@@ -438,8 +409,8 @@ spec fn Canvas.is_covered(self, shape: Text, write: Write) -> Bool {
 }
 
 // A quick test that rules out `is_covered` for most writes, without searching for the latest work.
-fn Canvas.may_be_covered(self, shape: Text, write: Write) -> Bool {
-  @ledger.latest_edited(shape) is some(creation) and creation > write.by
+fn Canvas.may_be_covered(self, shape: Text, id: GestureId) -> Bool {
+  @ledger.latest_edited(shape) is some(creation) and creation > id
 }
 
 // Returns the write that the board shows for a property. That's the latest that stands, except that
@@ -483,7 +454,9 @@ pub fn Canvas.visible(self, shape: Text, property: Property) -> Write? {
   if property == :deletion { return none }
   (standing, deletion) = (@standing(shape, property), @standing(shape, :deletion))
 
-  if standing is some(write) and outlasts(write, deletion) and not @may_be_covered(shape, write) {
+  if standing is some(write)
+      and outlasts(write, deletion)
+      and not @may_be_covered(shape, write.by) {
     // This step and the next spare the prover a long search.
     prove if @value_as_created(shape, property) is some(created) { created.by <= write.by }
     return write

@@ -33,6 +33,7 @@ pub spec fn makes(
 // What's kept for each name, to search by.
 type Shape {
   registers: [Register; 4] = [Register(), Register(), Register(), Register()],  // By property.
+  adds: Register = Register(),  // Just the gestures that gave it its initial position.
   // The latest add that any edit was made on, even an edit that's withdrawn.
   latest_edited: GestureId? = none,
 }
@@ -72,6 +73,8 @@ fn enter(edit shapes: Map<Text, Shape>, id: GestureId, changes: [Change]) {
 
     if change.origin is :edit_of(creation) {
       shape.latest_edited = max(creation, shape.latest_edited else creation)
+    } else if change.value is :position(_) {
+      _ = shape.adds.add(Source { by: id, at })
     }
   }
 }
@@ -82,7 +85,9 @@ pub fn Ledger.shelve(edit self, id: GestureId) {
 
   changes = @gestures.get(id) else return
   for change in changes {
-    @shapes[change.shape].registers[Int(change.value.property())].remove(id)
+    edit shape = @shapes[change.shape]
+    shape.registers[Int(change.value.property())].remove(id)
+    if change.origin is :initial { shape.adds.remove(id) }
   }
 
   @shelved.add(id)
@@ -110,6 +115,24 @@ pub fn Ledger.standing(self, shape: Text, property: Property, withdrawn: Set<Ges
 
   source = try (try @shapes.get(shape)).registers[Int(property)].standing(withdrawn)
   write_of(source.by, @gestures[source.by][source.at])
+}
+
+// Returns the latest add of this name that hasn't been withdrawn.
+pub fn Ledger.standing_add(self, shape: Text, withdrawn: Set<GestureId>) -> GestureId? {
+  proved require every id in @shelved { withdrawn.has(id) }
+  claim if result is some(add) {
+    not withdrawn.has(add) and any write: Write {
+      @holds(shape, :position, write) and write.is_initial() and write.by == add
+    }
+  }
+
+  claim every write: Write {
+    if @holds(shape, :position, write) and write.is_initial() and not withdrawn.has(write.by) {
+      result is some(add) and write.by <= add
+    }
+  }
+
+  (try @shapes.get(shape)).adds.standing(withdrawn)?.by
 }
 
 // Returns the value that this gesture created the shape with, even if it's withdrawn.

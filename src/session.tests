@@ -416,7 +416,8 @@ test "once a shape is edited, undoing an add that the editor had changes only th
   }
 
   trial.follow_line("settle")
-  if unmarked_box(trial.cluster, 3, people) == "no box" { return }
+  trial.follow_line("ann: add box at 9 9 teal")  // This is refused unless the box is gone.
+  trial.follow_line("settle")
   for line in ["di: {box_requests[2 + rng.below(3)]}", "settle"] { trial.follow_line(line) }
 
   var made = List<Entry>()
