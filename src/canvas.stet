@@ -130,6 +130,8 @@ proof fn one_mark_keeps_later_work(before: Canvas, after: Canvas, id: GestureId)
 
   claim keeps_later_work(before, after, id)
 
+  ledger.has_no_ties(before.ledger)
+
   // These steps spare the prover a search of over a minute.
   prove every shape: Text, property: Property {
     if before.standing(shape, property) is some(write) and write.by > id {
@@ -222,6 +224,7 @@ pub proof fn many_marks_keep_later_work(before: Canvas, after: Canvas, ids: [Ges
   require withdraws_just(before, after, ids)
   claim keeps_work_after(before, after, ids)
 
+  ledger.has_no_ties(before.ledger)
   prove every shape: Text, property: Property {
     if before.standing(shape, property) is some(write)
         and before.is_later_on(shape, write.by, ids) {
@@ -345,10 +348,10 @@ pub fn Canvas.creation(self, shape: Text) -> GestureId? {
 
   // Most shapes were never edited on any later add, and need no search for their latest work.
   standing_add = @ledger.standing_add(shape, @withdrawn)
-  if standing_add is some(add) and not @may_be_covered(shape, add) { return add }
+  if standing_add is some(add) and not @may_be_covered(shape, add) { return add.by }
 
   worked_on = try @latest_work(shape)?.creation()
-  max(worked_on, standing_add else worked_on)
+  max(worked_on, standing_add?.by else worked_on)
 }
 
 spec fn Canvas.has_standing_add(self, shape: Text, add: GestureId) -> Bool {
@@ -364,7 +367,7 @@ proof fn one_add_shows(canvas: Canvas, shape: Text) {
         and canvas.is_complete()
         and canvas.standing(shape, property) is some(add)
         and add.is_initial()
-        and not canvas.may_be_covered(shape, add.by)
+        and not canvas.may_be_covered(shape, add)
         and canvas.latest_work(shape) is some(work) {
       work.creation() <= add.by
     }
@@ -409,8 +412,8 @@ spec fn Canvas.is_covered(self, shape: Text, write: Write) -> Bool {
 }
 
 // A quick test that rules out `is_covered` for most writes, without searching for the latest work.
-fn Canvas.may_be_covered(self, shape: Text, id: GestureId) -> Bool {
-  @ledger.latest_edited(shape) is some(creation) and creation > id
+fn Canvas.may_be_covered(self, shape: Text, write: Write) -> Bool {
+  @ledger.latest_edited(shape) is some(creation) and creation > write.by
 }
 
 // Returns the write that the board shows for a property. That's the latest that stands, except that
@@ -454,9 +457,7 @@ pub fn Canvas.visible(self, shape: Text, property: Property) -> Write? {
   if property == :deletion { return none }
   (standing, deletion) = (@standing(shape, property), @standing(shape, :deletion))
 
-  if standing is some(write)
-      and outlasts(write, deletion)
-      and not @may_be_covered(shape, write.by) {
+  if standing is some(write) and outlasts(write, deletion) and not @may_be_covered(shape, write) {
     // This step and the next spare the prover a long search.
     prove if @value_as_created(shape, property) is some(created) { created.by <= write.by }
     return write
@@ -476,8 +477,8 @@ spec fn Canvas.value_as_created(self, shape: Text, property: Property) -> Write?
 
 // Returns the name of every shape that has ever been created, in order.
 pub fn Canvas.names(self) -> List<Text> {
-  claim every shape: Text, write: Write {
-    if @holds(shape, :position, write) { result.has(shape) }
+  claim every shape: Text, property: Property, write: Write {
+    if @holds(shape, property, write) { result.has(shape) }
   }
 
   @ledger.names()
@@ -487,11 +488,17 @@ pub fn Canvas.name_count(self) -> Size { @ledger.name_count() }
 
 // Returns no changes for a gesture that hasn't arrived.
 pub fn Canvas.changes_of(self, id: GestureId) -> [Change] {
-  (@ledger.gestures.get(id) else return []).value
+  claim every shape: Text {
+    if @touches(id, shape) {
+      any change in result { change.shape == shape }
+    }
+  }
+
+  @ledger.changes_of(id)
 }
 
 pub spec fn Canvas.touches(self, id: GestureId, shape: Text) -> Bool {
-  any change in @changes_of(id) { change.shape == shape }
+  any property: Property { @was_set_by(shape, property, id) }
 }
 
 // The creation that each write was made to is here, with all of its properties.
@@ -558,9 +565,7 @@ pub proof fn same_gestures_look_the_same(a: Canvas, b: Canvas) {
 }
 
 // No write has been added or lost, whatever has been withdrawn or restored.
-pub spec fn has_same_writes(a: Canvas, b: Canvas) -> Bool {
-  identical(a.ledger.gestures, b.ledger.gestures)
-}
+pub spec fn has_same_writes(a: Canvas, b: Canvas) -> Bool { a.ledger.has_same_writes(b.ledger) }
 
 // The two have the very same writes, and have withdrawn the same gestures in whatever order.
 spec fn is_same_state(a: Canvas, b: Canvas) -> Bool {
@@ -571,9 +576,32 @@ pub proof fn same_state_looks_the_same(a: Canvas, b: Canvas) {
   require is_same_state(a, b)
   claim looks_the_same(a, b)
 
-  prove every shape: Text, property: Property {
-    a.standing(shape, property) == b.standing(shape, property)
+  ledger.has_no_ties(a.ledger)
+  same_gestures_look_the_same(a, b)
+}
+
+// Adding, withdrawing or restoring a gesture changes nothing on the shapes that it doesn't touch.
+pub proof fn other_shapes_look_the_same(before: Canvas, after: Canvas, id: GestureId, shape: Text) {
+  require every property: Property, write: Write {
+    before.holds(shape, property, write) == after.holds(shape, property, write)
   }
+
+  require every other: GestureId {
+    other == id or before.withdrawn.has(other) == after.withdrawn.has(other)
+  }
+
+  require not after.touches(id, shape)
+  claim every property: Property {
+    before.visible(shape, property) == after.visible(shape, property)
+  }
+
+  ledger.has_no_ties(before.ledger)
+  prove every property: Property {
+    before.standing(shape, property) == after.standing(shape, property)
+  }
+
+  prove before.is_on_board(shape) == after.is_on_board(shape)
+  prove before.latest_work(shape) == after.latest_work(shape)
 }
 
 // New gestures that have all been undone leave the board as it was before them.

@@ -39,16 +39,84 @@ type Shape {
 }
 
 pub type Ledger {
-  pub readonly gestures: Map<GestureId, Frozen<List<Change>>> = Map(),
+  gestures: Map<GestureId, Frozen<List<Change>>> = Map(),
   pub readonly shelved: Set<GestureId> = Set(),
   shapes: Map<Text, Shape> = Map(),
+}
+  claim every _, changes in @gestures { sets_each_property_once(changes) }
+  // The registers list only real changes, and all of those that aren't shelved.
+  claim lists_only(@shapes, @gestures) and lists_all(@shapes, @gestures, @shelved)
+
+spec fn listed(shapes: Map<Text, Shape>, name: Text, property: Property, id: GestureId) -> Size? {
+  (try shapes.get(name)).registers[Int(property)].position(id)
+}
+
+spec fn listed_add(shapes: Map<Text, Shape>, name: Text, id: GestureId) -> Size? {
+  (try shapes.get(name)).adds.position(id)
+}
+
+spec fn is_first_position(change: Change) -> Bool {
+  change.origin is :initial and change.value is :position(_)
+}
+
+spec fn lists_only(
+  shapes: Map<Text, Shape>,
+  gestures: Map<GestureId, Frozen<List<Change>>>,
+) -> Bool {
+  (every name: Text, property: Property, id: GestureId {
+    if listed(shapes, name, property, id) is some(at) {
+      gestures.get(id) is some(changes)
+        and at < changes.size
+        and changes[at].shape == name
+        and changes[at].value.property() == property
+    }
+  })
+    and every name: Text, id: GestureId {
+      if listed_add(shapes, name, id) is some(at) {
+        gestures.get(id) is some(changes)
+          and at < changes.size
+          and changes[at].shape == name
+          and is_first_position(changes[at])
+      }
+    }
+}
+
+spec fn lists_all(
+  shapes: Map<Text, Shape>,
+  gestures: Map<GestureId, Frozen<List<Change>>>,
+  shelved: Set<GestureId>,
+) -> Bool {
+  every id, changes in gestures {
+    every change in changes {
+      knows_of(shapes, change) and (shelved.has(id) or lists(shapes, id, change))
+    }
+  }
+}
+
+spec fn knows_of(shapes: Map<Text, Shape>, change: Change) -> Bool {
+  shapes.get(change.shape) is some(shape)
+    and if change.origin is :edit_of(creation) {
+      shape.latest_edited is some(latest) and creation <= latest
+    }
+}
+
+spec fn lists(shapes: Map<Text, Shape>, id: GestureId, change: Change) -> Bool {
+  listed(shapes, change.shape, change.value.property(), id) is not none
+    and if is_first_position(change) { listed_add(shapes, change.shape, id) is not none }
 }
 
 pub fn Ledger.new() -> Ledger { Ledger {} }
 
 // Whether any gesture, shelved or not, has made this write.
 pub spec fn Ledger.holds(self, shape: Text, property: Property, write: Write) -> Bool {
+  opaque
   @gestures.get(write.by) is some(changes) and makes(write.by, changes, shape, property, write)
+}
+
+pub spec fn Ledger.has_same_writes(self, other: Ledger) -> Bool {
+  every shape: Text, property: Property, write: Write {
+    @holds(shape, property, write) == other.holds(shape, property, write)
+  }
 }
 
 pub fn Ledger.add(edit self, id: GestureId, changes: Frozen<List<Change>>) {
@@ -64,37 +132,116 @@ pub fn Ledger.add(edit self, id: GestureId, changes: Frozen<List<Change>>) {
 }
 
 fn enter(edit shapes: Map<Text, Shape>, id: GestureId, changes: [Change]) {
-  claim sets_each_property_once(changes)
+  claim sets_each_property_once(changes) and has_entered(old shapes, shapes, id, changes)
 
   for at, change in changes {
-    edit shape = shapes.get_or_insert_by(change.shape, () => Shape {})
-    is_new = shape.registers[Int(change.value.property())].add(Source { by: id, at })
-    if not is_new { panic("a gesture sets each property once") }
+    invariant sets_each_property_once(changes[..at])
+    invariant has_entered(old shapes, shapes, id, changes[..at])
 
-    if change.origin is :edit_of(creation) {
-      shape.latest_edited = max(creation, shape.latest_edited else creation)
-    } else if change.value is :position(_) {
-      _ = shape.adds.add(Source { by: id, at })
+    enter_change(edit shapes, Source { by: id, at }, change)
+  }
+}
+
+// These changes are listed now, and so is all that was before, and nothing else.
+spec fn has_entered(
+  before: Map<Text, Shape>,
+  after: Map<Text, Shape>,
+  id: GestureId,
+  changes: [Change],
+) -> Bool {
+  (every change in changes { knows_of(after, change) and lists(after, id, change) })
+    and (every change: Change {
+      if knows_of(before, change) { knows_of(after, change) }
+    })
+    and (every name: Text, property: Property, other: GestureId {
+      listed(after, name, property, other) == listed(before, name, property, other)
+        or (other == id
+          and listed(after, name, property, id) is some(at)
+          and at < changes.size
+          and changes[at].shape == name
+          and changes[at].value.property() == property)
+    })
+    and every name: Text, other: GestureId {
+      listed_add(after, name, other) == listed_add(before, name, other)
+        or (other == id
+          and listed_add(after, name, id) is some(at)
+          and at < changes.size
+          and changes[at].shape == name
+          and is_first_position(changes[at]))
     }
+}
+
+fn enter_change(edit shapes: Map<Text, Shape>, source: Source, change: Change) {
+  claim listed(old shapes, change.shape, change.value.property(), source.by) is none
+  claim knows_of(shapes, change)
+  claim every other: Change {
+    if knows_of(old shapes, other) { knows_of(shapes, other) }
+  }
+
+  claim every name: Text, property: Property, id: GestureId {
+    listed(shapes, name, property, id)
+      == if name == change.shape and property == change.value.property() and id == source.by {
+        source.at
+      } else {
+        listed(old shapes, name, property, id)
+      }
+  }
+
+  claim every name: Text, id: GestureId {
+    listed_add(shapes, name, id)
+      == if name == change.shape and is_first_position(change) and id == source.by {
+        source.at
+      } else {
+        listed_add(old shapes, name, id)
+      }
+  }
+
+  edit shape = shapes.get_or_insert_by(change.shape, () => Shape {})
+  is_new = shape.registers[Int(change.value.property())].add(source)
+  if not is_new { panic("a gesture sets each property once") }
+
+  if change.origin is :edit_of(creation) {
+    shape.latest_edited = max(creation, shape.latest_edited else creation)
+  } else if change.value is :position(_) {
+    _ = shape.adds.add(source)
   }
 }
 
 pub fn Ledger.shelve(edit self, id: GestureId) {
-  claim identical(@gestures, old @gestures)
+  claim @has_same_writes(old self)
   claim every other in @shelved { other == id or (old @shelved).has(other) }
 
   changes = @gestures.get(id) else return
+  @shelved.add(id)
   for change in changes {
-    edit shape = @shapes[change.shape]
-    shape.registers[Int(change.value.property())].remove(id)
-    if change.origin is :initial { shape.adds.remove(id) }
+    invariant lists_only(@shapes, @gestures) and lists_all(@shapes, @gestures, @shelved)
+
+    unlist(edit @shapes, id, change)
+  }
+}
+
+fn unlist(edit shapes: Map<Text, Shape>, id: GestureId, change: Change) {
+  claim every other: Change {
+    if knows_of(old shapes, other) { knows_of(shapes, other) }
   }
 
-  @shelved.add(id)
+  claim every name: Text, property: Property, other: GestureId {
+    listed(shapes, name, property, other) == listed(old shapes, name, property, other)
+      or (other == id and listed(shapes, name, property, other) is none)
+  }
+
+  claim every name: Text, other: GestureId {
+    listed_add(shapes, name, other) == listed_add(old shapes, name, other)
+      or (other == id and listed_add(shapes, name, other) is none)
+  }
+
+  edit shape = shapes[change.shape]
+  shape.registers[Int(change.value.property())].remove(id)
+  if change.origin is :initial { shape.adds.remove(id) }
 }
 
 pub fn Ledger.unshelve(edit self, id: GestureId) {
-  claim identical(@gestures, old @gestures)
+  claim @has_same_writes(old self)
   claim every other in @shelved { other != id and (old @shelved).has(other) }
 
   if @shelved.swap_remove(id) { enter(edit @shapes, id, @gestures[id]) }
@@ -103,6 +250,7 @@ pub fn Ledger.unshelve(edit self, id: GestureId) {
 // Returns the latest write to the property whose gesture hasn't been withdrawn.
 pub fn Ledger.standing(self, shape: Text, property: Property, withdrawn: Set<GestureId>) -> Write? {
   proved require every id in @shelved { withdrawn.has(id) }
+  claim never panics
   claim if result is some(winner) {
     @holds(shape, property, winner) and not withdrawn.has(winner.by)
   }
@@ -117,22 +265,22 @@ pub fn Ledger.standing(self, shape: Text, property: Property, withdrawn: Set<Ges
   write_of(source.by, @gestures[source.by][source.at])
 }
 
-// Returns the latest add of this name that hasn't been withdrawn.
-pub fn Ledger.standing_add(self, shape: Text, withdrawn: Set<GestureId>) -> GestureId? {
+// Returns the initial position from the latest add of this name that hasn't been withdrawn.
+pub fn Ledger.standing_add(self, shape: Text, withdrawn: Set<GestureId>) -> Write? {
   proved require every id in @shelved { withdrawn.has(id) }
+  claim never panics
   claim if result is some(add) {
-    not withdrawn.has(add) and any write: Write {
-      @holds(shape, :position, write) and write.is_initial() and write.by == add
-    }
+    @holds(shape, :position, add) and add.is_initial() and not withdrawn.has(add.by)
   }
 
   claim every write: Write {
     if @holds(shape, :position, write) and write.is_initial() and not withdrawn.has(write.by) {
-      result is some(add) and write.by <= add
+      result is some(add) and write.by <= add.by
     }
   }
 
-  (try @shapes.get(shape)).adds.standing(withdrawn)?.by
+  source = try (try @shapes.get(shape)).adds.standing(withdrawn)
+  write_of(source.by, @gestures[source.by][source.at])
 }
 
 // Returns the value that this gesture created the shape with, even if it's withdrawn.
@@ -159,13 +307,34 @@ pub fn Ledger.latest_edited(self, shape: Text) -> GestureId? {
   (try @shapes.get(shape)).latest_edited
 }
 
+// Returns no changes for a gesture that hasn't arrived.
+pub fn Ledger.changes_of(self, id: GestureId) -> [Change] {
+  claim every shape: Text, property: Property, write: Write {
+    if @holds(shape, property, write) and write.by == id {
+      any change in result { change.shape == shape }
+    }
+  }
+
+  (@gestures.get(id) else return []).value
+}
+
 pub fn Ledger.name_count(self) -> Size { @shapes.size }
 
 // Returns the name of every shape that has ever been created, in order.
 pub fn Ledger.names(self) -> List<Text> {
-  claim every shape: Text, write: Write {
-    if @holds(shape, :position, write) { result.has(shape) }
+  claim every shape: Text, property: Property, write: Write {
+    if @holds(shape, property, write) { result.has(shape) }
   }
 
   @shapes.keys().sorted()
+}
+
+pub proof fn has_no_ties(ledger: Ledger) {
+  claim every shape: Text, property: Property, first: Write, second: Write {
+    if ledger.holds(shape, property, first)
+        and ledger.holds(shape, property, second)
+        and first.by == second.by {
+      first == second
+    }
+  }
 }

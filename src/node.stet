@@ -3,9 +3,9 @@
 // has, and they send what it lacks, whoever the author was.
 import ./edits { Edit }
 import ./gestures { Change, Person }
-import ./groups { Groups }
+import ./groups { Groups, new_groups_follow, still_follows }
 import ./journal { Event, Journal, Progress }
-import ./replay { comes_from }
+import ./replay { comes_from, replay_holds_its_writes }
 import ./replica { Replica }
 
 pub type Message = event(Frozen<Event>) | summary(Frozen<Progress>)
@@ -86,6 +86,8 @@ pub fn Node.recover(owner: Person, take journal: Journal) -> Node {
     replica.apply(event.action)
   }
 
+  proof replay_holds_its_writes(replica, journal.events)
+  proof new_groups_follow(Groups(), replica.canvas, journal.events)
   Node { replica, journal }
 }
 
@@ -112,6 +114,7 @@ pub fn Node.make(edit self, take changes: Frozen<List<Change>>, take words: Text
 
   action = @replica.make(changes, words)
   event = @journal.add_own(action)
+  proof still_follows(@groups, (old @replica).canvas, @replica.canvas, (old @journal).events, event)
   @broadcast(:event(event))
   event
 }
@@ -126,6 +129,7 @@ pub fn Node.undo(edit self, number: Int? = none, joins_last: Bool = false) -> Fr
 
   action = try @replica.undo(number, joins_last)
   event = @journal.add_own(action)
+  proof still_follows(@groups, (old @replica).canvas, @replica.canvas, (old @journal).events, event)
   @broadcast(:event(event))
   event
 }
@@ -140,6 +144,7 @@ pub fn Node.redo(edit self, number: Int? = none) -> Frozen<Event>? {
 
   action = try @replica.redo(number)
   event = @journal.add_own(action)
+  proof still_follows(@groups, (old @replica).canvas, @replica.canvas, (old @journal).events, event)
   @broadcast(:event(event))
   event
 }
@@ -212,6 +217,7 @@ fn Node.accept(edit self, event: Frozen<Event>) {
 
   @replica.apply(event.action)
   @journal.add(event)
+  proof still_follows(@groups, (old @replica).canvas, @replica.canvas, (old @journal).events, event)
 }
 
 fn Node.broadcast(edit self, message: Message) {
