@@ -114,15 +114,24 @@ pub fn redo_latest(edit cluster: Cluster, person: Person) -> List<GestureId>? {
     result is none and identical(cluster, old cluster)
   }
 
-  batch = (try cluster.node(person)).replica.last_batch()
+  node = try cluster.node(person)
+  batch = node.replica.last_batch()
   if batch.is_empty() { return none }
 
+  spec before = node.replica
   for at in 0..batch.size {
-    invariant (old cluster).replica(person) is some(before)
-      and cluster.replica(person) is some(now)
-      and has_redone(before, now, batch[..at])
+    invariant cluster.replica(person) is some(now) and has_redone(before, now, batch[..at])
 
-    _ = cluster.act(person, :redone)
+    spec so_far = cluster.replica(person) else before
+    event = cluster.act(person, :redone) else panic("the batch is still undone")
+    proof one_more_redone(
+      before,
+      so_far,
+      cluster.replica(person) else before,
+      batch[..at],
+      event.action,
+    )
+    prove batch[..at + 1] == batch[..at] + [event.action.gesture]
   }
 
   batch
@@ -137,6 +146,21 @@ spec fn has_redone(before: Replica, after: Replica, ids: [GestureId]) -> Bool {
       after.canvas.withdrawn.has(id) == (before.canvas.withdrawn.has(id) and not ids.has(id))
     })
     and after.redo_stack == before.redo_stack[..before.redo_stack.size - ids.size]
+}
+
+// This spares the prover a long search.
+proof fn one_more_redone(
+  before: Replica,
+  now: Replica,
+  next: Replica,
+  ids: [GestureId],
+  action: Action,
+) {
+  require has_redone(before, now, ids) and identical(now.after(action), some(next))
+  require now.to_redo() == action.gesture and action.step == :redone
+  claim has_redone(before, next, ids + [action.gesture])
+
+  prove next.redo_stack == now.redo_stack[..now.redo_stack.size - 1]
 }
 
 // An undo with a count, followed by a plain redo, restores every shape, every property and the

@@ -172,6 +172,12 @@ proof fn one_mark_keeps_later_work(before: Canvas, after: Canvas, id: GestureId)
     }
   }
 
+  // An add's own values are found whatever is shelved.
+  prove every shape: Text, property: Property, creation: GestureId {
+    after.ledger.initial(shape, property, creation)
+      == before.ledger.initial(shape, property, creation)
+  }
+
   // The add's values show whether it stands or not.
   prove every shape: Text, property: Property {
     if before.is_complete()
