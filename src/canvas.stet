@@ -350,8 +350,6 @@ pub fn Canvas.creation(self, shape: Text) -> GestureId? {
     }
   }
 
-  proof one_add_shows(self, shape)
-
   // Most shapes were never edited on any later add, and need no search for their latest work.
   standing_add = @ledger.standing_add(shape, @withdrawn)
   if standing_add is some(add) and not @may_be_covered(shape, add) { return add.by }
@@ -363,52 +361,6 @@ pub fn Canvas.creation(self, shape: Text) -> GestureId? {
 spec fn Canvas.has_standing_add(self, shape: Text, add: GestureId) -> Bool {
   any write: Write {
     @stands(shape, :position, write) and write.is_initial() and write.by == add
-  }
-}
-
-// An add sets every property, so no shape shows the values of two.
-proof fn one_add_shows(canvas: Canvas, shape: Text) {
-  claim every property: Property {
-    if property != :deletion
-        and canvas.is_complete()
-        and canvas.standing(shape, property) is some(add)
-        and add.is_initial()
-        and not canvas.may_be_covered(shape, add)
-        and canvas.latest_work(shape) is some(work) {
-      work.creation() <= add.by
-    }
-  }
-
-  claim every property: Property {
-    if canvas.visible(shape, property) is some(shown) and shown.is_initial() {
-      property != :deletion
-        and canvas.latest_work(shape) is some(work)
-        and (canvas.standing(shape, property) == shown or shown.by == work.creation())
-    }
-  }
-
-  claim every property: Property, other: Property {
-    if canvas.is_complete()
-        and canvas.visible(shape, property) is some(shown)
-        and shown.is_initial()
-        and other != :deletion
-        and canvas.standing(shape, other) is some(add)
-        and add.is_initial()
-        and canvas.latest_work(shape) is some(work) {
-      shown.by == max(add.by, work.creation())
-    }
-  } by {
-    prove if canvas.standing(shape, other) is some(add) {
-      canvas.was_created(shape, add.by)
-        and canvas.standing(shape, property) is some(write)
-        and write.by >= add.by
-    }
-
-    prove if canvas.standing(shape, property) is some(write) and write.is_initial() {
-      canvas.was_created(shape, write.by)
-        and canvas.standing(shape, other) is some(add)
-        and write.by == add.by
-    }
   }
 }
 
@@ -582,7 +534,6 @@ pub proof fn same_state_looks_the_same(a: Canvas, b: Canvas) {
   require is_same_state(a, b)
   claim looks_the_same(a, b)
 
-  ledger.has_no_ties(a.ledger)
   same_gestures_look_the_same(a, b)
 }
 

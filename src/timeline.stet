@@ -205,8 +205,6 @@ proof fn something_takes_its_place(canvas: Canvas, id: GestureId, change: Change
     if takes_place_of(canvas, other, change) { other >= id }
   }
 
-  prove canvas.standing(change.shape, change.value.property()) is some(write) and write.by >= id
-
   mention = mention_of(canvas, change.shape)
   prove every property: Property {
     if property != :deletion
