@@ -32,6 +32,7 @@ pub type Origin = initial | edit_of(GestureId)
 pub data Change { shape: Text, value: Value, origin: Origin }
 
 // `words` is what the author asked for, such as "move @pair by 1 1", which the changes don't tell.
+// The changes are shared by every node that has the gesture.
 // One undo may withdraw several gestures, a step for each. `joins_last` marks all but the first.
 pub type Step = made(changes: Frozen<List<Change>>, words: Text) | undone(joins_last: Bool) | redone
 

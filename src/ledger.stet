@@ -47,64 +47,6 @@ pub type Ledger {
   // The registers list only real changes, and all of those that aren't shelved.
   claim lists_only(@shapes, @gestures) and lists_all(@shapes, @gestures, @shelved)
 
-spec fn listed(shapes: Map<Text, Shape>, name: Text, property: Property, id: GestureId) -> Size? {
-  (try shapes.get(name)).registers[Int(property)].position(id)
-}
-
-spec fn listed_add(shapes: Map<Text, Shape>, name: Text, id: GestureId) -> Size? {
-  (try shapes.get(name)).adds.position(id)
-}
-
-spec fn is_first_position(change: Change) -> Bool {
-  change.origin is :initial and change.value is :position(_)
-}
-
-spec fn lists_only(
-  shapes: Map<Text, Shape>,
-  gestures: Map<GestureId, Frozen<List<Change>>>,
-) -> Bool {
-  (every name: Text, property: Property, id: GestureId {
-    if listed(shapes, name, property, id) is some(at) {
-      gestures.get(id) is some(changes)
-        and at < changes.size
-        and changes[at].shape == name
-        and changes[at].value.property() == property
-    }
-  })
-    and every name: Text, id: GestureId {
-      if listed_add(shapes, name, id) is some(at) {
-        gestures.get(id) is some(changes)
-          and at < changes.size
-          and changes[at].shape == name
-          and is_first_position(changes[at])
-      }
-    }
-}
-
-spec fn lists_all(
-  shapes: Map<Text, Shape>,
-  gestures: Map<GestureId, Frozen<List<Change>>>,
-  shelved: Set<GestureId>,
-) -> Bool {
-  every id, changes in gestures {
-    every change in changes {
-      knows_of(shapes, change) and (shelved.has(id) or lists(shapes, id, change))
-    }
-  }
-}
-
-spec fn knows_of(shapes: Map<Text, Shape>, change: Change) -> Bool {
-  shapes.get(change.shape) is some(shape)
-    and if change.origin is :edit_of(creation) {
-      shape.latest_edited is some(latest) and creation <= latest
-    }
-}
-
-spec fn lists(shapes: Map<Text, Shape>, id: GestureId, change: Change) -> Bool {
-  listed(shapes, change.shape, change.value.property(), id) is not none
-    and if is_first_position(change) { listed_add(shapes, change.shape, id) is not none }
-}
-
 pub fn Ledger.new() -> Ledger { Ledger {} }
 
 // Whether any gesture, shelved or not, has made this write.
@@ -131,6 +73,7 @@ pub fn Ledger.add(edit self, id: GestureId, changes: Frozen<List<Change>>) {
   enter(edit @shapes, id, changes)
 }
 
+// Lists each of the gesture's changes in its register.
 fn enter(edit shapes: Map<Text, Shape>, id: GestureId, changes: [Change]) {
   claim sets_each_property_once(changes) and has_entered(old shapes, shapes, id, changes)
 
@@ -140,35 +83,6 @@ fn enter(edit shapes: Map<Text, Shape>, id: GestureId, changes: [Change]) {
 
     enter_change(edit shapes, Source { by: id, at }, change)
   }
-}
-
-// These changes are listed now, and so is all that was before, and nothing else.
-spec fn has_entered(
-  before: Map<Text, Shape>,
-  after: Map<Text, Shape>,
-  id: GestureId,
-  changes: [Change],
-) -> Bool {
-  (every change in changes { knows_of(after, change) and lists(after, id, change) })
-    and (every change: Change {
-      if knows_of(before, change) { knows_of(after, change) }
-    })
-    and (every name: Text, property: Property, other: GestureId {
-      listed(after, name, property, other) == listed(before, name, property, other)
-        or (other == id
-          and listed(after, name, property, id) is some(at)
-          and at < changes.size
-          and changes[at].shape == name
-          and changes[at].value.property() == property)
-    })
-    and every name: Text, other: GestureId {
-      listed_add(after, name, other) == listed_add(before, name, other)
-        or (other == id
-          and listed_add(after, name, id) is some(at)
-          and at < changes.size
-          and changes[at].shape == name
-          and is_first_position(changes[at]))
-    }
 }
 
 fn enter_change(edit shapes: Map<Text, Shape>, source: Source, change: Change) {
@@ -216,11 +130,11 @@ pub fn Ledger.shelve(edit self, id: GestureId) {
   for change in changes {
     invariant lists_only(@shapes, @gestures) and lists_all(@shapes, @gestures, @shelved)
 
-    unlist(edit @shapes, id, change)
+    remove_change(edit @shapes, id, change)
   }
 }
 
-fn unlist(edit shapes: Map<Text, Shape>, id: GestureId, change: Change) {
+fn remove_change(edit shapes: Map<Text, Shape>, id: GestureId, change: Change) {
   claim every other: Change {
     if knows_of(old shapes, other) { knows_of(shapes, other) }
   }
@@ -329,6 +243,96 @@ pub fn Ledger.names(self) -> List<Text> {
   @shapes.keys().sorted()
 }
 
+// The position that a register gives for this gesture's change, if it lists the gesture.
+spec fn listed(shapes: Map<Text, Shape>, name: Text, property: Property, id: GestureId) -> Size? {
+  (try shapes.get(name)).registers[Int(property)].position(id)
+}
+
+spec fn listed_add(shapes: Map<Text, Shape>, name: Text, id: GestureId) -> Size? {
+  (try shapes.get(name)).adds.position(id)
+}
+
+spec fn is_first_position(change: Change) -> Bool {
+  change.origin is :initial and change.value is :position(_)
+}
+
+spec fn lists_only(
+  shapes: Map<Text, Shape>,
+  gestures: Map<GestureId, Frozen<List<Change>>>,
+) -> Bool {
+  (every name: Text, property: Property, id: GestureId {
+    if listed(shapes, name, property, id) is some(at) {
+      gestures.get(id) is some(changes)
+        and at < changes.size
+        and changes[at].shape == name
+        and changes[at].value.property() == property
+    }
+  })
+    and every name: Text, id: GestureId {
+      if listed_add(shapes, name, id) is some(at) {
+        gestures.get(id) is some(changes)
+          and at < changes.size
+          and changes[at].shape == name
+          and is_first_position(changes[at])
+      }
+    }
+}
+
+spec fn lists_all(
+  shapes: Map<Text, Shape>,
+  gestures: Map<GestureId, Frozen<List<Change>>>,
+  shelved: Set<GestureId>,
+) -> Bool {
+  every id, changes in gestures {
+    every change in changes {
+      knows_of(shapes, change) and (shelved.has(id) or lists(shapes, id, change))
+    }
+  }
+}
+
+// What's kept of a change even while it's shelved.
+spec fn knows_of(shapes: Map<Text, Shape>, change: Change) -> Bool {
+  shapes.get(change.shape) is some(shape)
+    and if change.origin is :edit_of(creation) {
+      shape.latest_edited is some(latest) and creation <= latest
+    }
+}
+
+spec fn lists(shapes: Map<Text, Shape>, id: GestureId, change: Change) -> Bool {
+  listed(shapes, change.shape, change.value.property(), id) is not none
+    and if is_first_position(change) { listed_add(shapes, change.shape, id) is not none }
+}
+
+// These changes are listed now, and so is all that was before, and nothing else.
+spec fn has_entered(
+  before: Map<Text, Shape>,
+  after: Map<Text, Shape>,
+  id: GestureId,
+  changes: [Change],
+) -> Bool {
+  (every change in changes { knows_of(after, change) and lists(after, id, change) })
+    and (every change: Change {
+      if knows_of(before, change) { knows_of(after, change) }
+    })
+    and (every name: Text, property: Property, other: GestureId {
+      listed(after, name, property, other) == listed(before, name, property, other)
+        or (other == id
+          and listed(after, name, property, id) is some(at)
+          and at < changes.size
+          and changes[at].shape == name
+          and changes[at].value.property() == property)
+    })
+    and every name: Text, other: GestureId {
+      listed_add(after, name, other) == listed_add(before, name, other)
+        or (other == id
+          and listed_add(after, name, id) is some(at)
+          and at < changes.size
+          and changes[at].shape == name
+          and is_first_position(changes[at]))
+    }
+}
+
+// No gesture has given a property two values.
 pub proof fn has_no_ties(ledger: Ledger) {
   claim every shape: Text, property: Property, first: Write, second: Write {
     if ledger.holds(shape, property, first)

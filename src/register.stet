@@ -1,5 +1,5 @@
-// The gestures that have set one property of one shape. It keeps them all in order, since
-// withdrawing one uncovers whatever lies beneath.
+// The gestures that have set one property of one shape. It keeps them in order, however they
+// arrive, since withdrawing one uncovers whatever lies beneath.
 import sorted { SortedMap }
 import ./gestures { GestureId }
 
