@@ -1,10 +1,10 @@
 # Notes
 
 ## Open questions about the spec
-- What does a plain `redo` do after `undo 3`? The ticket for counts doesn't say, and a redo used to
-  take one gesture. But SPEC.md and rule 4 say that an undo and then a redo restore the same board.
-  So today it restores all three, as in `redid ann#3 ann#4 ann#6`, and the board's `can redo` names
-  all three. To get back just one, redo it by name.
+- Should `invent` go by the board that `run` shows? It's meant to be unchanged, but it leaves out
+  lines that would be refused, and which add an edit is made on can decide whether a group has any
+  shapes. Today it goes by the same rules as `run`. So a rare script differs from what the same seed
+  gave before rule 11, as `invent --seed 301 --people 6 --steps 2000` does.
 
 ## Rules that must always hold
 1. Undoing or redoing a gesture of mine, in whatever way, never erases or hides a later change, mine
@@ -19,7 +19,8 @@
    The one exception is the add that a shape's latest standing work was done on, as that work's
    author saw it. Even when it's undone, it covers every earlier gesture on the shape, so a property
    that no later standing gesture set shows the add's own value, marked as undone.
-6. Once messages get through, everyone has the same board, whatever was lost, repeated or reordered.
+6. However many people there are, those who can reach each other have the same board after `settle`,
+   whatever was lost, repeated or reordered.
 7. A crash changes neither my board nor my history, nor what a plain undo or redo would take.
 8. Making gestures and undoing them all, with nothing in between, gives me the board that I had. If
    nobody saw them and I redo none of them, they never show again.
@@ -27,6 +28,11 @@
    position, color and group that it showed. Only the "undone" marks change.
 10. My history never contradicts my board: a change shows just when the board names its gesture for
     that property, or for that deletion. Asking for it changes and sends nothing.
+11. An edit is made on the later of two adds, as its author's board has them: the latest standing
+    add of that name, and the add that the shape's latest standing work was done on. It doesn't
+    matter whether any of that add's values still shows.
+12. `@g` means just the shapes that my board shows in that group, whatever was undone, redone or
+    merged.
 
 ## Other rules
 - "Later" is the Lamport order. A gesture is later than every gesture that its author had received,
@@ -46,7 +52,9 @@
 - A plain redo reverses my most recent undo, of any kind, among those since my last new gesture that
   have anything left to redo. It restores, earliest first, all that the undo took, except what I've
   redone by name since. So my new gesture ends my chance of a plain redo, but never of a redo by
-  name. Other people's gestures end neither.
+  name. Other people's gestures end neither. The board's `can redo` names all that it would restore.
+- An undo with a count spares what's later than all that it took on that shape. A change that came
+  between those gestures follows rule 5, so an undone add may then cover it.
 - Each gesture that an undo or a redo takes travels in a message of its own. So others may for a
   while see only the first few of them undone or redone, each whole.
 - An undo with a count is refused with the first that applies of `the node is down`, `nothing to
@@ -66,6 +74,15 @@
 - A gesture is refused as a whole if any target is missing, or a position wouldn't fit in 64 bits.
 - The people are fixed for a run and follow the rules. A journal is never lost or damaged.
 - The people named in a `split` can reach each other, even if an earlier split had parted them.
-- Sessions of about 20,000 steps are the size to serve, and must not get slower. Longer ones may be
-  slow, and need no snapshots. In a session of that size, one history adds a second at most,
-  unless its output passes 100 MB. It prints every name, however many there are.
+- With up to eight people, a node answers all gossip in full. With more, it rations its answers, so
+  what was lost may take more ticks to arrive. `invent` tries its lines without rationing. So when a
+  script of dozens of people is run, a few of its lines may be refused.
+- Sessions of about 20,000 steps are the size to serve, and must not get slower. That many tries and
+  undos on a group of 100 shapes, or moves of it that have to be merged, take a few seconds at most.
+  10,000 moves of a small group take under a second on a board of 10,000 shapes. 200 people with 100
+  gestures each, or 1,000 with one, need about 1 GB. Longer sessions may be slow, and need no
+  snapshots.
+- A very long `wait`, a `settle` after a huge delay is lowered, and hundreds of restarts may be
+  slow.
+- In a session of 20,000 steps, one history adds a second at most, unless its output passes 100 MB
+  or the person's gestures have made ten million changes. It prints every name, however many.

@@ -17,8 +17,9 @@ presses undo. Both boards end up like this. `bo#1` is Bo's first gesture.
     dot    5,5 (ann#2)  red (ann#2)  - (ann#2)
 
 ## Scripts
-A script begins with `people ann bo ...`, and `//` starts a comment. A TARGET is a shape's name, or
-`@GROUP` for the shapes in that group. The boards are printed at each `show`, and at the end.
+A script begins with `people ann bo ...`, and `//` starts a comment, even in the middle of a word. A
+TARGET is a shape's name, or `@GROUP` for the shapes that the person's board shows in that group.
+The boards are printed at each `show`, and at the end.
 
 | Line | What it does |
 |-|-|
@@ -28,7 +29,7 @@ A script begins with `people ann bo ...`, and `//` starts a comment. A TARGET is
 | `ann: group TARGET... as @GROUP`, `ann: ungroup TARGET...` | Puts them in a group, or in none |
 | `ann: delete TARGET...` | Deletes them |
 | `ann: undo`, `ann: redo` | Withdraws Ann's latest standing gesture, or restores what her last undo took, if she has made none since |
-| `ann: undo 3` | Withdraws her three latest standing gestures, or none if fewer stand. One `redo` restores all three |
+| `ann: undo 3` | Withdraws her three latest standing gestures, or none if fewer stand. One `redo` restores all that's left of them, and the board's heading names them all |
 | `ann: undo ann#3`, `ann: redo ann#3` | Withdraws or restores just that gesture of hers, however old it is |
 | `ann: history`, `ann: history SHAPE` | Lists Ann's gestures, or those that touched the shape, and how much of each shows |
 | `wait TICKS` | Lets time pass. Messages only move during this and `settle`. A script may wait 2^56 ticks in all |
@@ -66,18 +67,31 @@ by gossip (src/node.stet, src/journal.stet). A history is worked out from the jo
 when it's asked for (src/timeline.stet). NOTES.md says what "later" means, and how creating and
 deleting shapes are undone.
 
-History is never compacted, and a restart replays the whole journal. So an invented session of
-20,000 steps takes about a second, and one of 100,000 about a minute. It takes as long to make and
-undo 50,000 moves of one shape, or to merge 100,000 from each of two people. Naming a group looks at
-every shape, and a `wait` takes time for each round of gossip in it. Once a name has been added
-again and edited, each edit of it looks through its latest undone changes, to find the add that it's
-made on. So recoloring such a shape and undoing that, 10,000 times over, takes nearly a second.
+Each property keeps its gestures in order, and undone ones are set aside when new work comes, so
+that no search has to pass over them (src/ledger.stet, src/register.stet). A node keeps each group's
+members, and brings them up to date when a group is named (src/groups.stet). With more than eight
+people, a node that has sent 1,024 actions in a round of gossip answers only one more peer in it.
+
+## What it costs
+20,000 steps on a group of 100 shapes take about a second, whether they're moves, tries that are
+undone, or two people's moves that have to be merged. Moving a group of two 10,000 times, among
+10,000 shapes, takes 0.05 s. Until the next gesture arrives, each `show` still passes over all that
+was just undone, which takes 0.02 s after `undo 10000` on that group of 100.
+
+Every node holds every gesture. 200 people who each make 100 take 2 s and 0.85 GB to settle, and
+1,000 who each add a shape take 6 s and 0.8 GB. If those 1,000 then move their shapes and settle,
+three times over, they need 1.2 GB.
+
+History is never compacted, and a restart replays the whole journal, so hundreds of restarts may be
+slow. That's why an invented session of 20,000 steps takes over a second, and one of 100,000 about a
+minute. Each round of gossip takes time, so a very long `wait` may be slow too, and so may a
+`settle` after a huge delay is lowered.
 
 `history` takes time for each change that the person has made, and for each name that it prints.
-That's about 0.01 s for 20,000 gestures on a few shapes each, and half a second if each is on a
-group of 1,000. It passes a second at about 150 MB of output, as when each of those shapes is then
-covered by a gesture of its own. An undo or a redo by name looks through the person's stacks, so
-13,000 of them add about 0.04 s to a session, and as much to each restart after them.
+That's about 0.01 s for 20,000 gestures on a few shapes each. It may take over a second once the
+person's gestures have made ten million changes, or at about 150 MB of output. An undo or a redo by
+name looks through the person's stacks, so 13,000 of them add about 0.04 s to a session, and as much
+to each restart after them.
 
 An undo with a count costs what that many single undos do, and so does its redo. Making 20,000
 gestures, undoing them at once and redoing them takes 0.1 s among three people. Undoing and redoing
@@ -95,7 +109,7 @@ Proved of undo and redo (src/canvas.stet, src/replica.stet, src/batches.stet):
 - An undo with a count withdraws just that many of my latest standing gestures, latest first. If
   fewer stand or my node is down, it changes nothing. A plain undo has a count of 1.
 - That undo spares a standing change or deletion that's later than all that it took on that shape.
-  A change that came between those gestures can be hidden, as REVIEWS.md shows.
+  A change that came between those gestures follows the rule for bases below, and can be hidden.
 - An undo or a redo by name takes just that gesture. A plain redo takes all that's left of my most
   recent undo that has any left, unless I've made a gesture since. A running node refuses none of
   these while it has one to take.
@@ -107,24 +121,28 @@ Proved of undo and redo (src/canvas.stet, src/replica.stet, src/batches.stet):
   gestures named for them.
 - Gestures that are later than all the rest, and are all undone, leave no trace on the board.
 
-Proved of edits, boards and histories (src/edits.stet, src/canvas.stet, src/timeline.stet):
+Proved of edits, boards and histories (src/edits.stet, src/groups.stet, src/canvas.stet,
+src/ledger.stet, src/timeline.stet):
 - An edit sets the values that were asked for, on just the shapes that were asked for. It's refused
   just when the name is in use, a target is missing or a position wouldn't fit.
+- `@g` means just the shapes that my board shows in that group, whatever was undone, redone or
+  merged.
 - A new gesture carries those changes, and is later than all that its author had received.
 - A gesture arrives, is undone and is redone as a whole, and leaves every other gesture as it was.
 - A shape is on the board just when some gesture on it stands, and the latest of those isn't a
   delete. It then has a position, a color and a group.
 - Each property shows the latest standing change to it, if that's later than the shape's base.
   Otherwise it shows the base's own value, even if the base is undone.
-- While a shape shows any value that an add gave it, a new edit is made on that add.
+- A new edit is made on the later of the shape's base and the latest standing add of its name. So
+  while a shape shows any value that an add gave it, the edit is made on that add.
 - A history lists all my gestures, or just those that touched the shape, in order and with their
   words. It says which are undone, and counts just the changes that my board names them for. For one
   that stands, it lists just what the board names in place of the rest, once each and earliest
   first.
 
-Proved of the whole cluster, whatever is lost, repeated, reordered or restarted (src/journal.stet,
-src/cluster.stet, src/network.stet, with the lemmas in src/replay.stet and src/history.stet). An
-*action* is the making, undoing or redoing of one gesture.
+Proved of the whole cluster, however many people there are and whatever is lost, repeated, reordered
+or restarted (src/journal.stet, src/cluster.stet, src/network.stet, with the lemmas in
+src/replay.stet and src/history.stet). An *action* is the making, undoing or redoing of one gesture.
 - A node applies only actions that their authors really took, each at most once, and after all that
   its author had applied.
 - Two nodes that have applied as many of each person's actions have the same board, in whatever
@@ -138,7 +156,8 @@ src/cluster.stet, src/network.stet, with the lemmas in src/replay.stet and src/h
 
 The proofs don't say how long a command takes, and don't rule out every panic. They assume that no
 journal is damaged and no message is forged. Each restart also checks, as it runs, that the node's
-own actions come back from its journal in a possible order.
+own actions come back from its journal in a possible order. And each gesture is checked, as it's
+applied, to be new to the node and to set no property twice.
 
 The rest is only tested:
 - Reading a script, handing each command to the proved code, and all of the printing.
@@ -147,8 +166,7 @@ The rest is only tested:
 - Which reason is given for a refusal.
 - That a history prints the same after an undo and a redo.
 - That gestures undone before anyone saw them never show after later work.
-- Which add an edit is made on when none of an add's values still shows. That decides the shape's
-  base, so the rules on bases may then protect an older add than you'd expect (REVIEWS.md).
+- How long the sessions above take, and how many messages a crowd sends. Memory is measured by hand.
 
 Most of that is tested by comparing random sessions with a plain model, on all that `show` prints,
 after every command and every tick of a `wait`, and on what `history` prints.
