@@ -53,8 +53,19 @@ option or a file that can't be read, and 3 if the output couldn't all be written
 
 An add makes three changes, and any other gesture makes one for each shape that it touched. A change
 shows if Ann's board names the gesture for that property, or for that deletion. `covered by` lists
-what her board names in place of the rest, earliest first. For a deleted shape that's its deletion,
-and for a delete whose shape is on the board, it's the latest gesture in the shape's row.
+what her board names in place of the rest, earliest first, whoever made them. For a deleted shape
+that's its deletion, and for a delete whose shape is on the board, it's the latest gesture in the
+shape's row.
+
+## Invented scripts
+`invent` prints a random script, in which people work on six shapes over a bad network, with undos,
+splits and crashes. It ends by mending every fault and settling. `--people` says how many take part,
+`--steps` says how long it is, and the same `--seed` always gives the same script.
+
+`invent` tries each line by the same rules as `run`, and leaves out those that would be refused.
+There is one difference. More than eight people are a *crowd*, whose nodes `run` makes ration their
+messages, so what was lost may take more ticks to arrive. `invent` doesn't ration. So `run` can
+refuse many lines of a crowd's script: with `--people 60 --steps 2000`, it refuses 205.
 
 ## How it works
 A gesture is a bundle of property changes with a Lamport time. Undo doesn't write old values back.
