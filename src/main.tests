@@ -65,6 +65,16 @@ test "a mistake anywhere in a script stops it before it runs" with scenarios {
   })
 }
 
+test "a blank line counts toward a mistake's line number" with scenarios {
+  with_tool(() => {
+    input = "people ann bo\n\nann: add box at 0 0 red\nnetwork loss 100\nsettle\n"
+    expect run_command("run", input: input) == CommandResult {
+      exit_code: 1,
+      stderr: "whiteboard: line 4: expected any of `loss 0..99`, `repeat 0..100` and `delay 1..4294967295`\n",
+    }
+  })
+}
+
 test "a gesture's number starts at 1" with scenarios {
   with_tool(() => {
     input =
@@ -92,8 +102,9 @@ test "a count starts at 1, and doesn't go with a name" with scenarios {
 
 test "a script that can't be read" with scenarios {
   with_tool(() => {
-    expect run_command("run x")
-      == CommandResult { exit_code: 2, stderr: "whiteboard: \"x\": no such file or folder\n" }
+    name = each("x", "missing.txt")
+    expect run_command("run {name}")
+      == CommandResult { exit_code: 2, stderr: "whiteboard: \"{name}\": no such file or folder\n" }
   })
 }
 
@@ -103,5 +114,39 @@ test "an invented script can be run" with scenarios {
     expect invented.starts_with("people ann bo cy di\nseed 5\n")
     expect output_of([invented]).contains("The boards agree.")
     expect run_command("invent --people 0").exit_code == 2
+  })
+}
+
+test "a seed always gives this script" with scenarios {
+  with_tool(() => {
+    expected = """
+      people ann bo
+      seed 7
+      network loss 25 repeat 10 delay 4
+      bo: add arrow at 57 53 orange
+      bo: add box at 98 58 teal
+      ann: add cloud at 78 41 purple
+      ann: add dot at 96 72 blue
+      ann: add note at 80 99 orange
+      ann: add star at 38 31 teal
+      settle
+      split ann
+      ann: group box as @right
+      bo: undo
+      bo: color arrow cloud star teal
+      ann: undo
+      heal
+      ann: color arrow note dot teal
+      bo: undo
+      bo: redo
+      ann: undo
+      split bo
+      ann: redo
+      heal
+      settle
+
+      """
+    expect run_command("invent --seed 7 --people 2 --steps 12")
+      == CommandResult { stdout: expected }
   })
 }
