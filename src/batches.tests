@@ -1,9 +1,5 @@
 import ./gestures { Point }
-import ./node { Node }
-
-fn running(cluster: Cluster, person: Person) -> read Node {
-  cluster.node(person) else panic("the node is down")
-}
+import ./helpers { running }
 
 // Ann has added five shapes, and Bo has them all.
 fn five_shapes() -> Cluster {

@@ -1,5 +1,6 @@
 import random { Rng }
 import ./gestures { Property }
+import ./helpers { board_of, box_row, command_in, play, request_in, running, unmarked_box }
 import ./invent
 import ./journal { Progress }
 import ./model { Model, covers_all }
@@ -39,9 +40,7 @@ fn Trial.follow(edit self, command: Command) {
   @expect_same_boards()
 }
 
-fn Trial.follow_line(edit self, line: Str) {
-  @follow(script.parse_command(line.words().list(), @people))
-}
+fn Trial.follow_line(edit self, line: Str) { @follow(command_in(line, @people)) }
 
 // The model applies each gesture whole, so agreeing with it at every moment also shows that no
 // board ever holds part of one.
@@ -93,8 +92,7 @@ fn Trial.expect_same_history(edit self, person: Person, shape: Text?) {
 }
 
 fn board_and_history(node: Node, people: [Text]) -> Text {
-  boards.show(node.replica.canvas, people)
-    + boards.show_history(timeline.entries(node, none), people)
+  board_of(node, people) + boards.show_history(timeline.entries(node, none), people)
 }
 
 fn expect_redo_reverses_undo(take node: Node, people: [Text], number: Int? = none) {
@@ -165,9 +163,7 @@ const rough_requests: List<Text> = [
 ]
 
 fn rough_request(edit rng: Rng) -> Request {
-  line = "ann: {rough_requests[rng.below(rough_requests.size)]}"
-  :act(_, request) = script.parse_command(line.words().list(), ["ann"]) else panic("it's a request")
-  request
+  request_in(rough_requests[rng.below(rough_requests.size)])
 }
 
 fn rough_line(edit rng: Rng, people: [Text]) -> Text {
@@ -186,7 +182,7 @@ fn rough_line(edit rng: Rng, people: [Text]) -> Text {
 // This doesn't ask the model, which could share a mistake in the rules.
 fn expect_undo_reverses_gestures(cluster: Cluster, people: [Text], edit rng: Rng) {
   var node = copy (cluster.node(0) else return), made = 0
-  before = boards.show(node.replica.canvas, people)
+  before = board_of(node, people)
   for _ in 0..6 {
     :gesture(wanted, words) = rough_request(edit rng) else continue
     changes = node.changes_for(wanted) catch _ { continue }
@@ -195,7 +191,7 @@ fn expect_undo_reverses_gestures(cluster: Cluster, people: [Text], edit rng: Rng
   }
 
   for _ in 0..made { expect node.undo() is not none }
-  expect boards.show(node.replica.canvas, people) == before
+  expect board_of(node, people) == before
 }
 
 test "commands that nobody has vetted match the model too" (seed: Int, weather: Weather) {
@@ -255,7 +251,7 @@ test "histories, and undo and redo by name, match the model" (seed: Int, weather
 fn expect_harmless_undo(take cluster: Cluster, person: Person, count: Int, people: [Text]) {
   before = copy (cluster.node(person) else return)
   :undid(taken) = act(edit cluster, person, :undo_latest(count)) else return
-  canvas = copy (cluster.node(person) else panic("it's running")).replica.canvas
+  canvas = copy running(cluster, person).replica.canvas
   for shape in canvas.names() {
     for property in Property.all {
       write = before.replica.canvas.visible(shape, property) else continue
@@ -268,7 +264,7 @@ fn expect_harmless_undo(take cluster: Cluster, person: Person, count: Int, peopl
   cluster.crash(person)
   cluster.restart(person)
   expect act(edit cluster, person, :redo_latest) is :redid(_)
-  after = cluster.node(person) else panic("it has restarted")
+  after = running(cluster, person)
   expect board_and_history(after, people) == board_and_history(before, people)
   expect after.replica.redo_stack == before.replica.redo_stack
 }
@@ -315,7 +311,7 @@ test "a group means just the shapes that the board shows in it" (seed: Int, weat
   for _ in 0..300 {
     _ = play(edit cluster, rough_line(edit rng, people), people)
     (person, group) = (rng.below(3), ["pair", "solo"][rng.below(2)])
-    board = boards.show((cluster.node(person) else continue).replica.canvas, people)
+    board = board_of(cluster.node(person) else continue, people)
     rows = board.lines().filter(line => line.contains(" @{group} ("))
     expect meant_by(edit cluster, person, group) == rows.map(row => "{row.words().list()[0]}")
   }
@@ -352,17 +348,7 @@ test "gestures that were undone at once never show, whatever is done later" (see
 fn settled_board(edit cluster: Cluster, person: Person, request: Request, people: [Text]) -> Text {
   _ = act(edit cluster, person, request)
   cluster.settle()
-  boards.show((cluster.node(person) else panic("nobody crashes")).replica.canvas, people)
-}
-
-fn play(edit cluster: Cluster, line: Str, people: [Text]) -> Outcome {
-  execute(edit cluster, script.parse_command(line.words().list(), people))
-}
-
-fn unmarked_box(cluster: Cluster, person: Person, people: [Text]) -> Text {
-  board = boards.show((cluster.node(person) else panic("nobody crashes")).replica.canvas, people)
-  row = board.lines().first_where(line => line.starts_with("  box ")) else return "no box"
-  row.replace(", undone", "").words().list().join(" ")
+  board_of(running(cluster, person), people)
 }
 
 // Bo adds a box over whatever past its name has, and Cy works on it. Nor does this ask the model.
@@ -422,7 +408,7 @@ test "once a shape is edited, undoing an add that the editor had changes only th
 
   var made = List<Entry>()
   for person in 0..3 {
-    made += timeline.entries(trial.cluster.node(person) else panic("nobody crashes"), "box")
+    made += timeline.entries(running(trial.cluster, person), "box")
   }
 
   rng.shuffle(edit made)
@@ -440,11 +426,7 @@ test "once a shape is edited, undoing an add that the editor had changes only th
 fn settled_output(lines: [Str]) -> Text { run(script.parse(lines.join("\nsettle\n") + "\nsettle")) }
 
 // Returns the box's row on the last person's board.
-fn box_after(lines: [Str]) -> Text {
-  row = settled_output(lines).lines().last_where(line => line.starts_with("  box "))
-    else return "no box"
-  row.words().list().join(" ")
-}
+fn box_after(lines: [Str]) -> Text { box_row(settled_output(lines)) }
 
 test "undoing my add doesn't hand the shape to an add that was undone before" {
   expect box_after([

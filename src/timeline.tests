@@ -1,12 +1,10 @@
-import ./script
+import ./helpers { request_in }
 
 // Carries out these lines on a node that works alone.
 fn alone(lines: [Str]) -> Node {
   var node = Node.start(0, 1)
   for line in lines {
-    :act(_, request) =
-      script.parse_command("ann: {line}".words().list(), ["ann"]) else panic("it's a request")
-    match request {
+    match request_in(line) {
       :gesture(wanted, words) => _ = node.make(node.changes_for(wanted), words)
       :undo_latest(1) => expect node.undo() is not none
       :redo_latest => expect node.redo() is not none
