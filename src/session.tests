@@ -1,11 +1,14 @@
+// Trials that take random sessions through both the program and the model in model.tests.
 import random { Rng }
-import ./gestures { Property }
-import ./helpers { board_of, command_in, play, request_in, running, unmarked_box }
+import ./harms {
+  expect_harmless_undo, expect_redo_reverses_undo, expect_restart_loses_nothing,
+  expect_undo_reverses_gestures,
+}
+import ./helpers { command_in, running, unmarked_box }
 import ./invent
 import ./journal { Progress }
 import ./model { Model, covers_all }
-import ./network { Conditions, Delay }
-import ./node { Node }
+import ./rough { Weather, rough_line }
 
 // Takes each command on both a cluster and the model. `arrived` is what each node had when it was
 // last seen running.
@@ -91,22 +94,6 @@ fn Trial.expect_same_history(edit self, person: Person, shape: Text?) {
   expect @cluster.machines == before
 }
 
-fn board_and_history(node: Node, people: [Text]) -> Text {
-  board_of(node, people) + boards.show_history(timeline.entries(node, none), people)
-}
-
-fn expect_redo_reverses_undo(take node: Node, people: [Text], number: Int? = none) {
-  before = board_and_history(node, people)
-  if node.undo(number) is not none { expect node.redo() is not none }
-  expect board_and_history(node, people) == before
-}
-
-fn expect_restart_loses_nothing(node: Node) {
-  restarted = Node.recover(node.replica.owner, node.journal)
-  expect restarted.replica == node.replica and restarted.progress() == node.progress()
-  expect timeline.entries(restarted, none) == timeline.entries(node, none)
-}
-
 // The network isn't the one that the script was made up for, so some of its gestures are refused.
 fn check_against_model(seed: Int, headcount: invent.Headcount, steps: Size, network: Str) {
   text = invent.script_text(seed, headcount, steps)
@@ -119,13 +106,6 @@ fn check_against_model(seed: Int, headcount: invent.Headcount, steps: Size, netw
   for person in 0..people.size { trial.expect_same_history(person, none) }
 }
 
-table Weather | conditions: Str {
-  perfect     | ""
-  slow        | "repeat 50 delay 12"
-  lossy       | "loss 40 repeat 20 delay 3"
-  dreadful    | "loss 85 repeat 50 delay 6"
-}
-
 type Crowd = Int where 1 <= it <= 5
 
 test "every board matches the model at every moment" (seed: Int, crowd: Crowd, weather: Weather) {
@@ -136,62 +116,6 @@ test "every board matches the model at every moment" (seed: Int, crowd: Crowd, w
 test "a long session matches the model" {
   set_time_limit(120s)
   check_against_model(1, 3, 800, Weather.lossy.conditions)
-}
-
-// An invented script leaves out whatever the program refuses, starts with shapes that everyone has,
-// and settles only when nothing is wrong. A session of these requests does none of that.
-const rough_requests: List<Text> = [
-  "add box at 0 0 red",
-  "add box at 9223372036854775807 1 teal",
-  "add dot at -1 2 blue",
-  "move box by 1 0",
-  "move dot box by -1 -9223372036854775807",
-  "move @pair dot by 0 3",
-  "color box green",
-  "color @pair pink",
-  "group box dot as @pair",
-  "group box as @solo",
-  "ungroup @pair",
-  "delete box",
-  "delete @pair",
-  "undo",
-  "undo",
-  "undo",
-  "undo",
-  "redo",
-  "redo",
-]
-
-fn rough_request(edit rng: Rng) -> Request {
-  request_in(rough_requests[rng.below(rough_requests.size)])
-}
-
-fn rough_line(edit rng: Rng, people: [Text]) -> Text {
-  (name, other) = (people[rng.below(people.size)], people[rng.below(people.size)])
-  match rng.below(32) {
-    0 => "crash {name}"
-    1..=2 => "restart {name}"
-    3 => "split {name} {other}"
-    4 => "heal"
-    5..=6 => "wait {1 + rng.below(3)}"
-    7 => "settle"
-    else => "{name}: {rough_requests[rng.below(rough_requests.size)]}"
-  }
-}
-
-// This doesn't ask the model, which could share a mistake in the rules.
-fn expect_undo_reverses_gestures(cluster: Cluster, people: [Text], edit rng: Rng) {
-  var node = copy (cluster.node(0) else return), made = 0
-  before = board_of(node, people)
-  for _ in 0..6 {
-    :gesture(wanted, words) = rough_request(edit rng) else continue
-    changes = node.changes_for(wanted) catch _ { continue }
-    _ = node.make(changes, words)
-    made += 1
-  }
-
-  for _ in 0..made { expect node.undo() is not none }
-  expect board_of(node, people) == before
 }
 
 test "commands that nobody has vetted match the model too" (seed: Int, weather: Weather) {
@@ -246,29 +170,6 @@ test "histories, and undo and redo by name, match the model" (seed: Int, weather
   trial.expect_everyone_has_everything()
 }
 
-// An undo of any size leaves every change that's later than all it took, and a redo reverses it
-// even across a crash. Neither check asks the model.
-fn expect_harmless_undo(take cluster: Cluster, person: Person, count: Int, people: [Text]) {
-  before = copy (cluster.node(person) else return)
-  :undid(taken) = act(edit cluster, person, :undo_latest(count)) else return
-  canvas = copy running(cluster, person).replica.canvas
-  for shape in canvas.names() {
-    for property in Property.all {
-      write = before.replica.canvas.visible(shape, property) else continue
-      if taken.all(id => id < write.by) and not canvas.withdrawn.has(write.by) {
-        expect canvas.visible(shape, property) == write
-      }
-    }
-  }
-
-  cluster.crash(person)
-  cluster.restart(person)
-  expect act(edit cluster, person, :redo_latest) is :redid(_)
-  after = running(cluster, person)
-  expect board_and_history(after, people) == board_and_history(before, people)
-  expect after.replica.redo_stack == before.replica.redo_stack
-}
-
 test "undos with counts match the model, and do no harm" (seed: Int, weather: Weather) {
   set_time_limit(120s)
   var trial = Trial(["ann", "bo", "cy"][..each(1, 3)].map(name => "{name}"))
@@ -292,90 +193,6 @@ test "undos with counts match the model, and do no harm" (seed: Int, weather: We
   for name in copy trial.people { trial.follow_line("restart {name}") }
   for line in ["heal", "settle"] { trial.follow_line(line) }
   trial.expect_everyone_has_everything()
-}
-
-// Returns the shapes that a gesture on the group would change.
-fn meant_by(edit cluster: Cluster, person: Person, group: Text) -> List<Text> {
-  changes = cluster.changes_for(person, :change([:group(group)], :ungroup)) catch _ { return [] }
-  changes.map(change => change.shape)
-}
-
-// This reads the printed board, and doesn't ask the model.
-test "a group means just the shapes that the board shows in it" (seed: Int, weather: Weather) {
-  people: List<Text> = ["ann", "bo", "cy"]
-  var cluster = Cluster(3), rng = random.stream(seed, 1)
-  for line in ["seed {seed}", "network {weather.conditions}"] {
-    _ = play(edit cluster, line, people)
-  }
-
-  for _ in 0..300 {
-    _ = play(edit cluster, rough_line(edit rng, people), people)
-    (person, group) = (rng.below(3), ["pair", "solo"][rng.below(2)])
-    board = board_of(cluster.node(person) else continue, people)
-    rows = board.lines().filter(line => line.contains(" @{group} ("))
-    expect meant_by(edit cluster, person, group) == rows.map(row => "{row.words().list()[0]}")
-  }
-}
-
-// Makes some gestures, and undoes them all before anyone else can see them.
-fn take_detour(edit cluster: Cluster, person: Person, edit rng: Rng) {
-  var made = 0
-  for _ in 0..4 {
-    request = rough_request(edit rng)
-    if request is :gesture(_, _) and act(edit cluster, person, request) is :acted(_) { made += 1 }
-  }
-
-  for _ in 0..made {
-    expect act(edit cluster, person, :undo_latest(1)) is :undid(_)
-  }
-}
-
-// The others do the same in two sessions, and Di only takes part in one. Nor does this ask the
-// model.
-test "gestures that were undone at once never show, whatever is done later" (seed: Int) {
-  people: List<Text> = ["ann", "bo", "cy", "di"]
-  var plain = Cluster(4), with_detours = Cluster(4), rng = random.stream(seed, 1)
-  for _ in 0..40 {
-    take_detour(edit with_detours, 3, edit rng)
-    with_detours.settle()
-
-    (person, request) = (rng.below(3), rough_request(edit rng))
-    expect settled_board(edit with_detours, person, request, people)
-      == settled_board(edit plain, person, request, people)
-  }
-}
-
-fn settled_board(edit cluster: Cluster, person: Person, request: Request, people: [Text]) -> Text {
-  _ = act(edit cluster, person, request)
-  cluster.settle()
-  board_of(running(cluster, person), people)
-}
-
-// Bo adds a box over whatever past its name has, and Cy works on it. Nor does this ask the model.
-test "undoing an add that someone has worked on changes only the marks" (seed: Int) {
-  people: List<Text> = ["ann", "bo", "cy"]
-  var cluster = Cluster(3), rng = random.stream(seed, 1)
-  for _ in 0..12 {
-    for _ in 0..rng.below(8) { _ = act(edit cluster, rng.below(3), rough_request(edit rng)) }
-    cluster.settle()
-    _ = play(edit cluster, "ann: delete box", people)
-    cluster.settle()
-
-    // Ann may take back her delete, or make an add of her own, which loses the tie with Bo's.
-    expect play(edit cluster, "bo: add box at 50 50 gold", people) is :acted(_)
-    _ = play(edit cluster, ["ann: undo", "ann: add box at 7 7 gray", "show"][rng.below(3)], people)
-    cluster.settle()
-    for _ in 0..=rng.below(3) {
-      work = ["move box by 1 1", "color box tan", "group box as @new"][rng.below(3)]
-      expect play(edit cluster, "cy: {work}", people) is :acted(_)
-    }
-
-    cluster.settle()
-    before = unmarked_box(cluster, 1, people)
-    expect play(edit cluster, "bo: undo", people) is :undid(_)
-    cluster.settle()
-    for person in 0..3 { expect unmarked_box(cluster, person, people) == before }
-  }
 }
 
 const box_requests: List<Text> = [
@@ -420,19 +237,4 @@ test "once a shape is edited, undoing an add that the editor had changes only th
     trial.follow_line("settle")
     if entry.words.starts_with("add") { expect unmarked_box(trial.cluster, 3, people) == before }
   }
-}
-
-test "a session takes no longer to run for a longer delay" (seed: Int, delay: Delay) {
-  var cluster = Cluster(3), rng = random.stream(seed, 1)
-  cluster.reseed(seed)
-  cluster.set_conditions(Conditions { loss: 40, repeat: 20, delay })
-  for _ in 0..20 {
-    _ = act(edit cluster, rng.below(3), rough_request(edit rng))
-    (start, ticks) = (cluster.network.now, 3 * rng.below(delay))
-    _ = execute(edit cluster, :wait(ticks))
-    expect cluster.network.now == start + ticks
-  }
-
-  _ = execute(edit cluster, :settle)
-  expect boards.show_all(cluster, ["ann", "bo", "cy"]).ends_with("The boards agree.\n")
 }
