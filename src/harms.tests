@@ -7,7 +7,7 @@ import ./gestures { Person, Property }
 import ./helpers { board_of, play, running, unmarked_box }
 import ./network { Conditions, Delay }
 import ./node { Node }
-import ./rough { Weather, rough_line, rough_request }
+import ./rough { Weather, opening, rough_line, rough_request }
 import ./script { Request }
 import ./session { Outcome }
 import ./timeline
@@ -78,10 +78,7 @@ fn meant_by(edit cluster: Cluster, person: Person, group: Text) -> List<Text> {
 test "a group means just the shapes that the board shows in it" (seed: Int, weather: Weather) {
   people: List<Text> = ["ann", "bo", "cy"]
   var cluster = Cluster(3), rng = random.stream(seed, 1)
-  for line in ["seed {seed}", "network {weather.conditions}"] {
-    _ = play(edit cluster, line, people)
-  }
-
+  for line in opening(seed, weather) { _ = play(edit cluster, line, people) }
   for _ in 0..300 {
     _ = play(edit cluster, rough_line(edit rng, people), people)
     (person, group) = (rng.below(3), ["pair", "solo"][rng.below(2)])

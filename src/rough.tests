@@ -10,6 +10,16 @@ pub table Weather | conditions: Str {
   dreadful        | "loss 85 repeat 50 delay 6"
 }
 
+// A random session begins with these lines.
+pub fn opening(seed: Int, weather: Weather) -> List<Text> {
+  ["seed {seed}", "network {weather.conditions}"]
+}
+
+// These lines end every fault, and settle.
+pub fn ending(people: [Text]) -> List<Text> {
+  people.map(name => "restart {name}") + ["heal", "settle"]
+}
+
 // An invented script leaves out whatever the program refuses, starts with shapes that everyone has,
 // and settles only when nothing is wrong. A session of these requests does none of that.
 const rough_requests: List<Text> = [

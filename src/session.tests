@@ -8,7 +8,7 @@ import ./helpers { command_in, running, unmarked_box }
 import ./invent
 import ./journal { Progress }
 import ./model { Model, covers_all }
-import ./rough { Weather, rough_line }
+import ./rough { Weather, ending, opening, rough_line }
 
 // Takes each command on both a cluster and the model. `arrived` is what each node had when it was
 // last seen running.
@@ -17,6 +17,17 @@ type Trial { people: List<Text>, cluster: Cluster, model: Model, arrived: List<P
 fn Trial.new(people: [Text]) -> Trial {
   arrived = people.map(_ => List.filled(people.size, Size(0)))
   Trial { people, cluster: Cluster(people.size), model: Model(people), arrived }
+}
+
+fn Trial.start(people: [Text], seed: Int, weather: Weather) -> Trial {
+  var trial = Trial(people)
+  for line in opening(seed, weather) { trial.follow_line(line) }
+  trial
+}
+
+fn Trial.finish(edit self) {
+  for line in ending(@people) { @follow_line(line) }
+  @expect_everyone_has_everything()
 }
 
 fn Trial.follow(edit self, command: Command) {
@@ -106,6 +117,29 @@ fn check_against_model(seed: Int, headcount: invent.Headcount, steps: Size, netw
   for person in 0..people.size { trial.expect_same_history(person, none) }
 }
 
+// Undoes or redoes any of someone's gestures, or now and then one that they can't.
+fn line_by_name(edit rng: Rng, trial: Trial) -> Text {
+  person = rng.below(trial.people.size)
+  author = if rng.below(10) == 0 { rng.below(trial.people.size) } else { person }
+  made = trial.cluster.node(author)?.replica.made.size else 0
+  verb = ["undo", "redo"][rng.below(2)]
+  "{trial.people[person]}: {verb} {trial.people[author]}#{1 + rng.below(made + 1)}"
+}
+
+const box_requests: List<Text> = [
+  "add box at 0 0 red",
+  "add box at 50 50 green",
+  "move box by 1 1",
+  "color box blue",
+  "group box as @pair",
+  "add dot at 0 0 tan",
+  "move dot by 1 1",
+  "delete box",
+  "undo",
+]
+
+const three_people: List<Text> = ["ann", "bo", "cy"]
+
 type Crowd = Int where 1 <= it <= 5
 
 test "every board matches the model at every moment" (seed: Int, crowd: Crowd, weather: Weather) {
@@ -120,11 +154,9 @@ test "a long session matches the model" {
 
 test "commands that nobody has vetted match the model too" (seed: Int, weather: Weather) {
   set_time_limit(120s)
-  var trial = Trial(["ann", "bo", "cy"]), rng = random.stream(seed, 1)
-  var lines: List<Text> = ["seed {seed}", "network {weather.conditions}"]
-  for _ in 0..100 { lines.push(rough_line(edit rng, trial.people)) }
-  lines += ["restart ann", "restart bo", "restart cy", "heal", "settle"]
-  for line in lines {
+  var trial = Trial(three_people), rng = random.stream(seed, 1)
+  lines = List.filled_by(100, _ => rough_line(edit rng, three_people))
+  for line in opening(seed, weather) + lines + ending(three_people) {
     trial.follow_line(line)
     expect_undo_reverses_gestures(trial.cluster, trial.people, edit rng)
   }
@@ -132,21 +164,9 @@ test "commands that nobody has vetted match the model too" (seed: Int, weather: 
   trial.expect_everyone_has_everything()
 }
 
-// Undoes or redoes any of someone's gestures, or now and then one that they can't.
-fn line_by_name(edit rng: Rng, trial: Trial) -> Text {
-  person = rng.below(trial.people.size)
-  author = if rng.below(10) == 0 { rng.below(trial.people.size) } else { person }
-  made = trial.cluster.node(author)?.replica.made.size else 0
-  verb = ["undo", "redo"][rng.below(2)]
-  "{trial.people[person]}: {verb} {trial.people[author]}#{1 + rng.below(made + 1)}"
-}
-
 test "histories, and undo and redo by name, match the model" (seed: Int, weather: Weather) {
   set_time_limit(120s)
-  var trial = Trial(["ann", "bo", "cy"][..each(1, 3)].map(name => "{name}"))
-  var rng = random.stream(seed, 1)
-  trial.follow_line("seed {seed}")
-  trial.follow_line("network {weather.conditions}")
+  var trial = Trial.start(three_people[..each(1, 3)], seed, weather), rng = random.stream(seed, 1)
   for _ in 0..120 {
     is_by_name = rng.below(3) == 0
     line = if is_by_name {
@@ -165,17 +185,12 @@ test "histories, and undo and redo by name, match the model" (seed: Int, weather
     }
   }
 
-  for name in copy trial.people { trial.follow_line("restart {name}") }
-  for line in ["heal", "settle"] { trial.follow_line(line) }
-  trial.expect_everyone_has_everything()
+  trial.finish()
 }
 
 test "undos with counts match the model, and do no harm" (seed: Int, weather: Weather) {
   set_time_limit(120s)
-  var trial = Trial(["ann", "bo", "cy"][..each(1, 3)].map(name => "{name}"))
-  var rng = random.stream(seed, 1)
-  trial.follow_line("seed {seed}")
-  trial.follow_line("network {weather.conditions}")
+  var trial = Trial.start(three_people[..each(1, 3)], seed, weather), rng = random.stream(seed, 1)
   for _ in 0..120 {
     person = rng.below(trial.people.size)
     trial.follow_line(match rng.below(12) {
@@ -190,22 +205,8 @@ test "undos with counts match the model, and do no harm" (seed: Int, weather: We
     expect_harmless_undo(trial.cluster, person, 1 + rng.below(4), trial.people)
   }
 
-  for name in copy trial.people { trial.follow_line("restart {name}") }
-  for line in ["heal", "settle"] { trial.follow_line(line) }
-  trial.expect_everyone_has_everything()
+  trial.finish()
 }
-
-const box_requests: List<Text> = [
-  "add box at 0 0 red",
-  "add box at 50 50 green",
-  "move box by 1 1",
-  "color box blue",
-  "group box as @pair",
-  "add dot at 0 0 tan",
-  "move dot by 1 1",
-  "delete box",
-  "undo",
-]
 
 // Ann, Bo and Cy each make boxes of their own, unseen. Di then edits what comes of that, and the
 // others take everything back in any order.
