@@ -2,11 +2,7 @@
 # Naming a group takes time for its members, and not for the rest of the board. Each of these
 # sessions takes $PROGRAM well under a second.
 set -eu
-
-start() {
-  echo 'people ann bo'
-  seq -f 'ann: add s%g at 0 0 red' 10000
-}
+. "$(dirname "$0")/sessions.sh"
 
 # Runs standard input, which has to leave just two shapes in @g, after 10,000 moves of it.
 expect_two_moved() {
@@ -15,14 +11,14 @@ expect_two_moved() {
   [ "$(grep -c '^  s.* 10000,0 (' out)" = 4 ]
 }
 
-{ start; echo 'ann: group s1 s2 as @g'; } | expect_two_moved
+{ start_with_shapes 10000 ann bo; echo 'ann: group s1 s2 as @g'; } | expect_two_moved
 
 # All the other shapes have been in the group, and have left it in each way that there is.
 others=$(seq -f 's%g' -s ' ' 3 10000)
 for who in ann bo; do
   for leaving in "ungroup $others" "delete $others" "group $others as @h" undo; do
     {
-      start
+      start_with_shapes 10000 ann bo
       printf '%s\n' 'ann: group s1 s2 as @g' settle "$who: group $others as @g" settle
       printf '%s\n' 'ann: color @g blue' 'ann: undo' "$who: $leaving" settle
     } | expect_two_moved
@@ -42,5 +38,9 @@ BEGIN {
   }
 }'
 for seed in 1 2; do
-  { start; awk -v seed=$seed "$selections"; echo 'ann: group s1 s2 as @g'; } | expect_two_moved
+  {
+    start_with_shapes 10000 ann bo
+    awk -v seed=$seed "$selections"
+    echo 'ann: group s1 s2 as @g'
+  } | expect_two_moved
 done

@@ -2,18 +2,12 @@
 # It takes no longer to apply gestures that come out of order. Each of these sessions has about
 # 20,000 steps, and takes $PROGRAM a few seconds at most.
 set -eu
-
-# Prints the start of a session for these people, who then all have a group of 100 shapes.
-start() {
-  echo "people $*"
-  seq -f 'ann: add s%g at 0 0 red' 100
-  echo "ann: group $(seq -f 's%g' -s ' ' 100) as @g"
-  echo settle
-}
+. "$(dirname "$0")/sessions.sh"
 
 for fault in '' 'split ann'; do
   {
-    start ann bo
+    start_with_group 100 ann bo
+    echo settle
     echo "$fault"
     yes 'ann: move @g by 1 0
 bo: move @g by 0 1' | head -20000
@@ -38,13 +32,18 @@ BEGIN {
   print "heal\nsettle"
 }'
 for seed in 1 2; do
-  { start ann bo cy; awk -v seed=$seed "$apart"; } | timeout 20 "$PROGRAM" run > out
+  {
+    start_with_group 100 ann bo cy
+    echo settle
+    awk -v seed=$seed "$apart"
+  } | timeout 20 "$PROGRAM" run > out
   grep -qx 'The boards agree.' out
 done
 
 # Gestures that are redone by name go back beneath all the others.
 {
-  start ann bo
+  start_with_group 100 ann bo
+  echo settle
   yes 'ann: move @g by 1 0' | head -10000
   printf '%s\n' 'ann: undo 10000' 'ann: color @g blue'
   seq -f 'ann: redo ann#%g' 10101 -1 102

@@ -2,14 +2,9 @@
 # Undone gestures don't slow down the steps that follow them. Each of these sessions has about
 # 20,000 steps, and takes $PROGRAM a second or two.
 set -eu
+. "$(dirname "$0")/sessions.sh"
 
-start() {
-  echo 'people ann bo'
-  seq -f 'ann: add s%g at 0 0 red' 100
-  echo "ann: group $(seq -f 's%g' -s ' ' 100) as @g"
-}
-
-# Runs standard input, which has to leave the group on both boards just as `start` made it.
+# Runs standard input, which has to leave the group on both boards just as it was at the start.
 expect_no_trace() {
   timeout 20 "$PROGRAM" run > out
   [ "$(grep -c refused out)" = 0 ]
@@ -17,12 +12,12 @@ expect_no_trace() {
 }
 
 for gesture in 'move @g by 1 0' 'delete @g' 'ungroup @g'; do
-  { start; yes "ann: $gesture
+  { start_with_group 100 ann bo; yes "ann: $gesture
 ann: undo" | head -20000; echo settle; } | expect_no_trace
 done
 
 dozen=$(yes 'ann: move @g by 1 0' | head -12)
-{ start; yes "$dozen
+{ start_with_group 100 ann bo; yes "$dozen
 ann: undo 12" | head -19500; echo settle; } | expect_no_trace
 
 # Ann and Bo take turns to try a few gestures of any kind and take them back in any way, with work
@@ -66,13 +61,12 @@ BEGIN {
   print "settle"
 }'
 for seed in 1 2 3; do
-  { start; awk -v seed=$seed "$tries"; } | expect_no_trace
+  { start_with_group 100 ann bo; awk -v seed=$seed "$tries"; } | expect_no_trace
 done
 
 # Nor does an undo or a redo take time for each shape in its gesture.
 {
-  echo 'people ann bo'
-  seq -f 'ann: add s%g at 0 0 red' 10000
+  start_with_shapes 10000 ann bo
   echo "ann: move $(seq -f 's%g' -s ' ' 10000) by 1 1"
   yes 'ann: undo ann#10001
 ann: color s1 blue
