@@ -2,7 +2,7 @@
 // an action of its own, which is journaled and sent like any other.
 import ./canvas {
   has_same_writes, keeps_work_after, looks_the_same, many_marks_keep_later_work,
-  same_state_looks_the_same, withdraws_just,
+  same_gestures_look_the_same, withdraws_just,
 }
 import ./cluster { Cluster }
 import ./gestures { Action, GestureId, Person }
@@ -198,7 +198,7 @@ fn redo_restores(
   proof undone_are_the_last_batch(before, cluster.replica(person) else before, undone)
   _ = redo_latest(edit cluster, person)
   after = (cluster.node(person) else return proof_only(false)).replica
-  proof same_state_looks_the_same(after.canvas, before.canvas)
+  proof same_gestures_look_the_same(after.canvas, before.canvas)
   proof standing_decides_undo_stack(after, before)
   has_same_history = after.made == before.made
     and after.undo_stack == before.undo_stack

@@ -109,7 +109,6 @@ spec fn keeps_other_properties(before: Canvas, after: Canvas, id: GestureId) -> 
 spec fn keeps_shapes_in_use(before: Canvas, after: Canvas, id: GestureId) -> Bool {
   every shape: Text, property: Property {
     if before.is_complete()
-        and before.has_no_ties()
         and before.latest_work(shape) is some(work)
         and work.by > id
         and work.origin == :edit_of(id) {
@@ -181,7 +180,6 @@ proof fn one_mark_keeps_later_work(before: Canvas, after: Canvas, id: GestureId)
   // The add's values show whether it stands or not.
   prove every shape: Text, property: Property {
     if before.is_complete()
-        and before.has_no_ties()
         and before.latest_work(shape) is some(work)
         and work.by > id
         and work.origin == :edit_of(id) {
@@ -493,48 +491,25 @@ pub spec fn looks_the_same(a: Canvas, b: Canvas) -> Bool {
   }
 }
 
-pub spec fn has_same_gestures(a: Canvas, b: Canvas) -> Bool {
-  (every shape: Text, property: Property, write: Write {
-    a.holds(shape, property, write) == b.holds(shape, property, write)
-  }) and every id: GestureId { a.withdrawn.has(id) == b.withdrawn.has(id) }
-}
+// No write has been added or lost, whatever has been withdrawn or restored.
+pub spec fn has_same_writes(a: Canvas, b: Canvas) -> Bool { a.ledger.has_same_writes(b.ledger) }
 
-// No gesture has given a property two values, so "the latest" is never a tie.
-pub spec fn Canvas.has_no_ties(self) -> Bool {
-  every shape: Text, property: Property, first: Write, second: Write {
-    if @holds(shape, property, first)
-        and @holds(shape, property, second)
-        and first.by == second.by {
-      first == second
-    }
-  }
+// The two have the very same writes, and have withdrawn the same gestures in whatever order.
+pub spec fn has_same_gestures(a: Canvas, b: Canvas) -> Bool {
+  has_same_writes(a, b) and every id: GestureId { a.withdrawn.has(id) == b.withdrawn.has(id) }
 }
 
 pub proof fn same_gestures_look_the_same(a: Canvas, b: Canvas) {
-  require has_same_gestures(a, b) and a.has_no_ties()
+  require has_same_gestures(a, b)
   claim looks_the_same(a, b)
 
+  ledger.has_no_ties(a.ledger)
   prove every shape: Text, property: Property {
     a.standing(shape, property) == b.standing(shape, property)
   }
 
   prove every shape: Text { a.is_on_board(shape) == b.is_on_board(shape) }
   prove every shape: Text { a.latest_work(shape) == b.latest_work(shape) }
-}
-
-// No write has been added or lost, whatever has been withdrawn or restored.
-pub spec fn has_same_writes(a: Canvas, b: Canvas) -> Bool { a.ledger.has_same_writes(b.ledger) }
-
-// The two have the very same writes, and have withdrawn the same gestures in whatever order.
-spec fn is_same_state(a: Canvas, b: Canvas) -> Bool {
-  has_same_writes(a, b) and every id: GestureId { a.withdrawn.has(id) == b.withdrawn.has(id) }
-}
-
-pub proof fn same_state_looks_the_same(a: Canvas, b: Canvas) {
-  require is_same_state(a, b)
-  claim looks_the_same(a, b)
-
-  same_gestures_look_the_same(a, b)
 }
 
 // Adding, withdrawing or restoring a gesture changes nothing on the shapes that it doesn't touch.
@@ -563,7 +538,7 @@ pub proof fn other_shapes_look_the_same(before: Canvas, after: Canvas, id: Gestu
 
 // New gestures that have all been undone leave the board as it was before them.
 pub proof fn undone_gestures_leave_no_trace(before: Canvas, after: Canvas, clock: Int) {
-  require before.is_complete() and after.has_no_ties()
+  require before.is_complete()
   require every shape: Text, property: Property, write: Write {
     before.stands(shape, property, write) == after.stands(shape, property, write)
       and before.holds(shape, property, write)
@@ -572,6 +547,7 @@ pub proof fn undone_gestures_leave_no_trace(before: Canvas, after: Canvas, clock
 
   claim looks_the_same(before, after)
 
+  ledger.has_no_ties(after.ledger)
   prove every shape: Text, property: Property {
     before.standing(shape, property) == after.standing(shape, property)
   }

@@ -65,7 +65,6 @@ pub proof fn progress_decides_board(history: [Frozen<Event>], a: Node, b: Node) 
   progress_decides_events(history, a.journal, b.journal)
   order_does_not_matter(a.replica, a.journal, b.replica, b.journal)
   replay_holds_its_writes(a.replica, a.journal.events)
-  prove a.replica.canvas.has_no_ties()
   same_gestures_look_the_same(a.replica.canvas, b.replica.canvas)
 }
 

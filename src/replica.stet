@@ -1,5 +1,5 @@
 // One person's copy of the whiteboard, with their private undo and redo history.
-import ./canvas { Canvas, keeps_later_work, looks_the_same, same_state_looks_the_same }
+import ./canvas { Canvas, keeps_later_work, looks_the_same, same_gestures_look_the_same }
 import ./gestures { Action, Change, GestureId, Person, Property }
 import ./ledger { Write, makes, write_of }
 
@@ -359,7 +359,7 @@ pub fn redo_reverses_undo(before: Replica, number: Int?) -> ProofOnly<Bool> {
 
   var after = copy before
   if after.undo(number) is not none { _ = after.redo() }
-  proof same_state_looks_the_same(after.canvas, before.canvas)
+  proof same_gestures_look_the_same(after.canvas, before.canvas)
   has_same_history = after.made == before.made
     and after.undo_stack == before.undo_stack
     and after.redo_stack == before.redo_stack
