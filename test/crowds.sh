@@ -25,5 +25,5 @@ expect_agreement_within() {
 { crowd 200 99; printf '%s\n' settle 'p1: undo' settle; } | expect_agreement_within 8000000
 { crowd 1000 0; printf '%s\n' settle 'p1: undo' settle; } | expect_agreement_within 6000000
 
-# `run` rations a crowd's messages and `invent` doesn't, so some lines are refused, as README.md says.
+# `run` rations a crowd's messages and `invent` doesn't, so some lines are refused.
 [ "$("$PROGRAM" invent --people 60 --steps 2000 | "$PROGRAM" run | grep -c ' -> refused: ')" = 205 ]

@@ -1,6 +1,6 @@
 # How the other scripts here begin their sessions. They source this file, which isn't run by itself.
 
-# Prints the start of a session in which Ann has added $1 shapes. The other arguments are its people.
+# Prints the start of a session in which Ann has added $1 shapes. The rest are its people.
 start_with_shapes() {
   count=$1
   shift
