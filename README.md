@@ -153,7 +153,7 @@ src/ledger.stet, src/timeline.stet):
 
 Proved of the whole cluster, however many people there are and whatever is lost, repeated, reordered
 or restarted (src/journal.stet, src/cluster.stet, src/network.stet, with the lemmas in
-src/replay.stet and src/history.stet). An *action* is the making, undoing or redoing of one gesture.
+src/replay.stet and src/all_events.stet). An *action* is the making, undoing or redoing of one gesture.
 - A node applies only actions that their authors really took, each at most once, and after all that
   its author had applied.
 - Two nodes that have applied as many of each person's actions have the same board, in whatever

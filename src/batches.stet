@@ -164,7 +164,7 @@ proof fn one_more_redone(
 }
 
 // An undo with a count, followed by a plain redo, restores every shape, every property and the
-// gesture responsible for it, and the history as well.
+// gesture responsible for it, and both stacks as well.
 pub fn redo_reverses_count(start: Cluster, person: Person, count: Count) -> ProofOnly<Bool> {
   claim result
 
@@ -200,10 +200,10 @@ fn redo_restores(
   after = (cluster.node(person) else return proof_only(false)).replica
   proof same_gestures_look_the_same(after.canvas, before.canvas)
   proof standing_decides_undo_stack(after, before)
-  has_same_history = after.made == before.made
+  has_same_stacks = after.made == before.made
     and after.undo_stack == before.undo_stack
     and after.redo_stack == before.redo_stack
-  proof_only(has_same_history and looks_the_same(after.canvas, before.canvas))
+  proof_only(has_same_stacks and looks_the_same(after.canvas, before.canvas))
 }
 
 proof fn undone_are_the_last_batch(before: Replica, after: Replica, ids: [GestureId]) {

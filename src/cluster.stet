@@ -2,7 +2,7 @@
 import ./canvas { looks_the_same }
 import ./edits { Edit }
 import ./gestures { Change, Person, Step }
-import ./history {
+import ./all_events {
   allowed_follows_creations, is_sound, is_view_of, progress_decides_board, shapes_are_complete,
 }
 import ./journal { Event, Journal }
@@ -26,30 +26,30 @@ pub type Cluster {
   pub readonly machines: List<Machine>,
   pub readonly network: Network,
   pub answering: Answering,
-  history: ProofOnly<List<Frozen<Event>>> = proof_only([]),
+  all_events: ProofOnly<List<Frozen<Event>>> = proof_only([]),
 }
   // Every event, wherever it is, really happened, and is safe in its author's journal.
-  claim is_sound(@history)
-  claim are_true_to(@machines, @history)
-  claim carries_only(@network, @history)
+  claim is_sound(@all_events)
+  claim are_true_to(@machines, @all_events)
+  claim carries_only(@network, @all_events)
 
-spec fn are_true_to(machines: [Machine], history: [Frozen<Event>]) -> Bool {
-  every person, machine in machines { machine.is_true_to(history, person, machines.size) }
+spec fn are_true_to(machines: [Machine], all_events: [Frozen<Event>]) -> Bool {
+  every person, machine in machines { machine.is_true_to(all_events, person, machines.size) }
 }
 
-spec fn Machine.is_true_to(self, history: [Frozen<Event>], owner: Int, people: Int) -> Bool {
+spec fn Machine.is_true_to(self, all_events: [Frozen<Event>], owner: Int, people: Int) -> Bool {
   @journal().people() == people
-    and is_view_of(history, @journal(), owner)
+    and is_view_of(all_events, @journal(), owner)
     and if self is :up(node) {
       node.replica.owner == owner and every event: Frozen<Event> {
-        if node.has_waiting(event) { history.has(event) }
+        if node.has_waiting(event) { all_events.has(event) }
       }
     }
 }
 
-spec fn carries_only(network: Network, history: [Frozen<Event>]) -> Bool {
+spec fn carries_only(network: Network, all_events: [Frozen<Event>]) -> Bool {
   every message: Message {
-    if network.carries(message) { message.is_from(history) }
+    if network.carries(message) { message.is_from(all_events) }
   }
 }
 
@@ -66,7 +66,7 @@ pub fn Cluster.node(self, person: Person) -> read Node? {
   claim if result is some(node) { node.replica.canvas.is_complete() }
 
   :up(node) = @machines[person] else return none
-  proof shapes_are_complete(@history, node)
+  proof shapes_are_complete(@all_events, node)
   node
 }
 
@@ -84,7 +84,7 @@ pub fn Cluster.changes_for(edit self, person: Person, request: Edit) -> Frozen<L
   }
 
   :up(node) = edit @machines[person] else panic("the node is running")
-  proof shapes_are_complete(@history, node)
+  proof shapes_are_complete(@all_events, node)
   node.changes_for(request)
 }
 
@@ -131,8 +131,8 @@ pub fn Cluster.act(
     :redone => try node.redo(number)
   }
 
-  proof allowed_follows_creations(@history, before, event)
-  @history = proof_only(@history + [event])
+  proof allowed_follows_creations(@all_events, before, event)
+  @all_events = proof_only(@all_events + [event])
   event
 }
 
@@ -188,7 +188,7 @@ pub fn Cluster.tick(edit self) {
 
   is_time_to_gossip = @ticks_until_gossip() == 0
   for edit machine in @machines {
-    invariant are_true_to(@machines, @history) and carries_only(@network, @history)
+    invariant are_true_to(@machines, @all_events) and carries_only(@network, @all_events)
 
     :up(node) = edit machine else continue
     if is_time_to_gossip { node.gossip() }
@@ -196,7 +196,7 @@ pub fn Cluster.tick(edit self) {
   }
 
   for envelope in @network.tick() {
-    invariant are_true_to(@machines, @history) and only_adds_events(old @machines, @machines)
+    invariant are_true_to(@machines, @all_events) and only_adds_events(old @machines, @machines)
 
     if edit @machines[envelope.to] is :up(node) {
       node.receive(envelope.from, envelope.message, @answering)
@@ -302,7 +302,7 @@ pub proof fn same_progress_same_board(cluster: Cluster) {
     }
   } by {
     if a is :up(first) and b is :up(second) {
-      progress_decides_board(cluster.history, first, second)
+      progress_decides_board(cluster.all_events, first, second)
     }
   }
 }

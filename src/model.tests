@@ -27,23 +27,23 @@ data Board {
 
 // What one person had done after some number of actions. Each Int is a position in `gestures`.
 // `undos` has what each undo since their last new gesture took, less what has been redone.
-data History { made: List<Int> = [], standing: List<Int> = [], undos: List<List<Int>> = [] }
+data Stacks { made: List<Int> = [], standing: List<Int> = [], undos: List<List<Int>> = [] }
 
-fn History.next_undo(self) -> Int? { @made.last_where(at => @standing.has(at)) }
+fn Stacks.next_undo(self) -> Int? { @made.last_where(at => @standing.has(at)) }
 
-fn History.next_redo(self) -> List<Int> {
+fn Stacks.next_redo(self) -> List<Int> {
   @undos.last_where(undo => undo.size > 0)?.sorted() else []
 }
 
 pub type Model {
   people: List<Text>,
   gestures: List<Gesture> = [],
-  pasts: List<List<History>>,
+  pasts: List<List<Stacks>>,
   // What had arrived when a person had taken this many actions and took the last of them.
   causes: Map<(Int, Int), List<Size>> = Map(),
 }
 
-pub fn Model.new(people: [Text]) -> Model { Model { people, pasts: people.map(_ => [History {}]) } }
+pub fn Model.new(people: [Text]) -> Model { Model { people, pasts: people.map(_ => [Stacks {}]) } }
 
 // Whether every action that has arrived came with all that its author had seen.
 pub fn Model.has_all_causes(self, arrived: [Size]) -> Bool {
@@ -58,25 +58,25 @@ pub fn Model.action_counts(self) -> List<Size> { @pasts.map(past => Size(past.si
 
 // Returns what the command reports, or none for a refusal that gives no gesture's name or count.
 pub fn Model.act(edit self, person: Int, request: Request, arrived: [Size]) -> Text? {
-  history = @present(person)
+  stacks = @present(person)
   match request {
     :undo_latest(count) => {
-      standing = history.made.filter(at => history.standing.has(at)).reversed()
+      standing = stacks.made.filter(at => stacks.standing.has(at)).reversed()
       if standing.is_empty() { return none }
       if standing.size < count { return " -> refused: only {standing.size} to undo" }
       @undo(person, standing[..count], arrived)
     }
     :redo_latest => {
-      if history.next_redo().is_empty() { return none }
-      @redo(person, history.next_redo(), arrived)
+      if stacks.next_redo().is_empty() { return none }
+      @redo(person, stacks.next_redo(), arrived)
     }
     :undo(name) | :redo(name) => {
       is_undo = request is :undo(_)
       refused = " -> refused: {@people[name.author]}#{name.number}"
       if name.author != person { return "{refused} is someone else's" }
-      subject = history.made.get(name.number - 1) else return "{refused} hasn't been made"
-      if is_undo and not history.standing.has(subject) { return "{refused} is already undone" }
-      if not is_undo and history.standing.has(subject) { return "{refused} isn't undone" }
+      subject = stacks.made.get(name.number - 1) else return "{refused} hasn't been made"
+      if is_undo and not stacks.standing.has(subject) { return "{refused} is already undone" }
+      if not is_undo and stacks.standing.has(subject) { return "{refused} isn't undone" }
       if is_undo { @undo(person, [subject], arrived) } else { @redo(person, [subject], arrived) }
     }
     :history(shape) => @history(person, shape, arrived)
@@ -84,40 +84,40 @@ pub fn Model.act(edit self, person: Int, request: Request, arrived: [Size]) -> T
       (board, subject) = (@board(arrived), @gestures.size)
       (verb, sets) = try interpret(wanted, board)
       time = 1 + (@known(arrived).last().map(at => @gestures[at].time) else 0)
-      name = "{@people[person]}#{history.made.size + 1}"
+      name = "{@people[person]}#{stacks.made.size + 1}"
       @gestures.push(Gesture { time, author: person, name, words, verb, sets, seen: board.adds })
-      next = History { made: history.made + [subject], standing: history.standing + [subject] }
+      next = Stacks { made: stacks.made + [subject], standing: stacks.standing + [subject] }
       @record(person, next, arrived)
       " -> {name}"
     }
   }
 }
 
-fn Model.present(self, person: Int) -> History { @pasts[person][@pasts[person].size - 1] }
+fn Model.present(self, person: Int) -> Stacks { @pasts[person][@pasts[person].size - 1] }
 
-fn Model.record(edit self, person: Int, history: History, arrived: [Size]) {
+fn Model.record(edit self, person: Int, stacks: Stacks, arrived: [Size]) {
   @causes[(person, @pasts[person].size)] = copy arrived
-  @pasts[person].push(history)
+  @pasts[person].push(stacks)
 }
 
 // Here and in `redo`, each gesture takes an action of its own.
 fn Model.undo(edit self, person: Int, subjects: [Int], arrived: [Size]) -> Text {
-  var history = @present(person)
-  history.undos.push(copy subjects)
+  var stacks = @present(person)
+  stacks.undos.push(copy subjects)
   for subject in subjects {
-    history.standing.retain(at => at != subject)
-    @record(person, history, arrived)
+    stacks.standing.retain(at => at != subject)
+    @record(person, stacks, arrived)
   }
 
   " -> undid {@names_of(subjects)}"
 }
 
 fn Model.redo(edit self, person: Int, subjects: [Int], arrived: [Size]) -> Text {
-  var history = @present(person)
+  var stacks = @present(person)
   for subject in subjects {
-    history.standing.push(subject)
-    for edit undo in history.undos { undo.retain(at => at != subject) }
-    @record(person, history, arrived)
+    stacks.standing.push(subject)
+    for edit undo in stacks.undos { undo.retain(at => at != subject) }
+    @record(person, stacks, arrived)
   }
 
   " -> redid {@names_of(subjects)}"
@@ -161,8 +161,8 @@ pub fn Model.show(self, nodes: [List<Size>?]) -> List<Text> {
   var lines = List<Text>(), boards = List<List<Text>>()
   for person, name in @people {
     if nodes[person] is some(arrived) {
-      history = @present(person)
-      (undo, redo) = (@name_of(history.next_undo()), @names_of(history.next_redo()))
+      stacks = @present(person)
+      (undo, redo) = (@name_of(stacks.next_undo()), @names_of(stacks.next_redo()))
       board = @lines(arrived)
       lines += ["{name}'s board (can undo {undo}, can redo {redo})"] + board
       boards.push(board)

@@ -10,8 +10,8 @@ import ./replica { Replica }
 
 pub type Message = event(Frozen<Event>) | summary(Frozen<Progress>)
 
-pub spec fn Message.is_from(self, history: [Frozen<Event>]) -> Bool {
-  if self is :event(event) { history.has(event) } else { true }
+pub spec fn Message.is_from(self, all_events: [Frozen<Event>]) -> Bool {
+  if self is :event(event) { all_events.has(event) } else { true }
 }
 
 pub data Envelope { from: Person, to: Person, message: Message }
@@ -41,7 +41,7 @@ pub type Node {
   claim @replica.owner < @journal.people()
   claim every key, event in @early { key.0 == event.author() }
   claim every event in @journal.events { event.action.gesture.time <= @replica.clock }
-  // The board and the history are just what the journal gives, so a crash can't lose any of them.
+  // The board and both stacks are just what the journal gives, so a crash can't lose any of them.
   claim comes_from(@replica, @journal.events)
   claim @groups.follows(@replica.canvas, @journal.events)
 

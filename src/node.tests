@@ -84,7 +84,7 @@ test "a node that has used its ration answers one peer a round, and each in turn
   expect lucky.size == 39
 }
 
-test "the journal brings back the board and both histories" {
+test "the journal brings back the board and both stacks" {
   var ann = Node.start(0, 2), bo = Node.start(1, 2)
   bo.paint("white")
   ann.receive_all(bo.take_outbox())

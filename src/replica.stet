@@ -1,4 +1,4 @@
-// One person's copy of the whiteboard, with their private undo and redo history.
+// One person's copy of the whiteboard, with their private undo and redo stacks.
 import ./canvas { Canvas, keeps_later_work, looks_the_same, same_gestures_look_the_same }
 import ./gestures { Action, Change, GestureId, Person, Property }
 import ./ledger { Write, makes, write_of }
@@ -28,7 +28,7 @@ pub type Replica {
     @made.get(each.number - 1) is some(id) and @canvas.withdrawn.has(id)
   }
   claim has_no_repeats(@redo_stack) and is_in_batches(@redo_stack)
-  // The history is in the order of the gestures, and has all of the owner's that stand.
+  // The undo stack is in the order of the gestures, and has all of the owner's that stand.
   claim is_in_order(@made) and is_in_order(@undo_stack)
   claim every id in @made { @canvas.withdrawn.has(id) or @undo_stack.has(id) }
   // So a new gesture can't be mistaken for an old one.
@@ -270,7 +270,7 @@ pub fn Replica.apply(edit self, action: Action) {
     }
   }
 
-  // The history is private: what other people do never changes it.
+  // The stacks are private: what other people do never changes them.
   claim if action.gesture.author != @owner {
     @made == old @made and @undo_stack == old @undo_stack and @redo_stack == old @redo_stack
   }
@@ -352,7 +352,7 @@ pub proof fn standing_decides_undo_stack(a: Replica, b: Replica) {
 }
 
 // Undoing any one gesture and then redoing the last restores every shape, every property and the
-// gesture responsible for it, and the history as well. This is stated as a function so that it can
+// gesture responsible for it, and both stacks as well. This is stated as a function so that it can
 // make both calls. batches.stet says the same of whole commands.
 pub fn redo_reverses_undo(before: Replica, number: Int?) -> ProofOnly<Bool> {
   claim result
@@ -360,8 +360,8 @@ pub fn redo_reverses_undo(before: Replica, number: Int?) -> ProofOnly<Bool> {
   var after = copy before
   if after.undo(number) is not none { _ = after.redo() }
   proof same_gestures_look_the_same(after.canvas, before.canvas)
-  has_same_history = after.made == before.made
+  has_same_stacks = after.made == before.made
     and after.undo_stack == before.undo_stack
     and after.redo_stack == before.redo_stack
-  proof_only(has_same_history and looks_the_same(after.canvas, before.canvas))
+  proof_only(has_same_stacks and looks_the_same(after.canvas, before.canvas))
 }

@@ -1,4 +1,4 @@
-// A history is every action that anyone has taken, on any node. No node knows it, so it's only
+// `all_events` is every action that anyone has taken, on any node. No node knows it, so it's only
 // there for proofs, which compare each journal with it.
 import ./canvas { looks_the_same, same_gestures_look_the_same }
 import ./gestures { GestureId, Property, creates, sets_each_property_once }
@@ -8,26 +8,26 @@ import ./node { Node }
 import ./replay { order_does_not_matter, replay_holds_its_writes }
 import ./replica { writes }
 
-pub spec fn is_sound(history: [Frozen<Event>]) -> Bool {
-  has_one_event_per_index(history)
-    and has_distinct_gestures(history)
-    and every event in history { follows_creations(history, event) }
+pub spec fn is_sound(all_events: [Frozen<Event>]) -> Bool {
+  has_one_event_per_index(all_events)
+    and has_distinct_gestures(all_events)
+    and every event in all_events { follows_creations(all_events, event) }
 }
 
 // An author and an index name just one event, so a count of events says which they are.
-spec fn has_one_event_per_index(history: [Frozen<Event>]) -> Bool {
-  every a in history {
-    every b in history {
+spec fn has_one_event_per_index(all_events: [Frozen<Event>]) -> Bool {
+  every a in all_events {
+    every b in all_events {
       if a.author() == b.author() and a.after.get(a.author()) == b.after.get(b.author()) { a == b }
     }
   }
 }
 
 // No two gestures share an id, and none gives a property two values.
-spec fn has_distinct_gestures(history: [Frozen<Event>]) -> Bool {
-  every a in history {
+spec fn has_distinct_gestures(all_events: [Frozen<Event>]) -> Bool {
+  every a in all_events {
     if a.action.step is :made(changes, _) {
-      sets_each_property_once(changes) and every b in history {
+      sets_each_property_once(changes) and every b in all_events {
         if b.action.step is :made(_, _) and a.action.gesture == b.action.gesture { a == b }
       }
     }
@@ -51,39 +51,39 @@ spec fn is_creation(event: Frozen<Event>, shape: Text, id: GestureId) -> Bool {
 }
 
 // The journal has nothing that didn't happen, and all that its owner did.
-pub spec fn is_view_of(history: [Frozen<Event>], journal: Journal, owner: Int) -> Bool {
-  (every event in journal.events { history.has(event) })
-    and every event in history { event.author() != owner or journal.events.has(event) }
+pub spec fn is_view_of(all_events: [Frozen<Event>], journal: Journal, owner: Int) -> Bool {
+  (every event in journal.events { all_events.has(event) })
+    and every event in all_events { event.author() != owner or journal.events.has(event) }
 }
 
-pub proof fn progress_decides_board(history: [Frozen<Event>], a: Node, b: Node) {
-  require is_sound(history) and a.journal.has_same_progress(b.journal)
-  require every event in a.journal.events { history.has(event) }
-  require every event in b.journal.events { history.has(event) }
+pub proof fn progress_decides_board(all_events: [Frozen<Event>], a: Node, b: Node) {
+  require is_sound(all_events) and a.journal.has_same_progress(b.journal)
+  require every event in a.journal.events { all_events.has(event) }
+  require every event in b.journal.events { all_events.has(event) }
   claim a.journal.has_same_events(b.journal) and looks_the_same(a.replica.canvas, b.replica.canvas)
 
-  progress_decides_events(history, a.journal, b.journal)
+  progress_decides_events(all_events, a.journal, b.journal)
   order_does_not_matter(a.replica, a.journal, b.replica, b.journal)
   replay_holds_its_writes(a.replica, a.journal.events)
   same_gestures_look_the_same(a.replica.canvas, b.replica.canvas)
 }
 
-proof fn progress_decides_events(history: [Frozen<Event>], a: Journal, b: Journal) {
-  require has_one_event_per_index(history) and a.has_same_progress(b)
-  require every event in a.events { history.has(event) }
-  require every event in b.events { history.has(event) }
+proof fn progress_decides_events(all_events: [Frozen<Event>], a: Journal, b: Journal) {
+  require has_one_event_per_index(all_events) and a.has_same_progress(b)
+  require every event in a.events { all_events.has(event) }
+  require every event in b.events { all_events.has(event) }
   claim a.has_same_events(b)
 
-  prove every event in a.events { b.events.has(event) } by { count_covers(history, b, event) }
+  prove every event in a.events { b.events.has(event) } by { count_covers(all_events, b, event) }
 
   // And the other way round.
   prove every event in b.events { a.events.has(event) }
 }
 
 // A journal that has counted past an event has that very event.
-proof fn count_covers(history: [Frozen<Event>], journal: Journal, event: Frozen<Event>) {
-  require has_one_event_per_index(history) and history.has(event)
-  require every each in journal.events { history.has(each) }
+proof fn count_covers(all_events: [Frozen<Event>], journal: Journal, event: Frozen<Event>) {
+  require has_one_event_per_index(all_events) and all_events.has(event)
+  require every each in journal.events { all_events.has(each) }
   require event.author() < journal.people() and event.author() < event.after.size
   require event.after[event.author()] < journal.by_author[event.author()].size
   claim journal.events.has(event)
@@ -93,30 +93,30 @@ proof fn count_covers(history: [Frozen<Event>], journal: Journal, event: Frozen<
 
 // Causes arrive first, so a node that knows of a shape has its creation.
 proof fn has_creation(
-  history: [Frozen<Event>],
+  all_events: [Frozen<Event>],
   node: Node,
   shape: Text,
   property: Property,
   write: Write,
 ) {
-  require is_sound(history) and node.replica.canvas.holds(shape, property, write)
-  require every event in node.journal.events { history.has(event) }
+  require is_sound(all_events) and node.replica.canvas.holds(shape, property, write)
+  require every event in node.journal.events { all_events.has(event) }
   claim any creation in node.journal.events { is_creation(creation, shape, write.creation()) }
 
   replay_holds_its_writes(node.replica, node.journal.events)
   if node.journal.events.first_where(each => writes(each.action, shape, property, write))
       is some(event) {
-    prove follows_creations(history, event)
-    prove every creation in history {
+    prove follows_creations(all_events, event)
+    prove every creation in all_events {
       if creation.is_cause_of(event.value) { node.journal.events.has(creation) }
     } by {
-      count_covers(history, node.journal, creation)
+      count_covers(all_events, node.journal, creation)
     }
   }
 }
 
-pub proof fn shapes_are_complete(history: [Frozen<Event>], node: Node) {
-  require is_sound(history) and every event in node.journal.events { history.has(event) }
+pub proof fn shapes_are_complete(all_events: [Frozen<Event>], node: Node) {
+  require is_sound(all_events) and every event in node.journal.events { all_events.has(event) }
   claim node.replica.canvas.is_complete()
 
   replay_holds_its_writes(node.replica, node.journal.events)
@@ -125,7 +125,7 @@ pub proof fn shapes_are_complete(history: [Frozen<Event>], node: Node) {
       node.replica.canvas.was_created(shape, write.creation())
     }
   } by {
-    has_creation(history, node, shape, property, write)
+    has_creation(all_events, node, shape, property, write)
     if node.journal.events.first_where(each => is_creation(each, shape, write.creation()))
           is some(creation)
         and creation.action.step is :made(changes, _) {
@@ -141,22 +141,26 @@ pub proof fn shapes_are_complete(history: [Frozen<Event>], node: Node) {
 }
 
 // A gesture that its author's board allows comes after the creation of every shape in it.
-pub proof fn allowed_follows_creations(history: [Frozen<Event>], node: Node, event: Frozen<Event>) {
-  require is_sound(history) and every each in node.journal.events { history.has(each) }
+pub proof fn allowed_follows_creations(
+  all_events: [Frozen<Event>],
+  node: Node,
+  event: Frozen<Event>,
+) {
+  require is_sound(all_events) and every each in node.journal.events { all_events.has(each) }
   require every each in node.journal.events { each.is_cause_of(event.value) }
   require if event.action.step is :made(changes, _) {
     node.replica.canvas.allows(changes) and event.action.gesture.time > node.replica.clock
   }
 
-  claim follows_creations(history + [event], event)
+  claim follows_creations(all_events + [event], event)
 
   prove every shape: Text, property: Property, write: Write {
     if node.replica.canvas.holds(shape, property, write) {
       any creation in node.journal.events { is_creation(creation, shape, write.creation()) }
     }
   } by {
-    has_creation(history, node, shape, property, write)
+    has_creation(all_events, node, shape, property, write)
   }
 
-  shapes_are_complete(history, node)
+  shapes_are_complete(all_events, node)
 }
