@@ -75,7 +75,7 @@ on keeps its place even when it's withdrawn. An undo with a count takes an actio
 and marks them as a batch, which a plain redo restores together (src/batches.stet). A node journals
 each action before sending it, holds back any that arrives ahead of its causes, and repairs losses
 by gossip (src/node.stet, src/journal.stet). A history is worked out from the journal and the board
-when it's asked for (src/timeline.stet). NOTES.md says what "later" means, and how creating and
+when it's asked for (src/history.stet). NOTES.md says what "later" means, and how creating and
 deleting shapes are undone.
 
 Each property keeps its gestures in order, and undone ones are set aside when new work comes, so
@@ -133,7 +133,7 @@ Proved of undo and redo (src/canvas.stet, src/replica.stet, src/batches.stet):
 - Gestures that are later than all the rest, and are all undone, leave no trace on the board.
 
 Proved of edits, boards and histories (src/edits.stet, src/groups.stet, src/canvas.stet,
-src/ledger.stet, src/timeline.stet):
+src/ledger.stet, src/history.stet):
 - An edit sets the values that were asked for, on just the shapes that were asked for. It's refused
   just when the name is in use, a target is missing or a position wouldn't fit.
 - `@g` means just the shapes that my board shows in that group, whatever was undone, redone or

@@ -5,7 +5,7 @@ import ./canvas { Canvas }
 import ./cluster { Cluster }
 import ./gestures { GestureId, Property, Value }
 import ./replica { Replica }
-import ./timeline { Entry }
+import ./history { Entry }
 
 // `people` has each person's name, here and below.
 pub fn gesture_name(id: GestureId, people: [Text]) -> Text {

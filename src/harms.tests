@@ -10,14 +10,14 @@ import ./node { Node }
 import ./rough { Weather, opening, rough_line, rough_request }
 import ./script { Request }
 import ./session { Outcome }
-import ./timeline
+import ./history
 
 fn ask(edit cluster: Cluster, person: Person, request: Request) -> Outcome {
   session.execute(edit cluster, :act(person, request))
 }
 
 fn board_and_history(node: Node, people: [Text]) -> Text {
-  board_of(node, people) + boards.show_history(timeline.entries(node, none), people)
+  board_of(node, people) + boards.show_history(history.entries(node, none), people)
 }
 
 pub fn expect_redo_reverses_undo(take node: Node, people: [Text], number: Int? = none) {
@@ -29,7 +29,7 @@ pub fn expect_redo_reverses_undo(take node: Node, people: [Text], number: Int? =
 pub fn expect_restart_loses_nothing(node: Node) {
   restarted = Node.recover(node.replica.owner, node.journal)
   expect restarted.replica == node.replica and restarted.progress() == node.progress()
-  expect timeline.entries(restarted, none) == timeline.entries(node, none)
+  expect history.entries(restarted, none) == history.entries(node, none)
 }
 
 pub fn expect_undo_reverses_gestures(cluster: Cluster, people: [Text], edit rng: Rng) {

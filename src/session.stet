@@ -7,7 +7,7 @@ import ./gestures { GestureId, Person, Step }
 import ./journal { Event }
 import ./replica { Replica }
 import ./script { Command, GestureName, Request, Script }
-import ./timeline { Entry }
+import ./history { Entry }
 
 // A refusal isn't a mistake in the script, since it may depend on what the network delivered.
 pub type Refusal =
@@ -111,7 +111,7 @@ fn act(edit cluster: Cluster, person: Person, request: Request) -> Outcome {
 
       :acted(cluster.act(person, step, name.number) else panic("the gesture can be taken"))
     }
-    :history(shape) => :listed(timeline.entries(node, shape))
+    :history(shape) => :listed(history.entries(node, shape))
   }
 }
 

@@ -226,7 +226,7 @@ test "once a shape is edited, undoing an add that the editor had changes only th
 
   var made = List<Entry>()
   for person in 0..3 {
-    made += timeline.entries(running(trial.cluster, person), "box")
+    made += history.entries(running(trial.cluster, person), "box")
   }
 
   rng.shuffle(edit made)
