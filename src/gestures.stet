@@ -1,6 +1,6 @@
 // What people do to a whiteboard. A gesture is a bundle of changes to the properties of shapes.
 
-// A person's position in the list of people, which every node knows. Each person has one node.
+// A person's index in the list of people, which every node knows. Each person has one node.
 pub type Person = Size
 
 // `time` is a Lamport time, and `number` counts the author's gestures from 1. Ids compare by time

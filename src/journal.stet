@@ -9,7 +9,7 @@ pub data Event { action: Action, after: Progress }
 
 pub fn Event.author(self) -> Person { @action.gesture.author }
 
-// The event's position among its author's actions.
+// How many actions its author had taken before this one.
 pub fn Event.index(self) -> Size { @after[@author()] }
 
 // Whether the author of `later` had applied this event by then.

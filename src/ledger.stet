@@ -243,13 +243,13 @@ pub fn Ledger.names(self) -> List<Text> {
   @shapes.keys().sorted()
 }
 
-// The position that a register gives for this gesture's change, if it lists the gesture.
+// The index that a register gives for this gesture's change, if it lists the gesture.
 spec fn listed(shapes: Map<Text, Shape>, name: Text, property: Property, id: GestureId) -> Size? {
-  (try shapes.get(name)).registers[Int(property)].position(id)
+  (try shapes.get(name)).registers[Int(property)].index_of(id)
 }
 
 spec fn listed_add(shapes: Map<Text, Shape>, name: Text, id: GestureId) -> Size? {
-  (try shapes.get(name)).adds.position(id)
+  (try shapes.get(name)).adds.index_of(id)
 }
 
 spec fn is_first_position(change: Change) -> Bool {

@@ -17,7 +17,7 @@ data Gesture {
 
 data Cell { value: Text, by: Text }
 
-// `adds` has the position in `gestures` of the add that each shape comes from.
+// `adds` has the index in `gestures` of the add that each shape comes from.
 data Board {
   present: Set<Text> = Set(),
   deleted_by: Map<Text, Text> = Map(),
@@ -25,7 +25,7 @@ data Board {
   adds: Map<Text, Int> = Map(),
 }
 
-// What one person had done after some number of actions. Each Int is a position in `gestures`.
+// What one person had done after some number of actions. Each Int is an index in `gestures`.
 // `undos` has what each undo since their last new gesture took, less what has been redone.
 data Stacks { made: List<Int> = [], standing: List<Int> = [], undos: List<List<Int>> = [] }
 

@@ -17,7 +17,7 @@ pub spec fn Message.is_from(self, all_events: [Frozen<Event>]) -> Bool {
 pub data Envelope { from: Person, to: Person, message: Message }
 
 // The most events by one author that are sent in answer to a summary. The next summary gets more.
-const batch_size = 64
+const max_answer_per_author = 64
 
 // In a crowd, everyone would send the same events to all who are behind. So once a node has sent
 // this many in a round of gossip, it answers only the peer whose turn it is.
@@ -180,7 +180,7 @@ fn Node.whose_turn(self) -> Person { (@replica.owner + @rounds * turn_stride) % 
 fn Node.answer(edit self, peer: Person, theirs: [Size]) {
   for author, events in @journal.by_author {
     if theirs[author] >= events.size { continue }
-    for event in events[theirs[author]..].first_items(batch_size) {
+    for event in events[theirs[author]..].first_items(max_answer_per_author) {
       @outbox.push(Envelope { from: @replica.owner, to: peer, message: :event(event) })
       @answered += 1
     }

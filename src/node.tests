@@ -57,27 +57,27 @@ test "gossip fetches a lost gesture from someone other than its author" {
   expect cy.color() == "red"
 }
 
-test "a long backlog arrives a batch at a time" {
+test "a long backlog arrives a part at a time" {
   var ann = Node.start(0, 2), bo = Node.start(1, 2)
-  for shade in 0..=batch_size { ann.paint("gray{shade}") }
+  for shade in 0..=max_answer_per_author { ann.paint("gray{shade}") }
   _ = ann.take_outbox()
   bo.catch_up_with(edit ann)
-  expect bo.progress() == [batch_size, 0]
+  expect bo.progress() == [max_answer_per_author, 0]
 
   bo.catch_up_with(edit ann)
-  expect bo.color() == "gray{batch_size}"
+  expect bo.color() == "gray{max_answer_per_author}"
 }
 
 test "a node that has used its ration answers one peer a round, and each in turn" {
   var ann = Node.start(0, 40), lucky = Set<Person>()
-  for shade in 0..batch_size { ann.paint("gray{shade}") }
+  for shade in 0..max_answer_per_author { ann.paint("gray{shade}") }
   nothing = Message.summary(Frozen.of(List.filled(40, Size(0))))
   for _ in 0..40 {
     ann.gossip()
     _ = ann.take_outbox()
     for peer in 1..40 { ann.receive(peer, nothing, :rationed) }
     answers = ann.take_outbox()
-    expect ration <= answers.size <= ration + batch_size
+    expect ration <= answers.size <= ration + max_answer_per_author
     lucky.extend(answers.map(envelope => envelope.to))
   }
 

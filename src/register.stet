@@ -3,7 +3,7 @@
 import sorted { SortedMap }
 import ./gestures { GestureId }
 
-// A gesture, and the position of one of its changes.
+// A gesture, and the index of one of its changes.
 pub data Source { by: GestureId, at: Size }
 
 // Most registers only ever have one gesture, which needs no memory beyond `latest`.
@@ -15,16 +15,16 @@ pub type Register { latest: Source? = none, earlier: SortedMap<GestureId, Size> 
 
 pub fn Register.new() -> Register { Register {} }
 
-// Returns the position of the gesture's change to this property, if the gesture is here.
-pub spec fn Register.position(self, id: GestureId) -> Size? {
+// Returns the index of the gesture's change to this property, if the gesture is here.
+pub spec fn Register.index_of(self, id: GestureId) -> Size? {
   if @latest is some(last) and last.by == id { last.at } else { @earlier.get(id) }
 }
 
 // Returns false if the gesture was here already.
 pub fn Register.add(edit self, source: Source) -> Bool {
-  claim result == ((old self).position(source.by) is none)
+  claim result == ((old self).index_of(source.by) is none)
   claim every id: GestureId {
-    @position(id) == if id == source.by { source.at } else { (old self).position(id) }
+    @index_of(id) == if id == source.by { source.at } else { (old self).index_of(id) }
   }
 
   if @latest is some(last) and source.by < last.by {
@@ -39,7 +39,7 @@ pub fn Register.add(edit self, source: Source) -> Bool {
 
 pub fn Register.remove(edit self, id: GestureId) {
   claim every other: GestureId {
-    @position(other) == if other == id { none } else { (old self).position(other) }
+    @index_of(other) == if other == id { none } else { (old self).index_of(other) }
   }
 
   if @latest?.by == id {
@@ -52,11 +52,11 @@ pub fn Register.remove(edit self, id: GestureId) {
 // Returns the latest that hasn't been withdrawn.
 pub fn Register.standing(self, withdrawn: Set<GestureId>) -> Source? {
   claim if result is some(winner) {
-    @position(winner.by) == winner.at and not withdrawn.has(winner.by)
+    @index_of(winner.by) == winner.at and not withdrawn.has(winner.by)
   }
 
   claim every id: GestureId {
-    if @position(id) is not none and not withdrawn.has(id) {
+    if @index_of(id) is not none and not withdrawn.has(id) {
       result is some(winner) and id <= winner.by
     }
   }

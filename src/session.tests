@@ -140,11 +140,11 @@ const box_requests: List<Text> = [
 
 const three_people: List<Text> = ["ann", "bo", "cy"]
 
-type Crowd = Int where 1 <= it <= 5
+type Few = Int where 1 <= it <= 5
 
-test "every board matches the model at every moment" (seed: Int, crowd: Crowd, weather: Weather) {
+test "every board matches the model at every moment" (seed: Int, headcount: Few, weather: Weather) {
   set_time_limit(120s)
-  check_against_model(seed, crowd, 80, weather.conditions)
+  check_against_model(seed, headcount, 80, weather.conditions)
 }
 
 test "a long session matches the model" {
