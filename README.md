@@ -23,7 +23,7 @@ The boards are printed at each `show`, and at the end.
 
 | Line | What it does |
 |-|-|
-| `ann: add SHAPE at X Y COLOR` | Creates a shape |
+| `ann: add SHAPE at X Y COLOR` | Adds a shape |
 | `ann: move TARGET... by X Y` | Moves shapes |
 | `ann: color TARGET... COLOR` | Recolors them. A color is any word |
 | `ann: group TARGET... as @GROUP`, `ann: ungroup TARGET...` | Puts them in a group, or in none |
@@ -75,7 +75,7 @@ on keeps its place even when it's withdrawn. An undo with a count takes an actio
 and marks them as a batch, which a plain redo restores together (src/batches.stet). A node journals
 each action before sending it, holds back any that arrives ahead of its causes, and repairs losses
 by gossip (src/node.stet, src/journal.stet). A history is worked out from the journal and the board
-when it's asked for (src/history.stet). NOTES.md says what "later" means, and how creating and
+when it's asked for (src/history.stet). NOTES.md says what "later" means, and how adding and
 deleting shapes are undone.
 
 Each property keeps its gestures in order, and undone ones are set aside when new work comes, so

@@ -1,4 +1,4 @@
-// Ann undoes the creation of a shape that Bo has worked on. It stays until he undoes his work too.
+// Ann undoes the add of a shape that Bo has worked on. It stays until he undoes his work too.
 people ann bo
 ann: add box at 0 0 red
 settle

@@ -1,7 +1,7 @@
 // `all_events` is every action that anyone has taken, on any node. No node knows it, so it's only
 // there for proofs, which compare each journal with it.
 import ./canvas { looks_the_same, same_gestures_look_the_same }
-import ./gestures { GestureId, Property, creates, sets_each_property_once }
+import ./gestures { GestureId, Property, adds_shape, sets_each_property_once }
 import ./journal { Event, Journal }
 import ./ledger { Write, write_of }
 import ./node { Node }
@@ -11,7 +11,7 @@ import ./replica { writes }
 pub spec fn is_sound(all_events: [Frozen<Event>]) -> Bool {
   has_one_event_per_index(all_events)
     and has_distinct_gestures(all_events)
-    and every event in all_events { follows_creations(all_events, event) }
+    and every event in all_events { follows_adds(all_events, event) }
 }
 
 // An author and an index name just one event, so a count of events says which they are.
@@ -34,20 +34,22 @@ spec fn has_distinct_gestures(all_events: [Frozen<Event>]) -> Bool {
   }
 }
 
-// A gesture only touches shapes that it creates, or whose creation its author had received.
-pub spec fn follows_creations(events: [Frozen<Event>], event: Frozen<Event>) -> Bool {
+// A gesture only touches shapes that it adds, or whose add its author had received.
+pub spec fn follows_adds(events: [Frozen<Event>], event: Frozen<Event>) -> Bool {
   if event.action.step is :made(changes, _) {
     every change in changes {
-      any creation in events {
-        is_creation(creation, change.shape, write_of(event.action.gesture, change).creation())
-          and (creation == event or creation.is_cause_of(event.value))
+      any add in events {
+        is_add_of(add, change.shape, write_of(event.action.gesture, change).add_id())
+          and (add == event or add.is_cause_of(event.value))
       }
     }
   }
 }
 
-spec fn is_creation(event: Frozen<Event>, shape: Text, id: GestureId) -> Bool {
-  event.action.step is :made(changes, _) and creates(changes, shape) and event.action.gesture == id
+spec fn is_add_of(event: Frozen<Event>, shape: Text, id: GestureId) -> Bool {
+  event.action.step is :made(changes, _)
+    and adds_shape(changes, shape)
+    and event.action.gesture == id
 }
 
 // The journal has nothing that didn't happen, and all that its owner did.
@@ -91,8 +93,8 @@ proof fn count_covers(all_events: [Frozen<Event>], journal: Journal, event: Froz
   prove journal.events.has(journal.by_author[event.author()][event.after[event.author()]])
 }
 
-// Causes arrive first, so a node that knows of a shape has its creation.
-proof fn has_creation(
+// Causes arrive first, so a node that knows of a shape has its add.
+proof fn has_add(
   all_events: [Frozen<Event>],
   node: Node,
   shape: Text,
@@ -101,16 +103,16 @@ proof fn has_creation(
 ) {
   require is_sound(all_events) and node.replica.canvas.holds(shape, property, write)
   require every event in node.journal.events { all_events.has(event) }
-  claim any creation in node.journal.events { is_creation(creation, shape, write.creation()) }
+  claim any add in node.journal.events { is_add_of(add, shape, write.add_id()) }
 
   replay_holds_its_writes(node.replica, node.journal.events)
   if node.journal.events.first_where(each => writes(each.action, shape, property, write))
       is some(event) {
-    prove follows_creations(all_events, event)
-    prove every creation in all_events {
-      if creation.is_cause_of(event.value) { node.journal.events.has(creation) }
+    prove follows_adds(all_events, event)
+    prove every add in all_events {
+      if add.is_cause_of(event.value) { node.journal.events.has(add) }
     } by {
-      count_covers(all_events, node.journal, creation)
+      count_covers(all_events, node.journal, add)
     }
   }
 }
@@ -122,44 +124,39 @@ pub proof fn shapes_are_complete(all_events: [Frozen<Event>], node: Node) {
   replay_holds_its_writes(node.replica, node.journal.events)
   prove every shape: Text, property: Property, write: Write {
     if node.replica.canvas.holds(shape, property, write) {
-      node.replica.canvas.was_created(shape, write.creation())
+      node.replica.canvas.was_added_by(shape, write.add_id())
     }
   } by {
-    has_creation(all_events, node, shape, property, write)
-    if node.journal.events.first_where(each => is_creation(each, shape, write.creation()))
-          is some(creation)
-        and creation.action.step is :made(changes, _) {
+    has_add(all_events, node, shape, property, write)
+    if node.journal.events.first_where(each => is_add_of(each, shape, write.add_id())) is some(add)
+        and add.action.step is :made(changes, _) {
       prove every change in changes {
         node.replica.canvas.holds(
           change.shape,
           change.value.property(),
-          write_of(creation.action.gesture, change),
+          write_of(add.action.gesture, change),
         )
       }
     }
   }
 }
 
-// A gesture that its author's board allows comes after the creation of every shape in it.
-pub proof fn allowed_follows_creations(
-  all_events: [Frozen<Event>],
-  node: Node,
-  event: Frozen<Event>,
-) {
+// A gesture that its author's board allows comes after an add of every shape in it.
+pub proof fn allowed_follows_adds(all_events: [Frozen<Event>], node: Node, event: Frozen<Event>) {
   require is_sound(all_events) and every each in node.journal.events { all_events.has(each) }
   require every each in node.journal.events { each.is_cause_of(event.value) }
   require if event.action.step is :made(changes, _) {
     node.replica.canvas.allows(changes) and event.action.gesture.time > node.replica.clock
   }
 
-  claim follows_creations(all_events + [event], event)
+  claim follows_adds(all_events + [event], event)
 
   prove every shape: Text, property: Property, write: Write {
     if node.replica.canvas.holds(shape, property, write) {
-      any creation in node.journal.events { is_creation(creation, shape, write.creation()) }
+      any add in node.journal.events { is_add_of(add, shape, write.add_id()) }
     }
   } by {
-    has_creation(all_events, node, shape, property, write)
+    has_add(all_events, node, shape, property, write)
   }
 
   shapes_are_complete(all_events, node)

@@ -79,7 +79,7 @@ fn indented_table(rows: [List<Text>]) -> Text {
 fn cell(canvas: Canvas, shape: Text, property: Property, people: [Text]) -> Text {
   proved require canvas.visible(shape, property) is not none  // This rules out the panic.
 
-  write = canvas.visible(shape, property) else panic("a shape is created with all its properties")
+  write = canvas.visible(shape, property) else panic("a shape is added with all its properties")
   note = if canvas.withdrawn.has(write.by) { ", undone" } else { "" }
   "{value_text(write.value)} ({gesture_name(write.by, people)}{note})"
 }

@@ -1,11 +1,11 @@
 // Works out what is visible from the gestures that a node knows, some of which are withdrawn.
 // The answer doesn't depend on the order in which the gestures arrived.
 //
-// The board's rules come first: `standing`, `is_on_board`, `visible` and `creation`. The terms that
-// their claims use are at the end, and the lemmas are in the two parts.
+// The board's rules come first: `standing`, `is_on_board`, `visible` and `current_add`. The terms
+// that their claims use are at the end, and the lemmas are in the two parts.
 part later_work, same_board
 
-import ./gestures { Change, GestureId, Property, creates, sets_each_property_once }
+import ./gestures { Change, GestureId, Property, adds_shape, sets_each_property_once }
 import ./ledger { Ledger, Write, makes }
 
 // This many withdrawn gestures may stay unshelved, so that going back and forth over a few large
@@ -33,7 +33,7 @@ pub fn Canvas.standing(self, shape: Text, property: Property) -> Write? {
 }
 
 // A shape is on the board if the latest standing gesture that touched it didn't delete it. So
-// neither undoing its creation nor redoing its deletion takes it from under someone's later work.
+// neither undoing its add nor redoing its deletion takes it from under someone's later work.
 pub fn Canvas.is_on_board(self, shape: Text) -> Bool {
   // Only a deletion that's at least as late can hide someone's standing work.
   claim every property: Property {
@@ -75,11 +75,12 @@ fn Canvas.latest_work(self, shape: Text) -> Write? {
 }
 
 // Returns the write that the board shows for a property. That's the latest that stands, except that
-// the creation that the latest standing work was done on covers all before it, even once withdrawn.
+// the shape's base covers all before it, even once withdrawn. The base is the add that the shape's
+// latest standing work was done on.
 pub fn Canvas.visible(self, shape: Text, property: Property) -> Write? {
-  // The gesture that's named did set this value, and only a creation shows once it's withdrawn.
+  // The gesture that's named did set this value, and only an add shows once it's withdrawn.
   claim if result is some(write) {
-    @holds(shape, property, write) and (write.is_initial() or not @withdrawn.has(write.by))
+    @holds(shape, property, write) and (write.is_from_add() or not @withdrawn.has(write.by))
   }
 
   claim if property != :deletion
@@ -89,22 +90,22 @@ pub fn Canvas.visible(self, shape: Text, property: Property) -> Write? {
     result == write
   }
 
-  // With no change to it standing, the property comes from the creation that was last worked on.
+  // With no change to it standing, the property comes from the base.
   claim if @standing(shape, property) is none and result is some(write) {
-    write.is_initial() and @latest_work(shape)?.creation() == write.by
+    write.is_from_add() and @latest_work(shape)?.add_id() == write.by
   }
 
-  // So it does if the change that stands is older than that creation.
+  // So it does if the change that stands is older than the base.
   claim if @is_complete()
       and @standing(shape, property) is some(older)
       and @is_covered(shape, older)
       and result is some(write) {
-    write.is_initial() and @latest_work(shape)?.creation() == write.by
+    write.is_from_add() and @latest_work(shape)?.add_id() == write.by
   }
 
   // The shortcuts below never change the answer.
   claim if property != :deletion and @is_on_board(shape) {
-    result == later_of(@value_as_created(shape, property), @standing(shape, property))
+    result == later_of(@value_from_base(shape, property), @standing(shape, property))
   }
 
   claim if property == :deletion or not @is_on_board(shape) { result is none }
@@ -117,39 +118,39 @@ pub fn Canvas.visible(self, shape: Text, property: Property) -> Write? {
 
   if standing is some(write) and outlasts(write, deletion) and not @may_be_covered(shape, write) {
     // This step and the next spare the prover a long search.
-    prove if @value_as_created(shape, property) is some(created) { created.by <= write.by }
+    prove if @value_from_base(shape, property) is some(base) { base.by <= write.by }
     return write
   }
 
   work = try @latest_work(shape)
   if not outlasts(work, deletion) { return none }
 
-  prove @value_as_created(shape, property) == @ledger.initial(shape, property, work.creation())
-  if standing is some(write) and write.by >= work.creation() { return write }
-  @ledger.initial(shape, property, work.creation()) else standing
+  prove @value_from_base(shape, property) == @ledger.write_of_add(shape, property, work.add_id())
+  if standing is some(write) and write.by >= work.add_id() { return write }
+  @ledger.write_of_add(shape, property, work.add_id()) else standing
 }
 
 // Returns the add that a new edit of the shape is made on. The board needn't show any of its
 // values.
-pub fn Canvas.creation(self, shape: Text) -> GestureId? {
+pub fn Canvas.current_add(self, shape: Text) -> GestureId? {
   claim if @is_on_board(shape) and @is_complete() {
-    result is some(creation) and @was_created(shape, creation)
+    result is some(current) and @was_added_by(shape, current)
   }
 
-  // It's the later of the latest standing add and the one that the latest work was done on.
+  // It's the later of the latest standing add and the base.
   claim every add: GestureId {
-    if @has_standing_add(shape, add) { result is some(creation) and add <= creation }
+    if @has_standing_add(shape, add) { result is some(current) and add <= current }
   }
 
   claim if @is_complete() and @latest_work(shape) is some(work) {
-    result is some(creation)
-      and work.creation() <= creation
-      and (creation == work.creation() or @has_standing_add(shape, creation))
+    result is some(current)
+      and work.add_id() <= current
+      and (current == work.add_id() or @has_standing_add(shape, current))
   }
 
   // If the board still shows any value that an add gave the shape, it's that add.
   claim every property: Property {
-    if @is_complete() and @visible(shape, property) is some(write) and write.is_initial() {
+    if @is_complete() and @visible(shape, property) is some(write) and write.is_from_add() {
       result == write.by
     }
   }
@@ -158,13 +159,13 @@ pub fn Canvas.creation(self, shape: Text) -> GestureId? {
   standing_add = @ledger.standing_add(shape, @withdrawn)
   if standing_add is some(add) and not @may_be_covered(shape, add) { return add.by }
 
-  worked_on = try @latest_work(shape)?.creation()
+  worked_on = try @latest_work(shape)?.add_id()
   max(worked_on, standing_add?.by else worked_on)
 }
 
 // A quick test that rules out `is_covered` for most writes, without searching for the latest work.
 fn Canvas.may_be_covered(self, shape: Text, write: Write) -> Bool {
-  @ledger.latest_edited(shape) is some(creation) and creation > write.by
+  @ledger.latest_edited(shape) is some(add) and add > write.by
 }
 
 fn outlasts(write: Write, deletion: Write?) -> Bool {
@@ -175,8 +176,8 @@ fn later_of(take a: Write?, take b: Write?) -> Write? {
   if a is some(write) and outlasts(write, b) { a } else { b }
 }
 
-pub fn Canvas.add(edit self, id: GestureId, changes: Frozen<List<Change>>) {
-  // All of a gesture's changes are added, and no other write is added or lost.
+pub fn Canvas.record(edit self, id: GestureId, changes: Frozen<List<Change>>) {
+  // All of a gesture's changes are recorded, and no other write is gained or lost.
   claim every shape: Text, property: Property, write: Write {
     @holds(shape, property, write)
       == ((old self).holds(shape, property, write) or makes(id, changes, shape, property, write))
@@ -189,7 +190,7 @@ pub fn Canvas.add(edit self, id: GestureId, changes: Frozen<List<Change>>) {
     for undone in replace(edit @lingering, Set()) { @ledger.shelve(undone) }
   }
 
-  @ledger.add(id, changes)
+  @ledger.record(id, changes)
 }
 
 pub fn Canvas.withdraw(edit self, id: GestureId) {
@@ -214,7 +215,7 @@ pub fn Canvas.restore(edit self, id: GestureId) {
   proof one_mark_keeps_later_work(old self, self, id)
 }
 
-// Returns the name of every shape that has ever been created, in order.
+// Returns the name of every shape that has ever been added, in order.
 pub fn Canvas.names(self) -> List<Text> {
   claim every shape: Text, property: Property, write: Write {
     if @holds(shape, property, write) { result.has(shape) }
@@ -254,17 +255,17 @@ pub spec fn Canvas.touches(self, id: GestureId, shape: Text) -> Bool {
   any property: Property { @was_set_by(shape, property, id) }
 }
 
-// The creation that each write was made to is here, with all of its properties.
+// The add that each write was made to is here, with all of its properties.
 pub spec fn Canvas.is_complete(self) -> Bool {
   every shape: Text, property: Property, write: Write {
-    if @holds(shape, property, write) { @was_created(shape, write.creation()) }
+    if @holds(shape, property, write) { @was_added_by(shape, write.add_id()) }
   }
 }
 
-pub spec fn Canvas.was_created(self, shape: Text, creation: GestureId) -> Bool {
+pub spec fn Canvas.was_added_by(self, shape: Text, add: GestureId) -> Bool {
   every property: Property {
     property == :deletion or any write: Write {
-      @holds(shape, property, write) and write.is_initial() and write.by == creation
+      @holds(shape, property, write) and write.is_from_add() and write.by == add
     }
   }
 }
@@ -273,8 +274,8 @@ pub spec fn Canvas.was_created(self, shape: Text, creation: GestureId) -> Bool {
 pub spec fn Canvas.allows(self, changes: [Change]) -> Bool {
   sets_each_property_once(changes) and every change in changes {
     match change.origin {
-      :initial => creates(changes, change.shape)
-      :edit_of(creation) => @is_on_board(change.shape) and @creation(change.shape) == creation
+      :add => adds_shape(changes, change.shape)
+      :edit_of(add) => @is_on_board(change.shape) and @current_add(change.shape) == add
     }
   }
 }
@@ -287,15 +288,15 @@ spec fn Canvas.has_no_work_after(self, shape: Text, id: GestureId) -> Bool {
 
 spec fn Canvas.has_standing_add(self, shape: Text, add: GestureId) -> Bool {
   any write: Write {
-    @stands(shape, :position, write) and write.is_initial() and write.by == add
+    @stands(shape, :position, write) and write.is_from_add() and write.by == add
   }
 }
 
-// Whether the write is older than the creation that the shape's latest standing work was done on.
+// Whether the write is older than the shape's base.
 spec fn Canvas.is_covered(self, shape: Text, write: Write) -> Bool {
-  @latest_work(shape) is some(work) and write.by < work.creation()
+  @latest_work(shape) is some(work) and write.by < work.add_id()
 }
 
-spec fn Canvas.value_as_created(self, shape: Text, property: Property) -> Write? {
-  @ledger.initial(shape, property, try @latest_work(shape)?.creation())
+spec fn Canvas.value_from_base(self, shape: Text, property: Property) -> Write? {
+  @ledger.write_of_add(shape, property, try @latest_work(shape)?.add_id())
 }

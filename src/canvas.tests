@@ -15,17 +15,17 @@ fn paint(shape: Str, color: Str) -> Change { change(shape, :color(color)) }
 fn delete(shape: Str) -> Change { change(shape, :deleted) }
 
 fn Canvas.take_in(edit self, gesture: GestureId, take changes: List<Change>) {
-  @add(gesture, Frozen.of(changes))
+  @record(gesture, Frozen.of(changes))
 }
 
-// Ann has created a red box and a red dot, at time 1.
+// Ann has added a red box and a red dot, at time 1.
 fn two_shapes() -> Canvas {
   var canvas = Canvas()
   canvas.take_in(
     id(1, ann),
     ["dot", "box"].flat_map(shape => [
-      Change { shape, value: :position(Point { x: 0, y: 0 }), origin: :initial },
-      Change { shape, value: :color("red"), origin: :initial },
+      Change { shape, value: :position(Point { x: 0, y: 0 }), origin: :add },
+      Change { shape, value: :color("red"), origin: :add },
     ]),
   )
   canvas
@@ -57,7 +57,7 @@ test "a restored gesture goes back beneath later ones" {
   expect canvas.color("box") == "blue" and canvas.color("dot") == "green"
 }
 
-test "a shape outlives its creation for as long as someone's work on it stands" {
+test "a shape outlives its add for as long as someone's work on it stands" {
   var canvas = two_shapes()
   canvas.take_in(id(2, bo), [paint("box", "blue")])
   canvas.withdraw(id(1, ann))
@@ -83,9 +83,9 @@ test "a deletion hides earlier work until it's withdrawn, and gives way to later
 
 test "shapes are named in order" { expect two_shapes().names() == ["box", "dot"] }
 
-test "a shape that has outlived two creations shows the one that was worked on" {
+test "a shape that has outlived two adds shows the one that was worked on" {
   var canvas = two_shapes()
-  canvas.take_in(id(2, bo), [Change { shape: "box", value: :color("teal"), origin: :initial }])
+  canvas.take_in(id(2, bo), [Change { shape: "box", value: :color("teal"), origin: :add }])
   canvas.take_in(id(3, bo), [
     Change { shape: "box", value: :group("pair"), origin: :edit_of(id(2, bo)) },
   ])
@@ -101,13 +101,13 @@ test "deleting a shape, adding its name again and undoing both leaves it as it w
   canvas.take_in(id(2, bo), [change("box", :group("pair"))])
   canvas.withdraw(id(1, ann))
   canvas.take_in(id(3, bo), [delete("box")])
-  canvas.take_in(id(4, bo), [Change { shape: "box", value: :color("teal"), origin: :initial }])
+  canvas.take_in(id(4, bo), [Change { shape: "box", value: :color("teal"), origin: :add }])
   canvas.withdraw(id(4, bo))
   canvas.withdraw(id(3, bo))
   expect canvas.color("box") == "red"
 
   // Nor does more work on the shape bring the undone color back.
-  expect canvas.creation("box") == id(1, ann)
+  expect canvas.current_add("box") == id(1, ann)
   canvas.take_in(id(5, bo), [change("box", :group(none))])
   expect canvas.color("box") == "red"
 }

@@ -3,7 +3,7 @@ import ./canvas { looks_the_same }
 import ./edits { Edit }
 import ./gestures { Change, Person, Step }
 import ./all_events {
-  allowed_follows_creations, is_sound, is_view_of, progress_decides_board, shapes_are_complete,
+  allowed_follows_adds, is_sound, is_view_of, progress_decides_board, shapes_are_complete,
 }
 import ./journal { Event, Journal }
 import ./network { Conditions, Network }
@@ -131,7 +131,7 @@ pub fn Cluster.act(
     :redone => try node.redo(number)
   }
 
-  proof allowed_follows_creations(@all_events, before, event)
+  proof allowed_follows_adds(@all_events, before, event)
   @all_events = proof_only(@all_events + [event])
   event
 }

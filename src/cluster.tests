@@ -2,10 +2,10 @@ import random
 import ./gestures { Change, Point, Value }
 import ./network { Conditions }
 
-// Creates the box anew, since a gesture may only change a shape that its author has.
+// Adds the box anew, since a gesture may only change a shape that its author has.
 fn Cluster.paint(edit self, person: Person, color: Str) {
   values: List<Value> = [:position(Point { x: 0, y: 0 }), :color(color), :group(none)]
-  changes = values.map(value => Change { shape: "box", value, origin: :initial })
+  changes = values.map(value => Change { shape: "box", value, origin: :add })
   expect @act(person, :made(Frozen.of(changes), "add box at 0 0 {color}")) is not none
 }
 

@@ -1,7 +1,7 @@
 // Turns what a person asks for into a gesture's changes, going by the board that they see. The
 // changes name each shape and its new value, so they mean the same on every node.
 import ./canvas { Canvas }
-import ./gestures { Change, Point, Value, creates }
+import ./gestures { Change, Point, Value, adds_shape }
 import ./groups { Groups }
 
 pub type Target = shape(Text) | group(Text)
@@ -23,7 +23,7 @@ pub fn changes_for(request: Edit, canvas: Canvas, groups: Groups) -> Frozen<List
   claim if succeeds { canvas.allows(result) }
 
   claim if succeeds and request is :add(shape, _, _) {
-    creates(result, shape) and every change in result { change.shape == shape }
+    adds_shape(result, shape) and every change in result { change.shape == shape }
   }
 
   // One gesture changes every shape that a target covers, and no other.
@@ -45,11 +45,11 @@ pub fn changes_for(request: Edit, canvas: Canvas, groups: Groups) -> Frozen<List
     :add(shape, at, color) => {
       if canvas.is_on_board(shape) { fail Refusal.name_in_use(shape) }
       values: List<Value> = [:position(at), :color(color), :group(none)]
-      values.map(value => Change { shape, value, origin: :initial })
+      values.map(value => Change { shape, value, origin: :add })
     }
     :change(targets, operation) => selection(targets, canvas, groups).map(shape => {
-      creation = canvas.creation(shape) else panic("a selected shape is on the board")
-      Change { shape, value: new_value(shape, operation, canvas), origin: :edit_of(creation) }
+      add = canvas.current_add(shape) else panic("a selected shape is on the board")
+      Change { shape, value: new_value(shape, operation, canvas), origin: :edit_of(add) }
     })
   }
 
@@ -138,7 +138,7 @@ fn new_value(shape: Text, operation: Operation, canvas: Canvas) -> Value {
   match operation {
     :move_by(offset) => {
       some(:position(from)) = canvas.visible(shape, :position)?.value
-        else panic("a shape's creation arrives before any other change to it")
+        else panic("a shape's add arrives before any other change to it")
       :position(moved(from, offset) else fail Refusal.too_far(shape))
     }
     :color(color) => :color(color)

@@ -25,9 +25,9 @@ pub fn Value.property(self) -> Property {
   }
 }
 
-// A name can be added more than once. So a value is either one that a shape was created with, or an
-// edit of the shape that some earlier gesture created.
-pub type Origin = initial | edit_of(GestureId)
+// A name can be added more than once. So a value either comes from an add, or from an edit that was
+// made on one particular add.
+pub type Origin = add | edit_of(GestureId)
 
 pub data Change { shape: Text, value: Value, origin: Origin }
 
@@ -49,11 +49,11 @@ pub spec fn sets_each_property_once(changes: [Change]) -> Bool {
   }
 }
 
-// Whether the changes give the shape an initial position, color and group.
-pub spec fn creates(changes: [Change], shape: Text) -> Bool {
+// Whether the changes add the shape, with a position, a color and a group.
+pub spec fn adds_shape(changes: [Change], shape: Text) -> Bool {
   every property: Property {
     property == :deletion or any change in changes {
-      change.shape == shape and change.value.property() == property and change.origin == :initial
+      change.shape == shape and change.value.property() == property and change.origin == :add
     }
   }
 }

@@ -256,7 +256,7 @@ fn mention_of(canvas: Canvas, shape: Text) -> Mention {
 fn responsible(canvas: Canvas, shape: Text, property: Property) -> GestureId {
   proved require canvas.visible(shape, property) is not none  // This rules out the panic.
 
-  canvas.visible(shape, property)?.by else panic("a shape is created with all its properties")
+  canvas.visible(shape, property)?.by else panic("a shape is added with all its properties")
 }
 
 // Returns the gesture that's named where a change to this property would show.

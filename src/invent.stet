@@ -23,17 +23,17 @@ pub fn script_text(seed: Int, headcount: Headcount, steps: Size) -> Text {
   // Rationing would change what has arrived, and so which script a seed gives.
   draft.cluster.answering = :in_full
 
-  var rng = random.stream(seed, 1), added = 0
+  var rng = random.stream(seed, 1), taken = 0
   _ = draft.try_line("seed {seed}")
   _ = draft.try_line("network loss 25 repeat 10 delay 4")
   for shape in shapes {
-    _ = draft.try_line("{pick(edit rng, people)}: {addition(edit rng, shape)}")
+    _ = draft.try_line("{pick(edit rng, people)}: {any_add(edit rng, shape)}")
   }
 
   _ = draft.try_line("settle")
 
-  while added < steps {
-    if draft.try_line(any_line(edit rng, people, draft.cluster.network.is_split())) { added += 1 }
+  while taken < steps {
+    if draft.try_line(any_line(edit rng, people, draft.cluster.network.is_split())) { taken += 1 }
   }
 
   for name in people { _ = draft.try_line("restart {name}") }
@@ -82,7 +82,7 @@ fn any_gesture(edit rng: Rng) -> Text {
   }
 
   match rng.below(20) {
-    0..=3 => addition(edit rng, pick(edit rng, shapes))
+    0..=3 => any_add(edit rng, pick(edit rng, shapes))
     4..=8 => "move {targets} by {rng.between(-9, 9)} {rng.between(-9, 9)}"
     9..=13 => "color {targets} {pick(edit rng, colors)}"
     14..=17 => "group {targets} as {pick(edit rng, groups)}"
@@ -91,7 +91,7 @@ fn any_gesture(edit rng: Rng) -> Text {
   }
 }
 
-fn addition(edit rng: Rng, shape: Str) -> Text {
+fn any_add(edit rng: Rng, shape: Str) -> Text {
   "add {shape} at {rng.below(100)} {rng.below(100)} {pick(edit rng, colors)}"
 }
 

@@ -75,7 +75,7 @@ pub fn Journal.progress(self) -> Progress {
 }
 
 // Whether the event is its author's next, and the journal has all that its author had. So an undo
-// never overtakes its gesture, and a change never overtakes the creation of its shape.
+// never overtakes its gesture, and a change never overtakes its shape's add.
 pub fn Journal.is_ready_for(self, event: Event) -> Bool {
   event.after.size == @people()
     and event.index() == @by_author[event.author()].size

@@ -103,9 +103,9 @@ proof fn one_mark_keeps_later_work(before: Canvas, after: Canvas, id: GestureId)
   }
 
   // An add's own values are found whatever is shelved.
-  prove every shape: Text, property: Property, creation: GestureId {
-    after.ledger.initial(shape, property, creation)
-      == before.ledger.initial(shape, property, creation)
+  prove every shape: Text, property: Property, add: GestureId {
+    after.ledger.write_of_add(shape, property, add)
+      == before.ledger.write_of_add(shape, property, add)
   }
 
   // The add's values show whether it stands or not.
@@ -118,8 +118,8 @@ proof fn one_mark_keeps_later_work(before: Canvas, after: Canvas, id: GestureId)
     }
   } by {
     prove after.is_on_board(shape) == before.is_on_board(shape)
-    prove after.value_as_created(shape, property) == before.value_as_created(shape, property)
-    prove property == :deletion or before.value_as_created(shape, property)?.by == id
+    prove after.value_from_base(shape, property) == before.value_from_base(shape, property)
+    prove property == :deletion or before.value_from_base(shape, property)?.by == id
   }
 }
 

@@ -6,11 +6,11 @@ import ./register { Register, Source }
 
 pub data Write { by: GestureId, value: Value, origin: Origin }
 
-pub fn Write.is_initial(self) -> Bool { @origin == :initial }
+pub fn Write.is_from_add(self) -> Bool { @origin == :add }
 
-// Returns the gesture that created the shape that this write was made to.
-pub fn Write.creation(self) -> GestureId {
-  if @origin is :edit_of(creation) { creation } else { @by }
+// Returns the add that this write comes from, or that it was made on.
+pub fn Write.add_id(self) -> GestureId {
+  if @origin is :edit_of(add) { add } else { @by }
 }
 
 pub fn write_of(id: GestureId, change: Change) -> Write {
@@ -33,7 +33,7 @@ pub spec fn makes(
 // What's kept for each name, to search by.
 type Shape {
   registers: [Register; 4] = [Register(), Register(), Register(), Register()],  // By property.
-  adds: Register = Register(),  // Just the gestures that gave it its initial position.
+  adds: Register = Register(),  // Just its adds, by the position that each gave it.
   // The latest add that any edit was made on, even an edit that's withdrawn.
   latest_edited: GestureId? = none,
 }
@@ -61,7 +61,7 @@ pub spec fn Ledger.has_same_writes(self, other: Ledger) -> Bool {
   }
 }
 
-pub fn Ledger.add(edit self, id: GestureId, changes: Frozen<List<Change>>) {
+pub fn Ledger.record(edit self, id: GestureId, changes: Frozen<List<Change>>) {
   claim every shape: Text, property: Property, write: Write {
     @holds(shape, property, write)
       == ((old self).holds(shape, property, write) or makes(id, changes, shape, property, write))
@@ -103,7 +103,7 @@ fn enter_change(edit shapes: Map<Text, Shape>, source: Source, change: Change) {
 
   claim every name: Text, id: GestureId {
     listed_add(shapes, name, id)
-      == if name == change.shape and is_first_position(change) and id == source.by {
+      == if name == change.shape and stands_for_add(change) and id == source.by {
         source.at
       } else {
         listed_add(old shapes, name, id)
@@ -114,8 +114,8 @@ fn enter_change(edit shapes: Map<Text, Shape>, source: Source, change: Change) {
   is_new = shape.registers[Int(change.value.property())].add(source)
   if not is_new { panic("a gesture sets each property once") }
 
-  if change.origin is :edit_of(creation) {
-    shape.latest_edited = max(creation, shape.latest_edited else creation)
+  if change.origin is :edit_of(add) {
+    shape.latest_edited = max(add, shape.latest_edited else add)
   } else if change.value is :position(_) {
     _ = shape.adds.add(source)
   }
@@ -151,7 +151,7 @@ fn remove_change(edit shapes: Map<Text, Shape>, id: GestureId, change: Change) {
 
   edit shape = shapes[change.shape]
   shape.registers[Int(change.value.property())].remove(id)
-  if change.origin is :initial { shape.adds.remove(id) }
+  if change.origin is :add { shape.adds.remove(id) }
 }
 
 pub fn Ledger.unshelve(edit self, id: GestureId) {
@@ -179,16 +179,16 @@ pub fn Ledger.standing(self, shape: Text, property: Property, withdrawn: Set<Ges
   write_of(source.by, @gestures[source.by][source.at])
 }
 
-// Returns the initial position from the latest add of this name that hasn't been withdrawn.
+// Returns the position from the latest add of this name that hasn't been withdrawn.
 pub fn Ledger.standing_add(self, shape: Text, withdrawn: Set<GestureId>) -> Write? {
   proved require every id in @shelved { withdrawn.has(id) }
   claim never panics
   claim if result is some(add) {
-    @holds(shape, :position, add) and add.is_initial() and not withdrawn.has(add.by)
+    @holds(shape, :position, add) and add.is_from_add() and not withdrawn.has(add.by)
   }
 
   claim every write: Write {
-    if @holds(shape, :position, write) and write.is_initial() and not withdrawn.has(write.by) {
+    if @holds(shape, :position, write) and write.is_from_add() and not withdrawn.has(write.by) {
       result is some(add) and write.by <= add.by
     }
   }
@@ -197,24 +197,24 @@ pub fn Ledger.standing_add(self, shape: Text, withdrawn: Set<GestureId>) -> Writ
   write_of(source.by, @gestures[source.by][source.at])
 }
 
-// Returns the value that this gesture created the shape with, even if it's withdrawn.
-pub fn Ledger.initial(self, shape: Text, property: Property, creation: GestureId) -> Write? {
+// Returns the value that this add gave the property, even if it's withdrawn.
+pub fn Ledger.write_of_add(self, shape: Text, property: Property, add: GestureId) -> Write? {
   claim every write: Write {
     (result == write)
-      == (@holds(shape, property, write) and write.is_initial() and write.by == creation)
+      == (@holds(shape, property, write) and write.is_from_add() and write.by == add)
   }
 
-  change = try (try @gestures.get(creation)).first_where(
-    each => each.shape == shape and each.value.property() == property and each.origin == :initial
+  change = try (try @gestures.get(add)).first_where(
+    each => each.shape == shape and each.value.property() == property and each.origin == :add
   )
-  write_of(creation, change)
+  write_of(add, change)
 }
 
 // Returns the latest add that any edit of the shape was made on, even an edit that's withdrawn.
 pub fn Ledger.latest_edited(self, shape: Text) -> GestureId? {
   claim every property: Property, write: Write {
-    if @holds(shape, property, write) and write.origin is :edit_of(creation) {
-      result is some(latest) and creation <= latest
+    if @holds(shape, property, write) and write.origin is :edit_of(add) {
+      result is some(latest) and add <= latest
     }
   }
 
@@ -234,7 +234,7 @@ pub fn Ledger.changes_of(self, id: GestureId) -> [Change] {
 
 pub fn Ledger.name_count(self) -> Size { @shapes.size }
 
-// Returns the name of every shape that has ever been created, in order.
+// Returns the name of every shape that has ever been added, in order.
 pub fn Ledger.names(self) -> List<Text> {
   claim every shape: Text, property: Property, write: Write {
     if @holds(shape, property, write) { result.has(shape) }
@@ -252,8 +252,8 @@ spec fn listed_add(shapes: Map<Text, Shape>, name: Text, id: GestureId) -> Size?
   (try shapes.get(name)).adds.index_of(id)
 }
 
-spec fn is_first_position(change: Change) -> Bool {
-  change.origin is :initial and change.value is :position(_)
+spec fn stands_for_add(change: Change) -> Bool {
+  change.origin is :add and change.value is :position(_)
 }
 
 spec fn lists_only(
@@ -273,7 +273,7 @@ spec fn lists_only(
         gestures.get(id) is some(changes)
           and at < changes.size
           and changes[at].shape == name
-          and is_first_position(changes[at])
+          and stands_for_add(changes[at])
       }
     }
 }
@@ -293,14 +293,12 @@ spec fn lists_all(
 // What's kept of a change even while it's shelved.
 spec fn knows_of(shapes: Map<Text, Shape>, change: Change) -> Bool {
   shapes.get(change.shape) is some(shape)
-    and if change.origin is :edit_of(creation) {
-      shape.latest_edited is some(latest) and creation <= latest
-    }
+    and if change.origin is :edit_of(add) { shape.latest_edited is some(latest) and add <= latest }
 }
 
 spec fn lists(shapes: Map<Text, Shape>, id: GestureId, change: Change) -> Bool {
   listed(shapes, change.shape, change.value.property(), id) is not none
-    and if is_first_position(change) { listed_add(shapes, change.shape, id) is not none }
+    and if stands_for_add(change) { listed_add(shapes, change.shape, id) is not none }
 }
 
 // These changes are listed now, and so is all that was before, and nothing else.
@@ -328,7 +326,7 @@ spec fn has_entered(
           and listed_add(after, name, id) is some(at)
           and at < changes.size
           and changes[at].shape == name
-          and is_first_position(changes[at]))
+          and stands_for_add(changes[at]))
     }
 }
 

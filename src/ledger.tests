@@ -8,7 +8,7 @@ fn ledger_of(writes: [Write]) -> Ledger {
   var ledger = Ledger()
   for write in writes {
     change = Change { shape: "box", value: write.value, origin: write.origin }
-    ledger.add(write.by, Frozen.of([change]))
+    ledger.record(write.by, Frozen.of([change]))
   }
 
   ledger
@@ -28,23 +28,23 @@ test "withdrawing a write uncovers the one beneath" {
   expect ledger.standing("box", :color, Set.of([red.by, blue.by])) is none
 }
 
-test "the initial value is found beneath later ones" {
-  red = Write { ..paint(1, 0, "red"), origin: :initial }
-  teal = Write { ..paint(3, 0, "teal"), origin: :initial }
+test "an add's value is found beneath later ones" {
+  red = Write { ..paint(1, 0, "red"), origin: :add }
+  teal = Write { ..paint(3, 0, "teal"), origin: :add }
   blue = paint(2, 1, "blue")
   ledger = ledger_of([blue, teal, red])
-  expect ledger.initial("box", :color, red.by) == red
-  expect ledger.initial("box", :color, teal.by) == teal
-  expect ledger.initial("box", :color, blue.by) is none
+  expect ledger.write_of_add("box", :color, red.by) == red
+  expect ledger.write_of_add("box", :color, teal.by) == teal
+  expect ledger.write_of_add("box", :color, blue.by) is none
 }
 
 test "a shelved gesture is still known, and goes back to its old place" {
-  red = Write { ..paint(1, 0, "red"), origin: :initial }
+  red = Write { ..paint(1, 0, "red"), origin: :add }
   (green, blue) = (paint(2, 0, "green"), paint(3, 1, "blue"))
   var ledger = ledger_of([red, green, blue])
   for write in [green, red] { ledger.shelve(write.by) }
   expect ledger.standing("box", :color, Set.of([red.by, green.by, blue.by])) is none
-  expect ledger.initial("box", :color, red.by) == red
+  expect ledger.write_of_add("box", :color, red.by) == red
 
   for write in [green, red] { ledger.unshelve(write.by) }
   expect ledger.standing("box", :color, Set()) == blue

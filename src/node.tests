@@ -1,5 +1,5 @@
 fn Node.paint(edit self, color: Str) {
-  changes = ["box", "dot"].map(shape => Change { shape, value: :color(color), origin: :initial })
+  changes = ["box", "dot"].map(shape => Change { shape, value: :color(color), origin: :add })
   _ = @make(Frozen.of(changes), "color box dot {color}")
 }
 

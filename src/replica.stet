@@ -78,7 +78,7 @@ pub spec fn writes(action: Action, shape: Text, property: Property, write: Write
   action.step is :made(changes, _) and makes(action.gesture, changes, shape, property, write)
 }
 
-// The action adds, withdraws or restores its own gesture, and leaves every other as it was.
+// The action records, withdraws or restores its own gesture, and leaves every other as it was.
 pub spec fn does_just(action: Action, before: Canvas, after: Canvas) -> Bool {
   (every shape: Text, property: Property, write: Write {
     after.holds(shape, property, write)
@@ -279,7 +279,7 @@ pub fn Replica.apply(edit self, action: Action) {
 
   id = action.gesture
   match action.step {
-    :made(changes, _) => @canvas.add(id, changes)
+    :made(changes, _) => @canvas.record(id, changes)
     :undone(_) => @canvas.withdraw(id)
     :redone => @canvas.restore(id)
   }

@@ -1,5 +1,5 @@
 fn Replica.paint(edit self, color: Str) -> Action {
-  change = Change { shape: "box", value: :color(color), origin: :initial }
+  change = Change { shape: "box", value: :color(color), origin: :add }
   @make(Frozen.of([change]), "color box {color}")
 }
 

@@ -10,7 +10,7 @@ pub spec fn looks_the_same(a: Canvas, b: Canvas) -> Bool {
   }
 }
 
-// No write has been added or lost, whatever has been withdrawn or restored.
+// No write has been gained or lost, whatever has been withdrawn or restored.
 pub spec fn has_same_writes(a: Canvas, b: Canvas) -> Bool { a.ledger.has_same_writes(b.ledger) }
 
 // The two have the very same writes, and have withdrawn the same gestures in whatever order.
@@ -31,7 +31,7 @@ pub proof fn same_gestures_look_the_same(a: Canvas, b: Canvas) {
   prove every shape: Text { a.latest_work(shape) == b.latest_work(shape) }
 }
 
-// Adding, withdrawing or restoring a gesture changes nothing on the shapes that it doesn't touch.
+// Recording, withdrawing or restoring a gesture changes nothing on shapes that it doesn't touch.
 pub proof fn other_shapes_look_the_same(before: Canvas, after: Canvas, id: GestureId, shape: Text) {
   require every property: Property, write: Write {
     before.holds(shape, property, write) == after.holds(shape, property, write)
