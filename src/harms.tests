@@ -93,7 +93,7 @@ fn take_detour(edit cluster: Cluster, person: Person, edit rng: Rng) {
   var made = 0
   for _ in 0..4 {
     request = rough_request(edit rng)
-    if request is :gesture(_, _) and ask(edit cluster, person, request) is :acted(_) { made += 1 }
+    if request is :gesture(_, _) and ask(edit cluster, person, request) is :made(_) { made += 1 }
   }
 
   for _ in 0..made {
@@ -132,12 +132,12 @@ test "undoing an add that someone has worked on changes only the marks" (seed: I
     cluster.settle()
 
     // Ann may take back her delete, or make an add of her own, which loses the tie with Bo's.
-    expect play(edit cluster, "bo: add box at 50 50 gold", people) is :acted(_)
+    expect play(edit cluster, "bo: add box at 50 50 gold", people) is :made(_)
     _ = play(edit cluster, ["ann: undo", "ann: add box at 7 7 gray", "show"][rng.below(3)], people)
     cluster.settle()
     for _ in 0..=rng.below(3) {
       work = ["move box by 1 1", "color box tan", "group box as @new"][rng.below(3)]
-      expect play(edit cluster, "cy: {work}", people) is :acted(_)
+      expect play(edit cluster, "cy: {work}", people) is :made(_)
     }
 
     cluster.settle()

@@ -4,7 +4,6 @@ import ./boards
 import ./cluster { Cluster }
 import ./edits
 import ./gestures { GestureId, Person, Step }
-import ./journal { Event }
 import ./replica { Replica }
 import ./script { Command, GestureName, Request, Script }
 import ./history { Entry }
@@ -28,7 +27,7 @@ pub table NameProblem | message: Str {
 
 pub type Outcome =
   | done
-  | acted(Frozen<Event>)
+  | made(GestureId)
   | undid(List<GestureId>)
   | redid(List<GestureId>)
   | listed(List<Entry>)
@@ -90,7 +89,8 @@ fn act(edit cluster: Cluster, person: Person, request: Request) -> Outcome {
         return :refused(:edit_refused(refusal))
       }
 
-      :acted(cluster.act(person, :made(changes, words)) else panic("the node is running"))
+      event = cluster.act(person, :made(changes, words)) else panic("the node is running")
+      :made(event.action.gesture)
     }
     :undo_latest(count) => {
       standing = node.replica.undo_stack.size
@@ -109,7 +109,12 @@ fn act(edit cluster: Cluster, person: Person, request: Request) -> Outcome {
         return :refused(:name_refused(name, problem))
       }
 
-      :acted(cluster.act(person, step, name.number) else panic("the gesture can be taken"))
+      event = cluster.act(person, step, name.number) else panic("the gesture can be taken")
+      if request is :undo(_) {
+        :undid([event.action.gesture])
+      } else {
+        :redid([event.action.gesture])
+      }
     }
     :history(shape) => :listed(history.entries(node, shape))
   }
@@ -137,22 +142,17 @@ fn name_problem(replica: Replica, name: GestureName, step: Step) -> NameProblem?
 fn add_outcome(edit output: Text, outcome: Outcome, people: [Text]) {
   match outcome {
     :done => {}
-    :acted(event) => {
-      output.add(match event.action.step {
-        :made(_, _) => " ->"
-        :undone(_) => " -> undid"
-        :redone => " -> redid"
-      })
-
-      boards.add_names(edit output, [event.action.gesture], people)
-    }
-    :undid(ids) | :redid(ids) => {
-      output.add(if outcome is :undid(_) { " -> undid" } else { " -> redid" })
-      boards.add_names(edit output, ids, people)
-    }
+    :made(id) => add_answer(edit output, " ->", [id], people)
+    :undid(ids) => add_answer(edit output, " -> undid", ids, people)
+    :redid(ids) => add_answer(edit output, " -> redid", ids, people)
     :listed(entries) => output.add(boards.show_history(entries, people))
     :refused(refusal) => output.add(" -> refused: {refusal_text(refusal, people)}")
   }
+}
+
+fn add_answer(edit output: Text, opening: Str, ids: [GestureId], people: [Text]) {
+  output.add(opening)
+  boards.add_names(edit output, ids, people)
 }
 
 fn refusal_text(refusal: Refusal, people: [Text]) -> Text {
