@@ -36,7 +36,8 @@ pub fn undo_latest(edit cluster: Cluster, person: Person, count: Count) -> List<
       and has_popped(before, now, taken)
 
     spec so_far = cluster.replica(person) else before
-    event = cluster.act(person, :undone(joins_last: at > 0)) else panic("enough gestures stand")
+    event = cluster.act(person, :undo(number: none, joins_last: at > 0))
+      else panic("enough gestures stand")
     proof one_more_undone(before, so_far, cluster.replica(person) else before, taken, event.action)
     taken.push(event.action.gesture)
   }
@@ -123,7 +124,7 @@ pub fn redo_latest(edit cluster: Cluster, person: Person) -> List<GestureId>? {
     invariant cluster.replica(person) is some(now) and has_redone(before, now, batch[..at])
 
     spec so_far = cluster.replica(person) else before
-    event = cluster.act(person, :redone) else panic("the batch is still undone")
+    event = cluster.act(person, :redo(number: none)) else panic("the batch is still undone")
     proof one_more_redone(
       before,
       so_far,
@@ -178,7 +179,7 @@ pub fn redo_reverses_name(start: Cluster, person: Person, number: Int) -> ProofO
   claim result
 
   var cluster = copy start
-  event = cluster.act(person, :undone(joins_last: false), number) else return proof_only(true)
+  event = cluster.act(person, :undo(number, joins_last: false)) else return proof_only(true)
   redo_restores(start, cluster, person, [event.action.gesture])
 }
 

@@ -6,7 +6,7 @@ fn five_shapes() -> Cluster {
   var cluster = Cluster(2)
   for number in 1..=5 {
     changes = cluster.changes_for(0, :add("s{number}", Point { x: 0, y: 0 }, "red"))
-    _ = cluster.act(0, :made(changes, "add s{number} at 0 0 red"))
+    _ = cluster.act(0, :make(changes, "add s{number} at 0 0 red"))
   }
 
   cluster.settle()
@@ -22,7 +22,7 @@ fn shapes(cluster: Cluster, person: Person) -> Text {
 
 test "an undo takes the latest that stand, and a redo brings back just those" {
   var cluster = five_shapes()
-  _ = cluster.act(0, :undone(false), 4)
+  _ = cluster.act(0, :undo(4, joins_last: false))
   expect numbers(undo_latest(edit cluster, 0, 3)) == [5, 3, 2] and shapes(cluster, 0) == "s1"
   expect numbers(redo_latest(edit cluster, 0)) == [2, 3, 5] and shapes(cluster, 0) == "s1 s2 s3 s5"
   expect numbers(redo_latest(edit cluster, 0)) == [4]

@@ -5,7 +5,7 @@ const people: List<Text> = ["ann", "bo"]
 
 fn Cluster.perform(edit self, person: Size, request: Edit) {
   changes = @changes_for(person, request)
-  _ = @act(person, :made(changes, ""))
+  _ = @act(person, :make(changes, ""))
   @settle()
 }
 
@@ -37,7 +37,7 @@ test "values that outlive their gesture are marked, and boards that differ are r
 
   cluster.perform(0, :add("box", Point { x: 0, y: 0 }, "red"))
   cluster.perform(1, :change([:shape("box")], :color("blue")))
-  _ = cluster.act(0, :undone(false))
+  _ = cluster.act(0, :undo(none, joins_last: false))
   expect show_all(cluster, people) == """
 
     ann's board (can undo nothing, can redo ann#1)

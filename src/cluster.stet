@@ -1,13 +1,13 @@
 // Runs one node for each person on the simulated network, and crashes and restarts them.
 import ./canvas { looks_the_same }
 import ./edits { Edit }
-import ./gestures { Change, Person, Step }
+import ./gestures { Change, Person }
 import ./all_events {
   allowed_follows_adds, is_sound, is_view_of, progress_decides_board, shapes_are_complete,
 }
 import ./journal { Event, Journal }
 import ./network { Conditions, Network }
-import ./node { Answering, Message, Node }
+import ./node { Answering, Intent, Message, Node }
 import ./replica { Replica }
 
 // More people than this are a crowd, whose nodes ration their answers to gossip.
@@ -88,15 +88,10 @@ pub fn Cluster.changes_for(edit self, person: Person, request: Edit) -> Frozen<L
   node.changes_for(request)
 }
 
-// Makes, undoes or redoes a gesture. An undo or a redo may give the `number` of the person's
-// gesture to take. Returns none if their node is down, or has no such gesture to undo or redo.
-pub fn Cluster.act(
-  edit self,
-  person: Person,
-  take step: Step,
-  number: Int? = none,
-) -> Frozen<Event>? {
-  proved require if step is :made(changes, _) and @machines.get(person) is some(:up(node)) {
+// Makes, undoes or redoes a gesture. Returns none if the person's node is down, or has no such
+// gesture to undo or redo.
+pub fn Cluster.act(edit self, person: Person, take intent: Intent) -> Frozen<Event>? {
+  proved require if intent is :make(changes, _) and @machines.get(person) is some(:up(node)) {
     node.replica.canvas.allows(changes)
   }
 
@@ -104,16 +99,16 @@ pub fn Cluster.act(
 
   // The action is the one that was asked for, and it's in the person's journal.
   claim if result is some(event) {
-    event.action.step == old step
+    event.action.step == (old intent).step()
       and event.author() == person
       and @machines[person].journal().events.last() == event
   }
 
   claim if (old @machines)[person] is :up(node) {
-    match old step {
-      :made(_, _) => result is not none
-      :undone(_) => result?.action.gesture == node.replica.to_undo(number)
-      :redone => result?.action.gesture == node.replica.to_redo(number)
+    match old intent {
+      :make(_, _) => result is not none
+      :undo(number, _) => result?.action.gesture == node.replica.to_undo(number)
+      :redo(number) => result?.action.gesture == node.replica.to_redo(number)
     }
   }
 
@@ -125,12 +120,7 @@ pub fn Cluster.act(
 
   :up(node) = edit @machines[person] else return none
   spec before = node
-  event = match take step {
-    :made(changes, words) => node.make(changes, words)
-    :undone(joins_last) => try node.undo(number, joins_last)
-    :redone => try node.redo(number)
-  }
-
+  event = try node.act(intent)
   proof allowed_follows_adds(@all_events, before, event)
   @all_events = proof_only(@all_events + [event])
   event

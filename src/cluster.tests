@@ -6,7 +6,7 @@ import ./network { Conditions }
 fn Cluster.paint(edit self, person: Person, color: Str) {
   values: List<Value> = [:position(Point { x: 0, y: 0 }), :color(color), :group(none)]
   changes = values.map(value => Change { shape: "box", value, origin: :add })
-  expect @act(person, :made(Frozen.of(changes), "add box at 0 0 {color}")) is not none
+  expect @act(person, :make(Frozen.of(changes), "add box at 0 0 {color}")) is not none
 }
 
 fn Cluster.colors(self) -> List<Text> {

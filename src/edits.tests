@@ -1,7 +1,7 @@
 import ./gestures { GestureId, Origin }
 import ./node { Node }
 
-fn Node.perform(edit self, request: Edit) { _ = @make(@changes_for(request), "") }
+fn Node.perform(edit self, request: Edit) { _ = @act(:make(@changes_for(request), "")) }
 
 fn point(x: Int, y: Int) -> Point { Point { x, y } }
 

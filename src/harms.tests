@@ -22,7 +22,10 @@ fn board_and_history(node: Node, people: [Text]) -> Text {
 
 pub fn expect_redo_reverses_undo(take node: Node, people: [Text], number: Int? = none) {
   before = board_and_history(node, people)
-  if node.undo(number) is not none { expect node.redo() is not none }
+  if node.act(:undo(number, joins_last: false)) is not none {
+    expect node.act(:redo(none)) is not none
+  }
+
   expect board_and_history(node, people) == before
 }
 
@@ -38,11 +41,11 @@ pub fn expect_undo_reverses_gestures(cluster: Cluster, people: [Text], edit rng:
   for _ in 0..6 {
     :gesture(wanted, words) = rough_request(edit rng) else continue
     changes = node.changes_for(wanted) catch _ { continue }
-    _ = node.make(changes, words)
+    _ = node.act(:make(changes, words))
     made += 1
   }
 
-  for _ in 0..made { expect node.undo() is not none }
+  for _ in 0..made { expect node.act(:undo(none, joins_last: false)) is not none }
   expect board_of(node, people) == before
 }
 

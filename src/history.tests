@@ -5,11 +5,11 @@ fn alone(lines: [Str]) -> Node {
   var node = Node.start(0, 1)
   for line in lines {
     match request_in(line) {
-      :gesture(wanted, words) => _ = node.make(node.changes_for(wanted), words)
-      :undo_latest(1) => expect node.undo() is not none
-      :redo_latest => expect node.redo() is not none
-      :undo(name) => expect node.undo(name.number) is not none
-      :redo(name) => expect node.redo(name.number) is not none
+      :gesture(wanted, words) => _ = node.act(:make(node.changes_for(wanted), words))
+      :undo_latest(1) => expect node.act(:undo(none, joins_last: false)) is not none
+      :redo_latest => expect node.act(:redo(none)) is not none
+      :undo(name) => expect node.act(:undo(name.number, joins_last: false)) is not none
+      :redo(name) => expect node.act(:redo(name.number)) is not none
       :undo_latest(_) | :history(_) => panic("it's a single action")
     }
   }

@@ -2,7 +2,7 @@
 // owner's actions once, and repairs losses by gossip: now and then it tells its peers how much it
 // has, and they send what it lacks, whoever the author was.
 import ./edits { Edit }
-import ./gestures { Change, Person }
+import ./gestures { Change, Person, Step }
 import ./groups { Groups, new_groups_follow, still_follows }
 import ./journal { Event, Journal, Progress }
 import ./replay { comes_from, replay_holds_its_writes }
@@ -15,6 +15,21 @@ pub spec fn Message.is_from(self, all_events: [Frozen<Event>]) -> Bool {
 }
 
 pub data Envelope { from: Person, to: Person, message: Message }
+
+// What a node's owner asks it to do. An undo or a redo takes their gesture of this `number`, or
+// with none the one that's on top of its stack.
+pub type Intent =
+  | make(changes: Frozen<List<Change>>, words: Text)
+  | undo(number: Int?, joins_last: Bool)
+  | redo(number: Int?)
+
+pub spec fn Intent.step(self) -> Step {
+  match self {
+    :make(changes, words) => :made(changes, words)
+    :undo(_, joins_last) => :undone(joins_last)
+    :redo(_) => :redone
+  }
+}
 
 // The most events by one author that are sent in answer to a summary. The next summary gets more.
 const max_answer_per_author = 64
@@ -105,44 +120,28 @@ pub fn Node.changes_for(edit self, request: Edit) -> Frozen<List<Change>> {
   edits.changes_for(request, @replica.canvas, @groups)
 }
 
-// Each of the owner's actions is in the journal before anyone can hear of it. Otherwise a node that
-// crashed could give the same index to two different actions. These return the journal's event,
-// which is shared and needs no copy.
-pub fn Node.make(edit self, take changes: Frozen<List<Change>>, take words: Text) -> Frozen<Event> {
-  claim result.action.step == :made(old changes, old words) and @has_taken(old self, result)
-  claim result.action.gesture.time > (old @replica).clock
+// Returns the journal's event, which is shared and needs no copy, or none if there's no such
+// gesture to undo or redo. The event is in the journal before anyone can hear of it. Otherwise a
+// node that crashed could give the same index to two different actions.
+pub fn Node.act(edit self, take intent: Intent) -> Frozen<Event>? {
+  claim match old intent {
+    :make(_, _) => result is some(event) and event.action.gesture.time > (old @replica).clock
+    :undo(number, _) => result?.action.gesture == (old @replica).to_undo(number)
+    :redo(number) => result?.action.gesture == (old @replica).to_redo(number)
+  }
 
-  action = @replica.make(changes, words)
-  event = @journal.add_own(action)
-  proof still_follows(@groups, (old @replica).canvas, @replica.canvas, (old @journal).events, event)
-  @broadcast(:event(event))
-  event
-}
-
-pub fn Node.undo(edit self, number: Int? = none, joins_last: Bool = false) -> Frozen<Event>? {
-  claim result?.action.gesture == (old @replica).to_undo(number)
   claim if result is some(event) {
-    event.action.step == :undone(joins_last) and @has_taken(old self, event)
+    event.action.step == (old intent).step() and @has_taken(old self, event)
   } else {
     identical(self, old self)
   }
 
-  action = try @replica.undo(number, joins_last)
-  event = @journal.add_own(action)
-  proof still_follows(@groups, (old @replica).canvas, @replica.canvas, (old @journal).events, event)
-  @broadcast(:event(event))
-  event
-}
-
-pub fn Node.redo(edit self, number: Int? = none) -> Frozen<Event>? {
-  claim result?.action.gesture == (old @replica).to_redo(number)
-  claim if result is some(event) {
-    event.action.step == :redone and @has_taken(old self, event)
-  } else {
-    identical(self, old self)
+  action = match take intent {
+    :make(changes, words) => @replica.make(changes, words)
+    :undo(number, joins_last) => try @replica.undo(number, joins_last)
+    :redo(number) => try @replica.redo(number)
   }
 
-  action = try @replica.redo(number)
   event = @journal.add_own(action)
   proof still_follows(@groups, (old @replica).canvas, @replica.canvas, (old @journal).events, event)
   @broadcast(:event(event))

@@ -1,6 +1,6 @@
 fn Node.paint(edit self, color: Str) {
   changes = ["box", "dot"].map(shape => Change { shape, value: :color(color), origin: :add })
-  _ = @make(Frozen.of(changes), "color box dot {color}")
+  _ = @act(:make(Frozen.of(changes), "color box dot {color}"))
 }
 
 // Returns the color of both shapes, which are always painted together.
@@ -27,7 +27,7 @@ test "an undo that overtakes its gesture waits for it, and repeats are ignored" 
   var ann = Node.start(0, 2), bo = Node.start(1, 2)
   ann.paint("red")
   ann.paint("blue")
-  _ = ann.undo()
+  _ = ann.act(:undo(none, joins_last: false))
   sent = ann.take_outbox()
   bo.receive_all(sent[1..].reversed())
   expect bo.color() is none
@@ -89,19 +89,19 @@ test "the journal brings back the board and both stacks" {
   bo.paint("white")
   ann.receive_all(bo.take_outbox())
   for color in ["red", "green", "blue"] { ann.paint(color) }
-  _ = ann.undo()
-  _ = ann.undo()
+  _ = ann.act(:undo(none, joins_last: false))
+  _ = ann.act(:undo(none, joins_last: false))
 
   var restarted = Node.recover(0, ann.journal)
   expect restarted.replica == ann.replica and restarted.take_outbox().is_empty()
-  expect restarted.redo() is not none and restarted.color() == "green"
+  expect restarted.act(:redo(none)) is not none and restarted.color() == "green"
 }
 
 test "an undo or a redo by number travels, and comes back from the journal" {
   var ann = Node.start(0, 2), bo = Node.start(1, 2)
   for color in ["red", "green", "blue"] { ann.paint(color) }
-  for number in [2, 1, 3] { _ = ann.undo(number) }
-  _ = ann.redo(1)
+  for number in [2, 1, 3] { _ = ann.act(:undo(number, joins_last: false)) }
+  _ = ann.act(:redo(1))
   bo.receive_all(ann.take_outbox())
   expect bo.color() == "red" and Node.recover(0, ann.journal).replica == ann.replica
 }
@@ -109,7 +109,7 @@ test "an undo or a redo by number travels, and comes back from the journal" {
 test "the journal remembers which gestures were undone together" {
   var ann = Node.start(0, 2)
   for color in ["red", "green", "blue"] { ann.paint(color) }
-  for joins_last in [false, false, true] { _ = ann.undo(none, joins_last) }
+  for joins_last in [false, false, true] { _ = ann.act(:undo(none, joins_last)) }
   restarted = Node.recover(0, ann.journal)
   expect restarted.replica.last_batch().map(id => id.number) == [1, 2]
 }

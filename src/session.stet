@@ -3,7 +3,8 @@ import ./batches
 import ./boards
 import ./cluster { Cluster }
 import ./edits
-import ./gestures { GestureId, Person, Step }
+import ./gestures { GestureId, Person }
+import ./node { Intent }
 import ./replica { Replica }
 import ./script { Command, GestureName, Request, Script }
 import ./history { Entry }
@@ -89,8 +90,7 @@ fn act(edit cluster: Cluster, person: Person, request: Request) -> Outcome {
         return :refused(:edit_refused(refusal))
       }
 
-      event = cluster.act(person, :made(changes, words)) else panic("the node is running")
-      :made(event.action.gesture)
+      :made(carry_out(edit cluster, person, :make(changes, words)))
     }
     :undo_latest(count) => {
       standing = node.replica.undo_stack.size
@@ -103,40 +103,49 @@ fn act(edit cluster: Cluster, person: Person, request: Request) -> Outcome {
     :redo_latest => {
       :redid(batches.redo_latest(edit cluster, person) else return :refused(:nothing_to_redo))
     }
-    :undo(name) | :redo(name) => {
-      step = if request is :undo(_) { Step.undone(false) } else { Step.redone }
-      if name_problem(node.replica, name, step) is some(problem) {
+    :undo(name) => {
+      if name_problem(node.replica, name, is_undo: true) is some(problem) {
         return :refused(:name_refused(name, problem))
       }
 
-      event = cluster.act(person, step, name.number) else panic("the gesture can be taken")
-      if request is :undo(_) {
-        :undid([event.action.gesture])
-      } else {
-        :redid([event.action.gesture])
+      :undid([carry_out(edit cluster, person, :undo(name.number, joins_last: false))])
+    }
+    :redo(name) => {
+      if name_problem(node.replica, name, is_undo: false) is some(problem) {
+        return :refused(:name_refused(name, problem))
       }
+
+      :redid([carry_out(edit cluster, person, :redo(name.number))])
     }
     :history(shape) => :listed(history.entries(node, shape))
   }
 }
 
+// Takes an action that the caller has found no reason to refuse, and returns its gesture.
+fn carry_out(edit cluster: Cluster, person: Person, take intent: Intent) -> GestureId {
+  proved require if intent is :make(changes, _) and cluster.replica(person) is some(replica) {
+    replica.canvas.allows(changes)
+  }
+
+  (cluster.act(person, intent) else panic("there's no reason to refuse it")).action.gesture
+}
+
 // Returns the first reason why the replica's owner can't undo or redo the gesture of this name.
-fn name_problem(replica: Replica, name: GestureName, step: Step) -> NameProblem? {
-  claim if step is :undone(_) {
+fn name_problem(replica: Replica, name: GestureName, is_undo: Bool) -> NameProblem? {
+  claim if is_undo {
     (result is none) == (name.author == replica.owner and replica.to_undo(name.number) is not none)
   }
 
-  claim if step is :redone {
+  claim if not is_undo {
     (result is none) == (name.author == replica.owner and replica.to_redo(name.number) is not none)
   }
 
   if name.author != replica.owner { return :someone_elses }
   id = replica.numbered(name.number) else return :not_made
-  match (step, replica.canvas.withdrawn.has(id)) {
-    (:undone(_), true) => :already_undone
-    (:redone, false) => :not_undone
-    else => none
-  }
+  is_undone = replica.canvas.withdrawn.has(id)
+  if is_undo and is_undone { return :already_undone }
+  if not is_undo and not is_undone { return :not_undone }
+  none
 }
 
 fn add_outcome(edit output: Text, outcome: Outcome, people: [Text]) {
