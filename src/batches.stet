@@ -165,7 +165,8 @@ proof fn one_more_redone(
 }
 
 // An undo with a count, followed by a plain redo, restores every shape, every property and the
-// gesture responsible for it, and both stacks as well.
+// gesture responsible for it, and both stacks as well. This is stated as a function so that it can
+// make both calls.
 pub fn redo_reverses_count(start: Cluster, person: Person, count: Count) -> ProofOnly<Bool> {
   claim result
 

@@ -1,5 +1,5 @@
 // One person's copy of the whiteboard, with their private undo and redo stacks.
-import ./canvas { Canvas, keeps_later_work, looks_the_same, same_gestures_look_the_same }
+import ./canvas { Canvas, keeps_later_work }
 import ./gestures { Action, Change, GestureId, Person, Property }
 import ./ledger { Write, makes, write_of }
 
@@ -349,19 +349,4 @@ pub proof fn standing_decides_undo_stack(a: Replica, b: Replica) {
   require a.made == b.made
   require every id: GestureId { a.canvas.withdrawn.has(id) == b.canvas.withdrawn.has(id) }
   claim a.undo_stack == b.undo_stack
-}
-
-// Undoing any one gesture and then redoing the last restores every shape, every property and the
-// gesture responsible for it, and both stacks as well. This is stated as a function so that it can
-// make both calls. batches.stet says the same of whole commands.
-pub fn redo_reverses_undo(before: Replica, number: Int?) -> ProofOnly<Bool> {
-  claim result
-
-  var after = copy before
-  if after.undo(number) is not none { _ = after.redo() }
-  proof same_gestures_look_the_same(after.canvas, before.canvas)
-  has_same_stacks = after.made == before.made
-    and after.undo_stack == before.undo_stack
-    and after.redo_stack == before.redo_stack
-  proof_only(has_same_stacks and looks_the_same(after.canvas, before.canvas))
 }
