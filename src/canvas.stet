@@ -29,7 +29,7 @@ pub fn Canvas.standing(self, shape: Text, property: Property) -> Write? {
     if @stands(shape, property, write) { result is some(winner) and write.by <= winner.by }
   }
 
-  @ledger.standing(shape, property, @withdrawn)
+  @ledger.standing(shape, :changes_to(property), @withdrawn)
 }
 
 // A shape is on the board if the latest standing gesture that touched it didn't delete it. So
@@ -156,7 +156,7 @@ pub fn Canvas.current_add(self, shape: Text) -> GestureId? {
   }
 
   // Most shapes were never edited on any later add, and need no search for their latest work.
-  standing_add = @ledger.standing_add(shape, @withdrawn)
+  standing_add = @ledger.standing(shape, :adds, @withdrawn)
   if standing_add is some(add) and not @may_be_covered(shape, add) { return add.by }
 
   worked_on = try @latest_work(shape)?.add_id()

@@ -30,10 +30,21 @@ pub spec fn makes(
   }
 }
 
+// What a register lists of its shape: the changes to one property, or the adds. An add is listed by
+// the position that it gave the shape.
+pub type Topic = changes_to(Property) | adds
+
+fn Topic.slot(self) -> Size {
+  match self {
+    :changes_to(property) => Int(property)
+    :adds => 4
+  }
+}
+
 // What's kept for each name, to search by.
 type Shape {
-  registers: [Register; 4] = [Register(), Register(), Register(), Register()],  // By property.
-  adds: Register = Register(),  // Just its adds, by the position that each gave it.
+  // There's one for each topic, in its slot.
+  registers: [Register; 5] = [Register(), Register(), Register(), Register(), Register()],
   // The latest add that any edit was made on, even an edit that's withdrawn.
   latest_edited: GestureId? = none,
 }
@@ -55,6 +66,14 @@ pub spec fn Ledger.holds(self, shape: Text, property: Property, write: Write) ->
   @gestures.get(write.by) is some(changes) and makes(write.by, changes, shape, property, write)
 }
 
+// The same, of a write that belongs to the topic.
+pub spec fn Ledger.holds_about(self, shape: Text, topic: Topic, write: Write) -> Bool {
+  match topic {
+    :changes_to(property) => @holds(shape, property, write)
+    :adds => @holds(shape, :position, write) and write.is_from_add()
+  }
+}
+
 pub spec fn Ledger.has_same_writes(self, other: Ledger) -> Bool {
   every shape: Text, property: Property, write: Write {
     @holds(shape, property, write) == other.holds(shape, property, write)
@@ -73,7 +92,7 @@ pub fn Ledger.record(edit self, id: GestureId, changes: Frozen<List<Change>>) {
   enter(edit @shapes, id, changes)
 }
 
-// Lists each of the gesture's changes in its register.
+// Lists each of the gesture's changes in its registers.
 fn enter(edit shapes: Map<Text, Shape>, id: GestureId, changes: [Change]) {
   claim sets_each_property_once(changes) and has_entered(old shapes, shapes, id, changes)
 
@@ -86,38 +105,29 @@ fn enter(edit shapes: Map<Text, Shape>, id: GestureId, changes: [Change]) {
 }
 
 fn enter_change(edit shapes: Map<Text, Shape>, source: Source, change: Change) {
-  claim listed(old shapes, change.shape, change.value.property(), source.by) is none
+  claim listed(old shapes, change.shape, :changes_to(change.value.property()), source.by) is none
   claim knows_of(shapes, change)
   claim every other: Change {
     if knows_of(old shapes, other) { knows_of(shapes, other) }
   }
 
-  claim every name: Text, property: Property, id: GestureId {
-    listed(shapes, name, property, id)
-      == if name == change.shape and property == change.value.property() and id == source.by {
+  claim every name: Text, topic: Topic, id: GestureId {
+    listed(shapes, name, topic, id)
+      == if belongs_in(change, name, topic) and id == source.by {
         source.at
       } else {
-        listed(old shapes, name, property, id)
-      }
-  }
-
-  claim every name: Text, id: GestureId {
-    listed_add(shapes, name, id)
-      == if name == change.shape and stands_for_add(change) and id == source.by {
-        source.at
-      } else {
-        listed_add(old shapes, name, id)
+        listed(old shapes, name, topic, id)
       }
   }
 
   edit shape = shapes.get_or_insert_by(change.shape, () => Shape {})
-  is_new = shape.registers[Int(change.value.property())].add(source)
+  is_new = shape.registers[Topic.changes_to(change.value.property()).slot()].add(source)
   if not is_new { panic("a gesture sets each property once") }
 
   if change.origin is :edit_of(add) {
     shape.latest_edited = max(add, shape.latest_edited else add)
   } else if change.value is :position(_) {
-    _ = shape.adds.add(source)
+    _ = shape.registers[Topic.adds.slot()].add(source)
   }
 }
 
@@ -139,19 +149,14 @@ fn remove_change(edit shapes: Map<Text, Shape>, id: GestureId, change: Change) {
     if knows_of(old shapes, other) { knows_of(shapes, other) }
   }
 
-  claim every name: Text, property: Property, other: GestureId {
-    listed(shapes, name, property, other) == listed(old shapes, name, property, other)
-      or (other == id and listed(shapes, name, property, other) is none)
-  }
-
-  claim every name: Text, other: GestureId {
-    listed_add(shapes, name, other) == listed_add(old shapes, name, other)
-      or (other == id and listed_add(shapes, name, other) is none)
+  claim every name: Text, topic: Topic, other: GestureId {
+    listed(shapes, name, topic, other) == listed(old shapes, name, topic, other)
+      or (other == id and listed(shapes, name, topic, other) is none)
   }
 
   edit shape = shapes[change.shape]
-  shape.registers[Int(change.value.property())].remove(id)
-  if change.origin is :add { shape.adds.remove(id) }
+  shape.registers[Topic.changes_to(change.value.property()).slot()].remove(id)
+  if change.origin is :add { shape.registers[Topic.adds.slot()].remove(id) }
 }
 
 pub fn Ledger.unshelve(edit self, id: GestureId) {
@@ -161,39 +166,21 @@ pub fn Ledger.unshelve(edit self, id: GestureId) {
   if @shelved.swap_remove(id) { enter(edit @shapes, id, @gestures[id]) }
 }
 
-// Returns the latest write to the property whose gesture hasn't been withdrawn.
-pub fn Ledger.standing(self, shape: Text, property: Property, withdrawn: Set<GestureId>) -> Write? {
+// Returns the latest write on the topic whose gesture hasn't been withdrawn.
+pub fn Ledger.standing(self, shape: Text, topic: Topic, withdrawn: Set<GestureId>) -> Write? {
   proved require every id in @shelved { withdrawn.has(id) }
   claim never panics
   claim if result is some(winner) {
-    @holds(shape, property, winner) and not withdrawn.has(winner.by)
+    @holds_about(shape, topic, winner) and not withdrawn.has(winner.by)
   }
 
   claim every write: Write {
-    if @holds(shape, property, write) and not withdrawn.has(write.by) {
+    if @holds_about(shape, topic, write) and not withdrawn.has(write.by) {
       result is some(winner) and write.by <= winner.by
     }
   }
 
-  source = try (try @shapes.get(shape)).registers[Int(property)].standing(withdrawn)
-  write_of(source.by, @gestures[source.by][source.at])
-}
-
-// Returns the position from the latest add of this name that hasn't been withdrawn.
-pub fn Ledger.standing_add(self, shape: Text, withdrawn: Set<GestureId>) -> Write? {
-  proved require every id in @shelved { withdrawn.has(id) }
-  claim never panics
-  claim if result is some(add) {
-    @holds(shape, :position, add) and add.is_from_add() and not withdrawn.has(add.by)
-  }
-
-  claim every write: Write {
-    if @holds(shape, :position, write) and write.is_from_add() and not withdrawn.has(write.by) {
-      result is some(add) and write.by <= add.by
-    }
-  }
-
-  source = try (try @shapes.get(shape)).adds.standing(withdrawn)
+  source = try (try @shapes.get(shape)).registers[topic.slot()].standing(withdrawn)
   write_of(source.by, @gestures[source.by][source.at])
 }
 
@@ -244,38 +231,29 @@ pub fn Ledger.names(self) -> List<Text> {
 }
 
 // The index that a register gives for this gesture's change, if it lists the gesture.
-spec fn listed(shapes: Map<Text, Shape>, name: Text, property: Property, id: GestureId) -> Size? {
-  (try shapes.get(name)).registers[Int(property)].index_of(id)
+spec fn listed(shapes: Map<Text, Shape>, name: Text, topic: Topic, id: GestureId) -> Size? {
+  (try shapes.get(name)).registers[topic.slot()].index_of(id)
 }
 
-spec fn listed_add(shapes: Map<Text, Shape>, name: Text, id: GestureId) -> Size? {
-  (try shapes.get(name)).adds.index_of(id)
-}
-
-spec fn stands_for_add(change: Change) -> Bool {
-  change.origin is :add and change.value is :position(_)
+// Whether the change is one that this register of this shape should list.
+spec fn belongs_in(change: Change, name: Text, topic: Topic) -> Bool {
+  change.shape == name and match topic {
+    :changes_to(property) => change.value.property() == property
+    :adds => change.origin is :add and change.value is :position(_)
+  }
 }
 
 spec fn lists_only(
   shapes: Map<Text, Shape>,
   gestures: Map<GestureId, Frozen<List<Change>>>,
 ) -> Bool {
-  (every name: Text, property: Property, id: GestureId {
-    if listed(shapes, name, property, id) is some(at) {
+  every name: Text, topic: Topic, id: GestureId {
+    if listed(shapes, name, topic, id) is some(at) {
       gestures.get(id) is some(changes)
         and at < changes.size
-        and changes[at].shape == name
-        and changes[at].value.property() == property
+        and belongs_in(changes[at], name, topic)
     }
-  })
-    and every name: Text, id: GestureId {
-      if listed_add(shapes, name, id) is some(at) {
-        gestures.get(id) is some(changes)
-          and at < changes.size
-          and changes[at].shape == name
-          and stands_for_add(changes[at])
-      }
-    }
+  }
 }
 
 spec fn lists_all(
@@ -297,8 +275,11 @@ spec fn knows_of(shapes: Map<Text, Shape>, change: Change) -> Bool {
 }
 
 spec fn lists(shapes: Map<Text, Shape>, id: GestureId, change: Change) -> Bool {
-  listed(shapes, change.shape, change.value.property(), id) is not none
-    and if stands_for_add(change) { listed_add(shapes, change.shape, id) is not none }
+  every topic: Topic {
+    if belongs_in(change, change.shape, topic) {
+      listed(shapes, change.shape, topic, id) is not none
+    }
+  }
 }
 
 // These changes are listed now, and so is all that was before, and nothing else.
@@ -312,21 +293,12 @@ spec fn has_entered(
     and (every change: Change {
       if knows_of(before, change) { knows_of(after, change) }
     })
-    and (every name: Text, property: Property, other: GestureId {
-      listed(after, name, property, other) == listed(before, name, property, other)
+    and every name: Text, topic: Topic, other: GestureId {
+      listed(after, name, topic, other) == listed(before, name, topic, other)
         or (other == id
-          and listed(after, name, property, id) is some(at)
+          and listed(after, name, topic, id) is some(at)
           and at < changes.size
-          and changes[at].shape == name
-          and changes[at].value.property() == property)
-    })
-    and every name: Text, other: GestureId {
-      listed_add(after, name, other) == listed_add(before, name, other)
-        or (other == id
-          and listed_add(after, name, id) is some(at)
-          and at < changes.size
-          and changes[at].shape == name
-          and stands_for_add(changes[at]))
+          and belongs_in(changes[at], name, topic))
     }
 }
 
