@@ -43,7 +43,7 @@ test "each withdrawal is a message of its own" {
   _ = undo_latest(edit cluster, 0, 3)
   var ann = copy running(cluster, 0), bo = copy running(cluster, 1), undone = List<Int>()
   for envelope in ann.take_outbox() {
-    bo.receive(0, envelope.message)
+    bo.receive(0, envelope.message, :in_full)
     undone.push(bo.replica.canvas.withdrawn.size)
   }
 

@@ -7,11 +7,9 @@ import ./all_events {
 }
 import ./journal { Event, Journal }
 import ./network { Conditions, Network }
-import ./node { Answering, Intent, Message, Node }
+import ./node { Intent, Message, Node }
+import ./rationing { Answering }
 import ./replica { Replica }
-
-// More people than this are a crowd, whose nodes ration their answers to gossip.
-const small_meeting = 8
 
 pub type Machine = up(Node) | down(Journal)
 
@@ -25,7 +23,7 @@ pub spec fn Machine.journal(self) -> Journal {
 pub type Cluster {
   pub readonly machines: List<Machine>,
   pub readonly network: Network,
-  pub answering: Answering,
+  answering: Answering,
   all_events: ProofOnly<List<Frozen<Event>>> = proof_only([]),
 }
   // Every event, wherever it is, really happened, and is safe in its author's journal.
@@ -53,11 +51,11 @@ spec fn carries_only(network: Network, all_events: [Frozen<Event>]) -> Bool {
   }
 }
 
-pub fn Cluster.new(people: Size) -> Cluster {
+pub fn Cluster.new(people: Size, answering: Answering = :rationed_in_crowds) -> Cluster {
   Cluster {
     machines: List.filled_by(people, person => :up(Node.start(person, people))),
     network: Network(people),
-    answering: if people <= small_meeting { :in_full } else { :rationed },
+    answering,
   }
 }
 

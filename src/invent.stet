@@ -18,11 +18,8 @@ const colors: List<Text> = ["red", "orange", "green", "teal", "blue", "purple"]
 // settles. It's run while it's made up, so that commands which would be refused can be left out.
 pub fn script_text(seed: Int, headcount: Headcount, steps: Size) -> Text {
   people = List.filled_by(headcount, index => person_name(index))
-  var draft = Draft { people, cluster: Cluster(headcount), text: "people {people.join(" ")}\n" }
-
-  // Rationing would change what has arrived, and so which script a seed gives.
-  draft.cluster.answering = :in_full
-
+  cluster = Cluster(headcount, answering: :in_full)
+  var draft = Draft { people, cluster, text: "people {people.join(" ")}\n" }
   var rng = random.stream(seed, 1), taken = 0
   _ = draft.try_line("seed {seed}")
   _ = draft.try_line("network loss 25 repeat 10 delay 4")

@@ -5,6 +5,7 @@ import ./edits { Edit }
 import ./gestures { Change, Person, Step }
 import ./groups { Groups, new_groups_follow, still_follows }
 import ./journal { Event, Journal, Progress }
+import ./rationing { Answering, Ration }
 import ./replay { comes_from, replay_holds_its_writes }
 import ./replica { Replica }
 
@@ -34,15 +35,6 @@ pub spec fn Intent.step(self) -> Step {
 // The most events by one author that are sent in answer to a summary. The next summary gets more.
 const max_answer_per_author = 64
 
-// In a crowd, everyone would send the same events to all who are behind. So once a node has sent
-// this many in a round of gossip, it answers only the peer whose turn it is.
-const ration = 1024
-
-// A prime, so that every peer gets a turn, and a large one, so that news spreads far each round.
-const turn_stride = 1_000_003
-
-pub type Answering = in_full | rationed
-
 pub type Node {
   pub readonly replica: Replica,
   pub readonly journal: Journal,
@@ -50,8 +42,7 @@ pub type Node {
   // Events that arrived ahead of something that they depend on, by author and index.
   early: Map<(Person, Size), Frozen<Event>> = Map(),
   outbox: List<Envelope> = [],
-  rounds: Size = 0,    // How often this node has gossiped since it started.
-  answered: Size = 0,  // How many events it has sent in answers since it last did.
+  ration: Ration,
 }
   claim @replica.owner < @journal.people()
   claim every key, event in @early { key.0 == event.author() }
@@ -103,7 +94,7 @@ pub fn Node.recover(owner: Person, take journal: Journal) -> Node {
 
   proof replay_holds_its_writes(replica, journal.events)
   proof new_groups_follow(Groups(), replica.canvas, journal.events)
-  Node { replica, journal }
+  Node { replica, ration: Ration(owner, journal.people()), journal }
 }
 
 pub fn Node.into_journal(take self) -> Journal { @journal }
@@ -151,12 +142,11 @@ pub fn Node.act(edit self, take intent: Intent) -> Frozen<Event>? {
 pub fn Node.gossip(edit self) {
   claim @invents_nothing(old self, none)
 
-  @rounds += 1
-  @answered = 0
+  @ration.start_round()
   @broadcast(:summary(Frozen.of(@progress())))
 }
 
-pub fn Node.receive(edit self, from: Person, message: Message, answering: Answering = :in_full) {
+pub fn Node.receive(edit self, from: Person, message: Message, answering: Answering) {
   claim @invents_nothing(old self, message)
 
   match message {
@@ -168,20 +158,16 @@ pub fn Node.receive(edit self, from: Person, message: Message, answering: Answer
         @early[(event.author(), event.index())] = event
       }
     }
-    :summary(theirs) => if answering is :in_full or @answered < ration or from == @whose_turn() {
-      @answer(from, theirs)
-    }
+    :summary(theirs) => if @ration.may_answer(from, answering) { @answer(from, theirs) }
   }
 }
-
-fn Node.whose_turn(self) -> Person { (@replica.owner + @rounds * turn_stride) % @journal.people() }
 
 fn Node.answer(edit self, peer: Person, theirs: [Size]) {
   for author, events in @journal.by_author {
     if theirs[author] >= events.size { continue }
     for event in events[theirs[author]..].first_items(max_answer_per_author) {
       @outbox.push(Envelope { from: @replica.owner, to: peer, message: :event(event) })
-      @answered += 1
+      @ration.spend_one()
     }
   }
 }

@@ -1,3 +1,5 @@
+import ./rationing { events_per_round }
+
 fn Node.paint(edit self, color: Str) {
   changes = ["box", "dot"].map(shape => Change { shape, value: :color(color), origin: :add })
   _ = @act(:make(Frozen.of(changes), "color box dot {color}"))
@@ -13,7 +15,7 @@ fn Node.color(self) -> Text? {
 
 fn Node.receive_all(edit self, envelopes: [Envelope]) {
   for envelope in envelopes {
-    if envelope.to == @replica.owner { @receive(envelope.from, envelope.message) }
+    if envelope.to == @replica.owner { @receive(envelope.from, envelope.message, :in_full) }
   }
 }
 
@@ -75,9 +77,9 @@ test "a node that has used its ration answers one peer a round, and each in turn
   for _ in 0..40 {
     ann.gossip()
     _ = ann.take_outbox()
-    for peer in 1..40 { ann.receive(peer, nothing, :rationed) }
+    for peer in 1..40 { ann.receive(peer, nothing, :rationed_in_crowds) }
     answers = ann.take_outbox()
-    expect ration <= answers.size <= ration + max_answer_per_author
+    expect events_per_round <= answers.size <= events_per_round + max_answer_per_author
     lucky.extend(answers.map(envelope => envelope.to))
   }
 
