@@ -121,6 +121,7 @@ pub fn Cluster.act(edit self, person: Person, take intent: Intent) -> Frozen<Eve
   event = try node.act(intent)
   proof allowed_follows_adds(@all_events, before, event)
   @all_events = proof_only(@all_events + [event])
+  prove event.author() == person and is_view_of(@all_events, node.journal, person)
   event
 }
 
