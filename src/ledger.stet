@@ -166,8 +166,14 @@ pub fn Ledger.unshelve(edit self, id: GestureId) {
   if @shelved.swap_remove(id) { enter(edit @shapes, id, @gestures[id]) }
 }
 
-// Returns the latest write on the topic whose gesture hasn't been withdrawn.
-pub fn Ledger.standing(self, shape: Text, topic: Topic, withdrawn: Set<GestureId>) -> Write? {
+// Returns the latest write on the topic whose gesture hasn't been withdrawn. It's inline because
+// every move searches several times for each shape, and most callers' topics are constants.
+pub inline fn Ledger.standing(
+  self,
+  shape: Text,
+  topic: Topic,
+  withdrawn: Set<GestureId>,
+) -> Write? {
   proved require every id in @shelved { withdrawn.has(id) }
   claim never panics
   claim if result is some(winner) {
