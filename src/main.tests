@@ -3,6 +3,8 @@ import server/scenarios { CommandResult, run_command }
 
 const later_work: [u8] = embed "../examples/later-work.txt"
 const later_work_output: [u8] = embed "../examples/later-work.out"
+const first_undo: [u8] = embed "../examples/first-undo.txt"
+const readme: [u8] = embed "../README.md"
 
 fn with_tool(scene: fn()) { scenarios.run(main, autostart: false, scene) }
 
@@ -12,7 +14,19 @@ fn output_of(lines: [Str]) -> Text {
   result.stdout
 }
 
-test "the README's example" with scenarios {
+fn indented(text: Str) -> Text {
+  text.lines().map(line => if line.is_empty() { "\n" } else { "    {line}\n" }).join("")
+}
+
+test "the README shows its script, and just what that prints" with scenarios {
+  with_tool(() => {
+    source = first_undo.utf8_lossy()
+    expect readme.contains("\n\n{indented(source)}\n")
+    expect readme.contains("\n\n{indented(output_of([source]))}\n")
+  })
+}
+
+test "an undo spares later work, across a crash and a bad network" with scenarios {
   with_tool(() => {
     expect run_command("run", input: later_work.utf8_lossy())
       == CommandResult { stdout: later_work_output.utf8_lossy() }
