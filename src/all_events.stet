@@ -66,7 +66,6 @@ pub proof fn progress_decides_board(all_events: [Frozen<Event>], a: Node, b: Nod
 
   progress_decides_events(all_events, a.journal, b.journal)
   order_does_not_matter(a.replica, a.journal, b.replica, b.journal)
-  replay_holds_its_writes(a.replica, a.journal.events)
   same_gestures_look_the_same(a.replica.canvas, b.replica.canvas)
 }
 

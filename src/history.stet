@@ -206,14 +206,6 @@ proof fn something_takes_its_place(canvas: Canvas, id: GestureId, change: Change
   }
 
   mention = mention_of(canvas, change.shape)
-  prove every property: Property {
-    if property != :deletion
-        and canvas.is_on_board(change.shape)
-        and canvas.standing(change.shape, property) is some(write) {
-      canvas.visible(change.shape, property) is some(shown) and shown.by >= write.by
-    }
-  }
-
   prove mention.gesture_for(change.value.property()) is some(named) and named >= id
 }
 

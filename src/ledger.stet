@@ -97,6 +97,7 @@ fn enter(edit shapes: Map<Text, Shape>, id: GestureId, changes: [Change]) {
   claim sets_each_property_once(changes) and has_entered(old shapes, shapes, id, changes)
 
   for at, change in changes {
+    // A second change to a property would have panicked.
     invariant sets_each_property_once(changes[..at])
     invariant has_entered(old shapes, shapes, id, changes[..at])
 

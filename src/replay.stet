@@ -79,6 +79,8 @@ pub proof fn order_does_not_matter(first: Replica, a: Journal, second: Replica, 
 
     // The same goes for the other replica.
     replay_withdraws(second, b.events, id)
+
+    // What ends undone in either journal does so in the other.
     if ends_undone(a.events, id) { ends_undone_in_both(a, b, id) }
     if ends_undone(b.events, id) { ends_undone_in_both(b, a, id) }
   }
